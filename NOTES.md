@@ -1,0 +1,15 @@
+# Notes
+
+## Open questions about the spec
+- **Does an option need what it depends on to be in the same header?** The spec only says that it "appears after" them. We take it that it does, so an option waits if something that it depends on is left out or wasn't offered. There's no rule that only fixes the order.
+- **Which entries may an option drop?** The last ones. The caller lists them in the order in which they should go, and gives each a value. A required option has to carry only its minimum.
+- **What's the "shorter header"?** Its length after padding to a whole word, since that's what is sent. If that ties too, the header with less filler wins.
+
+## Rules that must always hold
+1. Every required option is in the header, or the call fails. It doesn't fail for lack of room if some order would fit.
+2. Every option starts where its alignment rule says, and no option overlaps another or runs past the room.
+3. An option comes after all those it depends on, and never shares a header with one that it excludes.
+4. No legal header is worth more, and none that's worth as much is shorter.
+5. Nothing is lost or sent twice. Each option and each entry is either in the header or returned as waiting.
+6. Every byte of the header is an option's or is filler, and nothing outside the header is touched.
+7. A remembered plan is the one that a fresh search would give.

@@ -1,0 +1,2 @@
+# headerfit
+Chooses and orders the optional fields of a small packet header, meeting each one's offset rule with as little filler as possible.
