@@ -1,0 +1,51 @@
+// What a caller asks for: the space that a header has, and the options that could go in it.
+
+// A count of bytes. No IP packet is longer than this, let alone its header.
+pub type Length = Int where 0 <= it <= 65_535
+pub type PositiveLength = Int where 1 <= it <= 65_535
+
+// The caller's own number for an option. It's never written in the header.
+pub type Id = Int
+
+// An option has to start `remainder` bytes after a multiple of `multiple`. The RFCs write 4n+2 for
+// a multiple of 4 and a remainder of 2.
+pub data Alignment { multiple: PositiveLength = 1, remainder: Length = 0 }
+  where remainder < multiple
+
+// Returns the fewest bytes of filler that lead from a position to one that meets the rule.
+pub fn Alignment.gap_from(self, position: Size) -> Length {
+  claim (position + result) % @multiple == @remainder and result < @multiple
+
+  // Nearly every rule uses a power of two, which needs no division.
+  past = if @multiple.is_power_of_two() { position & (@multiple - 1) } else { position % @multiple }
+  if past <= @remainder { @remainder - past } else { @remainder + @multiple - past }
+}
+
+pub data Option {
+  id: Id,
+  size: PositiveLength,
+  value: u32 = 0,
+  alignment: Alignment = Alignment {},
+  is_required: Bool = false,
+}
+
+// The part of a header that holds options.
+pub data Format {
+  // The most bytes that the options and all their filler may take.
+  room: Length,
+
+  // How many bytes of the header come before the options. Alignment counts from the first of those.
+  start: Length = 0,
+
+  // The header is padded until its size, with those bytes, is a multiple of this.
+  word_size: PositiveLength = 1,
+}
+
+// Returns the size of the options once they're padded, if the last of them ends at this offset.
+pub fn Format.padded_size(self, end: Size) -> Int {
+  claim (@start + result) % @word_size == 0 and end <= result < end + @word_size
+
+  end + Alignment { multiple: @word_size }.gap_from(@start + end)
+}
+
+pub data Request { format: Format, options: List<Option> }
