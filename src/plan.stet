@@ -1,0 +1,78 @@
+// A finished arrangement: where each option goes, and what's left for another packet.
+
+import ./request { Format, Id, Option, Request }
+
+// An option's place in the header. The offset counts from the first byte of the options.
+pub data Field { id: Id, offset: Size, size: Size }
+
+// An option that has to wait for another packet.
+pub data Waiting { id: Id }
+
+pub type Plan {
+  pub readonly format: Format,
+
+  // These are in the order of their offsets.
+  pub readonly fields: List<Field>,
+
+  // These are in the order in which they were offered.
+  pub readonly waiting: List<Waiting>,
+
+  // How many bytes the options take, with all their filler.
+  pub readonly size: Size,
+  pub readonly value: Int,
+}
+  claim are_apart(@fields, @size)
+  claim (@format.start + @size) % @format.word_size == 0
+
+pub Plan is Equal
+
+// Whether each field ends before the next one starts, and the last one by `end`.
+spec fn are_apart(fields: [Field], end: Int) -> Bool {
+  every i, field in fields {
+    field.offset + field.size <= end
+      and every j in 0..i { fields[j].offset + fields[j].size <= field.offset }
+  }
+}
+
+// An option that was chosen, by its position in the request.
+pub data Choice { index: Size }
+
+// Puts the chosen options in the given order, each as early as its alignment allows.
+pub fn lay_out(request: Request, choices: [Choice]) -> Plan {
+  claim result.format == request.format and result.fields.size == choices.size
+  claim every i, field in result.fields {
+    is_place_for(field, request.options[choices[i].index], request.format)
+  }
+
+  format = request.format
+  var fields = List<Field>(), end: Size = 0, value = 0
+  fields.reserve(choices.size)
+  for choice in choices {
+    invariant are_apart(fields, end)
+
+    option = request.options[choice.index]
+    offset = end + option.alignment.gap_from(format.start + end)
+    fields.push(Field { id: option.id, offset, size: option.size })
+    end = offset + option.size
+    value += option.value
+  }
+
+  waiting = left_over(request.options, fields)
+  Plan { format, fields, waiting, size: format.padded_size(end), value }
+}
+
+// Whether the field has the option's id and size, and starts where the option may.
+pub spec fn is_place_for(field: Field, option: Option, format: Format) -> Bool {
+  field.id == option.id
+    and field.size == option.size
+    and (format.start + field.offset) % option.alignment.multiple == option.alignment.remainder
+}
+
+fn left_over(options: [Option], fields: [Field]) -> List<Waiting> {
+  var waiting = List<Waiting>()
+  for option in options {
+    if not fields.any(field => field.id == option.id) { waiting.push(Waiting { id: option.id }) }
+  }
+
+  waiting
+}
