@@ -2,14 +2,25 @@
 
 pub module
 
+import ./src/plan { lay_out }
+import ./src/problem
 import ./src/request
-
-pub type Length = request.Length
-
-pub type PositiveLength = request.PositiveLength
+import ./src/search { best_choices }
 
 pub type Alignment = request.Alignment
+pub type Field = plan.Field
 pub type Format = request.Format
 pub type Id = request.Id
+pub type Length = request.Length
 pub type Option = request.Option
+pub type Plan = plan.Plan
+pub type PositiveLength = request.PositiveLength
+pub type Problem = problem.Problem
 pub type Request = request.Request
+pub type Waiting = plan.Waiting
+
+pub const max_options = problem.max_options
+
+// Returns the most valuable legal header. Of those that tie, it's the shortest, and then the one
+// with the least filler.
+pub fn fit(request: Request) -> Plan fails Problem { lay_out(request, best_choices(request)) }

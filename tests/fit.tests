@@ -1,0 +1,80 @@
+import ../headerfit { Alignment, Format, Id, Option, Plan, Request, fit, max_options }
+
+fn at(multiple: Int, remainder: Int) -> Alignment { Alignment { multiple, remainder } }
+
+fn fit_in(room: Int, options: [Option]) -> Plan {
+  fit(Request { format: Format { room, word_size: 4 }, options })
+}
+
+fn places(plan: Plan) -> List<(Id, Int)> { plan.fields.map(field => (field.id, Int(field.offset))) }
+
+fn waiting_ids(plan: Plan) -> List<Id> { plan.waiting.map(waiting => waiting.id) }
+
+test "a small option takes the place of filler" {
+  plan = fit_in(40, [
+    Option { id: 1, size: 10, value: 1, alignment: at(4, 2) },
+    Option { id: 2, size: 2, value: 1 },
+  ])
+
+  expect places(plan) == [(2, 0), (1, 2)] and plan.size == 12
+}
+
+test "two options beat the one that's worth most for its size" {
+  plan = fit_in(8, [
+    Option { id: 1, size: 5, value: 7 },
+    Option { id: 2, size: 4, value: 4 },
+    Option { id: 3, size: 4, value: 4 },
+  ])
+
+  expect plan.value == 8 and waiting_ids(plan) == [1]
+}
+
+test "a tie goes to the shorter header, and then to less filler" {
+  long = Option { id: 1, size: 7, value: 5 }
+  expect waiting_ids(fit_in(8, [long, Option { id: 2, size: 3, value: 5 }])) == [1]
+  expect waiting_ids(fit_in(8, [Option { id: 2, size: 5, value: 5 }, long])) == [2]
+}
+
+test "an option with no value is sent only in place of filler" {
+  needed = Option { id: 1, size: 2, is_required: true }
+  expect waiting_ids(fit_in(40, [needed, Option { id: 2, size: 2 }])) == []
+  expect waiting_ids(fit_in(40, [needed, Option { id: 2, size: 3 }])) == [2]
+}
+
+test "a required option pushes out a valuable one" {
+  plan = fit_in(8, [
+    Option { id: 1, size: 8, value: 1000 },
+    Option { id: 2, size: 1, is_required: true },
+  ])
+
+  expect places(plan) == [(2, 0)] and waiting_ids(plan) == [1]
+}
+
+test "required options fail if their bytes fit and their alignment doesn't" {
+  options = [1, 2, 3].map(id => Option { id, size: 2, alignment: at(4, 0), is_required: true })
+  expect fit_in(8, options) fails :no_room
+  expect fit_in(12, options).size == 12
+}
+
+test "the padding at the end has to fit too" {
+  expect fit_in(7, [Option { id: 1, size: 5, is_required: true }]) fails :no_room
+
+  format = Format { room: 5, start: 2, word_size: 8 }
+  expect fit(Request { format, options: [] }) fails :no_room
+  expect fit(Request { format: Format { ..format, room: 6 }, options: [] }).size == 6
+}
+
+test "no options, or no room, makes an empty header" {
+  expect fit_in(40, []).size == 0
+  expect waiting_ids(fit_in(0, [Option { id: 1, size: 1, value: 1 }])) == [1]
+}
+
+test "an id can't be used twice" {
+  expect fit_in(40, [7, 8, 7].map(id => Option { id, size: 1 })) fails :duplicate_id(7)
+}
+
+test "the last of 64 options can be chosen, and 65 are refused" {
+  options = List.filled_by(max_options + 1, id => Option { id, size: 4, value: u32(id) })
+  expect places(fit_in(4, options[..max_options])) == [(63, 0)]
+  expect fit_in(4, options) fails :too_many_options(65)
+}
