@@ -18,6 +18,12 @@ pub fn OptionSet.add(edit self, index: Index) { @add_all(only(index)) }
 
 pub fn OptionSet.add_all(edit self, other: OptionSet) { @bits |= other.bits }
 
+pub fn OptionSet.remove_all(edit self, other: OptionSet) { @bits &= ~other.bits }
+
+pub fn OptionSet.union(self, other: OptionSet) -> OptionSet {
+  OptionSet { bits: @bits | other.bits }
+}
+
 pub fn OptionSet.without(self, other: OptionSet) -> OptionSet {
   OptionSet { bits: @bits & ~other.bits }
 }

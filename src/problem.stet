@@ -5,13 +5,29 @@ import ./request { Id }
 // The search keeps a set of options in one machine word.
 pub const max_options = 64
 
-pub type Problem = too_many_options(Size) | duplicate_id(Id) | no_room
+// Here an option counts as required if a required one depends on it.
+pub type Problem =
+  | too_many_options(Size)
+  | duplicate_id(Id)
+
+  // The option depends on itself, directly or through others, so it could never be sent.
+  | dependency_cycle(Id)
+
+  // The first option is required, and depends on the second, which wasn't offered.
+  | missing_dependency(Id, Id)
+
+  // Both options are required, and one of them excludes the other.
+  | conflict(Id, Id)
+  | no_room
 
 Problem is Shown {
   fn text(self) -> Text {
     match self {
       :too_many_options(count) => "{count} options were offered, and the most is {max_options}"
       :duplicate_id(id) => "two options have the id {id}"
+      :dependency_cycle(id) => "option {id} depends on itself"
+      :missing_dependency(id, other) => "option {id} needs option {other}, which wasn't offered"
+      :conflict(id, other) => "options {id} and {other} are both needed, but can't go together"
       :no_room => "the required options and their filler don't fit in the header"
     }
   }

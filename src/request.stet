@@ -27,6 +27,13 @@ pub data Option {
   value: u32 = 0,
   alignment: Alignment = Alignment {},
   is_required: Bool = false,
+
+  // The options that have to be in the same header, before this one.
+  depends_on: List<Id> = [],
+
+  // The options that can't be in the same header. It's enough for either of two to name the other.
+  // An option's own id is ignored, so all the members of a group can have the same list.
+  excludes: List<Id> = [],
 }
 
 // The part of a header that holds options.

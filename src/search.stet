@@ -11,7 +11,8 @@ import ./request { Format, Request }
 
 // A header that's partly built.
 data State {
-  // The options that could still be added.
+  // The options that could still be added. When one is ruled out, so are its dependents. So if an
+  // option is open, each one that it needs has either been placed or is open too.
   open: OptionSet,
 
   // How many options it has, and the offset at which the last of them ends.
@@ -69,12 +70,13 @@ fn Search.explore(edit self, state: State) {
 
 fn Search.try_adding(edit self, state: State, index: Index) {
   candidate = @candidates.list[index]
+  if state.open.has_any(candidate.needs) { return }
   end = state.end + candidate.alignment.gap_from(@format.start + state.end) + candidate.size
   if end > @limit { return }
 
   @path[state.count] = Choice { index }
   @explore(State {
-    open: state.open.without(only(index)),
+    open: state.open.without(only(index)).without(candidate.rivals),
     count: state.count + 1,
     end,
     value: state.value + candidate.value,

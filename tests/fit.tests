@@ -78,3 +78,57 @@ test "the last of 64 options can be chosen, and 65 are refused" {
   expect places(fit_in(4, options[..max_options])) == [(63, 0)]
   expect fit_in(4, options) fails :too_many_options(65)
 }
+
+test "an option follows what it depends on, even if that takes more filler" {
+  plan = fit_in(40, [
+    Option { id: 1, size: 2, value: 1, depends_on: [2] },
+    Option { id: 2, size: 10, value: 1, alignment: at(4, 2) },
+  ])
+
+  expect places(plan) == [(2, 2), (1, 12)] and plan.size == 16
+}
+
+test "a required option brings its whole chain of dependencies" {
+  plan = fit_in(4, [
+    Option { id: 1, size: 1, is_required: true, depends_on: [2] },
+    Option { id: 2, size: 1, depends_on: [3] },
+    Option { id: 3, size: 1 },
+    Option { id: 4, size: 2, value: 9 },
+  ])
+
+  expect places(plan) == [(3, 0), (2, 1), (1, 2)] and waiting_ids(plan) == [4]
+}
+
+test "an option waits if what it depends on is too large, or wasn't offered" {
+  dependent = Option { id: 1, size: 1, value: 9, depends_on: [2] }
+  expect waiting_ids(fit_in(8, [dependent, Option { id: 2, size: 8 }])) == [1, 2]
+  expect waiting_ids(fit_in(8, [dependent])) == [1]
+  expect fit_in(8, [Option { ..dependent, is_required: true }]) fails :missing_dependency(1, 2)
+}
+
+test "a cycle of dependencies is refused" {
+  first = Option { id: 1, size: 1, depends_on: [2] }
+  expect fit_in(8, [first, Option { id: 2, size: 1, depends_on: [1] }]) fails :dependency_cycle(1)
+  expect fit_in(8, [Option { ..first, depends_on: [1] }]) fails :dependency_cycle(1)
+}
+
+test "an exclusion works both ways, and takes the loser's dependents with it" {
+  first = Option { id: 1, size: 1, value: 4, excludes: [2] }
+  second = Option { id: 2, size: 1, value: 2 }
+  third = Option { id: 3, size: 1, value: 3, depends_on: [2] }
+  expect waiting_ids(fit_in(40, [first, second, third])) == [1]
+  expect waiting_ids(fit_in(40, [Option { ..first, value: 6 }, second, third])) == [2, 3]
+}
+
+test "only one of a group is sent" {
+  group = [1, 2, 3].map(id => Option { id, size: 1, value: u32(id), excludes: [1, 2, 3, 99] })
+  expect waiting_ids(fit_in(40, group)) == [1, 2]
+}
+
+test "required options that exclude each other fail, as do those whose dependencies do" {
+  first = Option { id: 1, size: 1, is_required: true, excludes: [2] }
+  second = Option { id: 2, size: 1 }
+  third = Option { id: 3, size: 1, is_required: true, depends_on: [2] }
+  expect fit_in(40, [first, Option { ..second, is_required: true }]) fails :conflict(1, 2)
+  expect fit_in(40, [first, second, third]) fails :conflict(1, 2)
+}

@@ -19,7 +19,12 @@ fn end_of(header: [Placed]) -> Int {
 
 fn has_id(header: [Placed], id: Int) -> Bool { header.any(placed => placed.option.id == id) }
 
-fn may_follow(header: [Placed], option: Option) -> Bool { not has_id(header, option.id) }
+fn may_follow(header: [Placed], option: Option) -> Bool {
+  not has_id(header, option.id)
+    and option.depends_on.all(id => has_id(header, id))
+    and not option.excludes.any(id => has_id(header, id))
+    and not header.any(placed => placed.option.excludes.has(option.id))
+}
 
 fn is_complete(header: [Placed], size: Int, request: Request) -> Bool {
   end_of(header) <= size <= request.format.room

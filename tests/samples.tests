@@ -5,6 +5,17 @@ import ../headerfit { Alignment, Format, Option, Request }
 
 fn pick(edit rng: Rng, choices: [Int]) -> Int { choices[rng.below(choices.size)] }
 
+// Returns up to two ids from a range.
+fn some_ids(edit rng: Rng, from: Int, to: Int, chance: F64) -> List<Int> {
+  var ids = List<Int>()
+  for _ in 0..2 {
+    if from < to and rng.chance(chance) { ids.push(from + rng.below(to - from)) }
+  }
+
+  ids
+}
+
+// Options depend only on lower ids, so there's no cycle. The id -1 is never offered.
 pub fn random_request(edit rng: Rng, count: Size, most_room: Size) -> Request {
   format = Format {
     room: rng.below(most_room + 1),
@@ -14,6 +25,8 @@ pub fn random_request(edit rng: Rng, count: Size, most_room: Size) -> Request {
 
   value_range = pick(edit rng, [2, 4, 30, 1 << 32])
   size_range = pick(edit rng, [2, 5, 10])
+  link_chance = F64(pick(edit rng, [0, 10, 30])) / 100.0
+  lowest_link = pick(edit rng, [-1, 0, 0])
   var options = List<Option>()
   for id in 0..count {
     multiple = pick(edit rng, [1, 1, 2, 3, 4, 4, 8])
@@ -23,6 +36,8 @@ pub fn random_request(edit rng: Rng, count: Size, most_room: Size) -> Request {
       value: u32(rng.below(value_range)),
       alignment: Alignment { multiple, remainder: rng.below(multiple) },
       is_required: rng.chance(0.12),
+      depends_on: some_ids(edit rng, lowest_link, id, link_chance),
+      excludes: some_ids(edit rng, lowest_link, count, link_chance),
     })
   }
 
