@@ -8,11 +8,13 @@ import ./src/request
 import ./src/search { best_choices }
 
 pub type Alignment = request.Alignment
+pub type Entries = request.Entries
 pub type Field = plan.Field
 pub type Format = request.Format
 pub type Id = request.Id
 pub type Length = request.Length
 pub type Option = request.Option
+pub type Part = plan.Part
 pub type Plan = plan.Plan
 pub type PositiveLength = request.PositiveLength
 pub type Problem = problem.Problem

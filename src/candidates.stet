@@ -5,8 +5,15 @@ import ./problem { Problem, max_options }
 import ./request { Alignment, Id, Option, PositiveLength, Request }
 
 pub data Candidate {
-  size: PositiveLength,
+  // These describe the option's smallest form.
+  size: Size,
   value: Int,
+  entry_count: Size,
+
+  // These describe the entries that it may carry beyond those.
+  entry_size: PositiveLength,
+  extra_values: [u32],
+
   alignment: Alignment,
 
   // The options that have to be placed before it.
@@ -48,9 +55,14 @@ fn check_ids(options: [Option]) fails Problem {
 fn position(options: [Option], id: Id) -> Int? { options.find_where(option => option.id == id) }
 
 fn candidate(option: Option, index: Int) -> Candidate {
+  // An option with too few entries is ruled out later, by find_available.
+  entry_count = min(option.fewest_entries(), option.entries_offered())
   Candidate {
-    size: option.size,
-    value: option.value,
+    size: option.size_with(entry_count),
+    value: option.value_with(entry_count),
+    entry_count,
+    entry_size: option.entries?.size else 1,
+    extra_values: if option.entries is some(entries) { entries.values[entry_count..] } else { [] },
     alignment: option.alignment,
     dependents: only(index),
   }
@@ -88,6 +100,11 @@ fn Candidates.find_available(edit self, options: [Option]) fails Problem {
   for index, option in options {
     if option.depends_on.first_where(id => position(options, id) is none) is some(missing) {
       if @required.has(index) { fail :missing_dependency(option.id, missing) }
+      @available.remove_all(@list[index].dependents)
+    }
+
+    if option.entries_offered() < option.fewest_entries() {
+      if @required.has(index) { fail :too_few_entries(option.id) }
       @available.remove_all(@list[index].dependents)
     }
   }

@@ -3,10 +3,11 @@
 import ./request { Format, Id, Option, Request }
 
 // An option's place in the header. The offset counts from the first byte of the options.
-pub data Field { id: Id, offset: Size, size: Size }
+pub data Field { id: Id, offset: Size, size: Size, entry_count: Size = 0 }
 
-// An option that has to wait for another packet.
-pub data Waiting { id: Id }
+// What has to wait for another packet: all of an option, or its entries from some index on.
+pub data Waiting { id: Id, part: Part = :whole }
+pub type Part = whole | entries_from(Size)
 
 pub type Plan {
   pub readonly format: Format,
@@ -35,7 +36,7 @@ spec fn are_apart(fields: [Field], end: Int) -> Bool {
 }
 
 // An option that was chosen, by its position in the request.
-pub data Choice { index: Size }
+pub data Choice { index: Size, entry_count: Size = 0 }
 
 // Puts the chosen options in the given order, each as early as its alignment allows.
 pub fn lay_out(request: Request, choices: [Choice]) -> Plan {
@@ -52,9 +53,10 @@ pub fn lay_out(request: Request, choices: [Choice]) -> Plan {
 
     option = request.options[choice.index]
     offset = end + option.alignment.gap_from(format.start + end)
-    fields.push(Field { id: option.id, offset, size: option.size })
-    end = offset + option.size
-    value += option.value
+    size = option.size_with(choice.entry_count)
+    fields.push(Field { id: option.id, offset, size, entry_count: choice.entry_count })
+    end = offset + size
+    value += option.value_with(choice.entry_count)
   }
 
   waiting = left_over(request.options, fields)
@@ -64,14 +66,19 @@ pub fn lay_out(request: Request, choices: [Choice]) -> Plan {
 // Whether the field has the option's id and size, and starts where the option may.
 pub spec fn is_place_for(field: Field, option: Option, format: Format) -> Bool {
   field.id == option.id
-    and field.size == option.size
+    and field.size == option.size + field.entry_count * (option.entries?.size else 0)
     and (format.start + field.offset) % option.alignment.multiple == option.alignment.remainder
 }
 
 fn left_over(options: [Option], fields: [Field]) -> List<Waiting> {
   var waiting = List<Waiting>()
   for option in options {
-    if not fields.any(field => field.id == option.id) { waiting.push(Waiting { id: option.id }) }
+    match fields.first_where(field => field.id == option.id) {
+      none => waiting.push(Waiting { id: option.id })
+      some(field) => if field.entry_count < option.entries_offered() {
+        waiting.push(Waiting { id: option.id, part: :entries_from(field.entry_count) })
+      }
+    }
   }
 
   waiting

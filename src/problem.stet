@@ -16,6 +16,9 @@ pub type Problem =
   // The first option is required, and depends on the second, which wasn't offered.
   | missing_dependency(Id, Id)
 
+  // The option is required, and was offered with fewer entries than its minimum.
+  | too_few_entries(Id)
+
   // Both options are required, and one of them excludes the other.
   | conflict(Id, Id)
   | no_room
@@ -27,6 +30,7 @@ Problem is Shown {
       :duplicate_id(id) => "two options have the id {id}"
       :dependency_cycle(id) => "option {id} depends on itself"
       :missing_dependency(id, other) => "option {id} needs option {other}, which wasn't offered"
+      :too_few_entries(id) => "option {id} is needed, but has fewer entries than its minimum"
       :conflict(id, other) => "options {id} and {other} are both needed, but can't go together"
       :no_room => "the required options and their filler don't fit in the header"
     }

@@ -21,10 +21,27 @@ pub fn Alignment.gap_from(self, position: Size) -> Length {
   if past <= @remainder { @remainder - past } else { @remainder + @multiple - past }
 }
 
+// The repeated part of an option, such as the blocks of a TCP SACK. If there isn't room for all the
+// entries, the last ones wait.
+pub data Entries {
+  // The size of each entry.
+  size: PositiveLength,
+
+  // What each entry adds to the option's value. There's one of these for each entry on offer.
+  values: List<u32>,
+
+  // The option isn't sent with fewer entries than this.
+  minimum: Size = 1,
+}
+
 pub data Option {
   id: Id,
+
+  // The size and the value leave out any entries.
   size: PositiveLength,
   value: u32 = 0,
+  entries: Entries? = none,
+
   alignment: Alignment = Alignment {},
   is_required: Bool = false,
 
@@ -34,6 +51,24 @@ pub data Option {
   // The options that can't be in the same header. It's enough for either of two to name the other.
   // An option's own id is ignored, so all the members of a group can have the same list.
   excludes: List<Id> = [],
+}
+
+pub fn Option.entries_offered(self) -> Size { @entries?.values.size else 0 }
+
+pub fn Option.fewest_entries(self) -> Size { @entries?.minimum else 0 }
+
+pub fn Option.size_with(self, entry_count: Size) -> Size {
+  entries = @entries else return @size
+  @size + entry_count * entries.size
+}
+
+pub fn Option.value_with(self, entry_count: Size) -> Int {
+  var value = Int(@value)
+  if @entries is some(entries) {
+    for each in entries.values[..entry_count] { value += each }
+  }
+
+  value
 }
 
 // The part of a header that holds options.

@@ -71,17 +71,29 @@ fn Search.explore(edit self, state: State) {
 fn Search.try_adding(edit self, state: State, index: Index) {
   candidate = @candidates.list[index]
   if state.open.has_any(candidate.needs) { return }
-  end = state.end + candidate.alignment.gap_from(@format.start + state.end) + candidate.size
-  if end > @limit { return }
+  offset = state.end + candidate.alignment.gap_from(@format.start + state.end)
+  if offset + candidate.size > @limit { return }
 
-  @path[state.count] = Choice { index }
-  @explore(State {
+  var next = State {
     open: state.open.without(only(index)).without(candidate.rivals),
     count: state.count + 1,
-    end,
+    end: offset + candidate.size,
     value: state.value + candidate.value,
     payload: state.payload + candidate.size,
-  })
+  }
+
+  var choice = Choice { index, entry_count: candidate.entry_count }
+  @path[state.count] = choice
+  @explore(next)
+  for value in candidate.extra_values {
+    next.end += candidate.entry_size
+    if next.end > @limit { return }
+    next.value += value
+    next.payload += candidate.entry_size
+    choice.entry_count += 1
+    @path[state.count] = choice
+    @explore(next)
+  }
 }
 
 // Keeps a finished header if it's the best so far.

@@ -20,3 +20,22 @@ test "the plan is legal, and no subset in any order beats it" (seed: u64) {
     expect_best(request, best_score(request))
   }
 }
+
+test "each option and entry is either sent or waiting, and never both" (seed: u64) {
+  var rng = random.new(seed)
+  request = random_request(edit rng, 6, 32)
+  plan = fit(request) catch _ { return }
+  for option in request.options {
+    sent = plan.fields.filter(field => field.id == option.id).map(field => field.entry_count)
+    waiting = plan.waiting.filter(each => each.id == option.id).map(each => each.part)
+    offered = option.entries?.values.size else 0
+    match waiting {
+      [] => expect sent == [offered]
+      [:whole] => expect sent == []
+      [:entries_from(first)] => expect sent == [first] and first < offered
+      else => panic("option {option.id} is waiting twice")
+    }
+  }
+
+  expect plan.waiting.all(each => request.options.any(option => option.id == each.id))
+}

@@ -1,4 +1,6 @@
-import ../headerfit { Alignment, Format, Id, Option, Plan, Request, fit, max_options }
+import ../headerfit {
+  Alignment, Entries, Format, Id, Option, Plan, Request, Waiting, fit, max_options,
+}
 
 fn at(multiple: Int, remainder: Int) -> Alignment { Alignment { multiple, remainder } }
 
@@ -131,4 +133,40 @@ test "required options that exclude each other fail, as do those whose dependenc
   third = Option { id: 3, size: 1, is_required: true, depends_on: [2] }
   expect fit_in(40, [first, Option { ..second, is_required: true }]) fails :conflict(1, 2)
   expect fit_in(40, [first, second, third]) fails :conflict(1, 2)
+}
+
+fn sack(values: List<u32>) -> Option {
+  Option { id: 5, size: 2, entries: Entries { size: 8, values }, alignment: at(4, 2) }
+}
+
+const timestamps = Option { id: 8, size: 10, alignment: at(4, 2), is_required: true }
+
+test "TCP has room for four SACK blocks, or three beside timestamps" {
+  blocks = sack([4, 3, 2, 1])
+  expect fit_in(40, [blocks]).waiting == []
+
+  plan = fit_in(40, [timestamps, blocks])
+  expect plan.size == 40 and plan.value == 9
+  expect plan.waiting == [Waiting { id: 5, part: :entries_from(3) }]
+}
+
+test "an entry gives way to an option that's worth more" {
+  plan = fit_in(40, [timestamps, sack([9, 9, 2]), Option { id: 1, size: 4, value: 3 }])
+  expect plan.waiting == [Waiting { id: 5, part: :entries_from(2) }]
+}
+
+test "a valuable entry can't be sent without those before it" {
+  expect fit_in(20, [sack([1, 1, 100])]).value == 2
+}
+
+test "an option is never sent with fewer entries than its minimum" {
+  pair = Option { id: 1, size: 2, entries: Entries { size: 4, values: [5, 5, 5], minimum: 2 } }
+  expect fit_in(8, [pair]).waiting == [Waiting { id: 1, part: :whole }]
+  expect fit_in(8, [Option { ..pair, is_required: true }]) fails :no_room
+  expect fit_in(12, [Option { ..pair, is_required: true }]).fields[0].entry_count == 2
+}
+
+test "an option that hasn't enough entries to offer waits" {
+  expect waiting_ids(fit_in(40, [Option { ..sack([]), value: 1 }])) == [5]
+  expect fit_in(40, [Option { ..sack([]), is_required: true }]) fails :too_few_entries(5)
 }

@@ -5,7 +5,22 @@ import ../headerfit { Format, Option, Plan, Request }
 // A header's value, and its size and filler negated, so that a greater score is a better header.
 pub type Score = (Int, Int, Int)
 
-data Placed { option: Option, offset: Int, size: Int, value: Int }
+data Placed { option: Option, offset: Int, size: Int, value: Int, entry_count: Int }
+
+// Returns each form in which an option may be sent at an offset.
+fn forms(option: Option, offset: Int) -> List<Placed> {
+  var form = Placed { option, offset, size: option.size, value: option.value, entry_count: 0 }
+  entries = option.entries else return [form]
+  var all: List<Placed> = [form]
+  for value in entries.values {
+    form.size += entries.size
+    form.value += value
+    form.entry_count += 1
+    all.push(form)
+  }
+
+  all.filter(each => each.entry_count >= entries.minimum)
+}
 
 fn is_aligned(option: Option, offset: Int, format: Format) -> Bool {
   (format.start + offset) % option.alignment.multiple == option.alignment.remainder
@@ -43,9 +58,12 @@ pub fn legal_score(request: Request, plan: Plan) -> Score? {
   for field in plan.fields {
     option = try request.options.first_where(option => option.id == field.id)
     if not may_follow(header, option) { return none }
-    if field.offset < end_of(header) or field.size != option.size { return none }
+    if field.offset < end_of(header) { return none }
     if not is_aligned(option, field.offset, request.format) { return none }
-    header.push(Placed { option, offset: field.offset, size: field.size, value: option.value })
+    allowed = forms(option, field.offset)
+    placed = try allowed.first_where(form => form.entry_count == field.entry_count)
+    if placed.size != field.size { return none }
+    header.push(placed)
   }
 
   if not is_complete(header, plan.size, request) { return none }
@@ -53,7 +71,8 @@ pub fn legal_score(request: Request, plan: Plan) -> Score? {
   score(header, plan.size)
 }
 
-// Tries every order of every subset, and returns none if no header is legal.
+// Tries every order of every subset with every count of entries, and returns none if no header is
+// legal.
 pub fn best_score(request: Request) -> Score? { best_from([], request) }
 
 fn best_from(header: [Placed], request: Request) -> Score? {
@@ -67,8 +86,9 @@ fn best_from(header: [Placed], request: Request) -> Score? {
     if not may_follow(header, option) { continue }
     var offset = end_of(header)
     while not is_aligned(option, offset, format) { offset += 1 }
-    placed = Placed { option, offset, size: option.size, value: option.value }
-    if best_from(header + [placed], request) is some(best) { scores.push(best) }
+    for placed in forms(option, offset) {
+      if best_from(header + [placed], request) is some(best) { scores.push(best) }
+    }
   }
 
   scores.max()

@@ -1,7 +1,7 @@
 // Random requests. Their numbers are small, so that ties, gaps and full headers are common.
 
 import random { Rng }
-import ../headerfit { Alignment, Format, Option, Request }
+import ../headerfit { Alignment, Entries, Format, Option, Request }
 
 fn pick(edit rng: Rng, choices: [Int]) -> Int { choices[rng.below(choices.size)] }
 
@@ -15,6 +15,12 @@ fn some_ids(edit rng: Rng, from: Int, to: Int, chance: F64) -> List<Int> {
   ids
 }
 
+fn random_entries(edit rng: Rng, value_range: Int) -> Entries {
+  var values = List<u32>()
+  for _ in 0..rng.below(5) { values.push(u32(rng.below(value_range))) }
+  Entries { size: 1 + rng.below(4), values, minimum: pick(edit rng, [0, 1, 1, 2]) }
+}
+
 // Options depend only on lower ids, so there's no cycle. The id -1 is never offered.
 pub fn random_request(edit rng: Rng, count: Size, most_room: Size) -> Request {
   format = Format {
@@ -25,6 +31,7 @@ pub fn random_request(edit rng: Rng, count: Size, most_room: Size) -> Request {
 
   value_range = pick(edit rng, [2, 4, 30, 1 << 32])
   size_range = pick(edit rng, [2, 5, 10])
+  entries_chance = F64(pick(edit rng, [0, 25, 50])) / 100.0
   link_chance = F64(pick(edit rng, [0, 10, 30])) / 100.0
   lowest_link = pick(edit rng, [-1, 0, 0])
   var options = List<Option>()
@@ -34,6 +41,11 @@ pub fn random_request(edit rng: Rng, count: Size, most_room: Size) -> Request {
       id,
       size: 1 + rng.below(size_range),
       value: u32(rng.below(value_range)),
+      entries: if rng.chance(entries_chance) {
+        random_entries(edit rng, value_range)
+      } else {
+        none
+      },
       alignment: Alignment { multiple, remainder: rng.below(multiple) },
       is_required: rng.chance(0.12),
       depends_on: some_ids(edit rng, lowest_link, id, link_chance),
