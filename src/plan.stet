@@ -27,6 +27,25 @@ pub type Plan {
 
 pub Plan is Equal
 
+// Writes the options and their filler in the first `size` bytes of `out`. It calls `fill` for each
+// field in order, with just that field's bytes, which start as zeros.
+pub fn Plan.write<E>(self, edit out: [u8], fill: fn(Field, edit [u8]) fails E) fails E {
+  require out.size >= @size
+
+  claim out[@size..] == (old out)[@size..]
+
+  edit header = out[..@size]
+  header.fill(0)
+  var end: Size = 0
+  for field in @fields {
+    @format.filler.write(edit header[end..field.offset], :before_option)
+    end = field.offset + field.size
+    fill(field, edit header[field.offset..end])
+  }
+
+  @format.filler.write(edit header[end..], :at_end)
+}
+
 // Whether each field ends before the next one starts, and the last one by `end`.
 spec fn are_apart(fields: [Field], end: Int) -> Bool {
   every i, field in fields {

@@ -1,5 +1,7 @@
 // What a caller asks for: the space that a header has, and the options that could go in it.
 
+import ./filler { Filler, FillerBytes }
+
 // A count of bytes. No IP packet is longer than this, let alone its header.
 pub type Length = Int where 0 <= it <= 65_535
 pub type PositiveLength = Int where 1 <= it <= 65_535
@@ -81,6 +83,7 @@ pub data Format {
 
   // The header is padded until its size, with those bytes, is a multiple of this.
   word_size: PositiveLength = 1,
+  filler: Filler = :bytes(FillerBytes {}),
 }
 
 // Returns the size of the options once they're padded, if the last of them ends at this offset.

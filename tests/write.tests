@@ -1,0 +1,84 @@
+import random
+import ../headerfit { Alignment, FillerBytes, Format, Option, Plan, Request, fit, ipv6, tcp }
+import ./samples { random_request }
+
+fn required(id: Int, size: Int, multiple: Int, remainder: Int) -> Option {
+  Option { id, size, alignment: Alignment { multiple, remainder }, is_required: true }
+}
+
+// Writes each option as its id and its size, over bytes that start out dirty.
+fn written(format: Format, options: [Option]) -> List<u8> {
+  plan = fit(Request { format, options })
+  var out = List.filled(plan.size, u8(0xee))
+  plan.write(edit out, (field, edit bytes) => {
+    bytes[0] = u8(field.id)
+    bytes[1] = u8(bytes.size)
+  })
+
+  out
+}
+
+test "TCP timestamps get the two NOPs of RFC 7323, and the end gets zeros" {
+  expect written(tcp, [required(8, 10, 4, 2)]) == [1, 1, 8, 10, 0, 0, 0, 0, 0, 0, 0, 0]
+  expect written(tcp, [required(4, 2, 1, 0)]) == [4, 2, 0, 0]
+}
+
+test "the IPv6 examples in appendix A of RFC 8200" {
+  x = required(0xa, 14, 8, 2)
+  y = required(0xb, 9, 4, 3)
+  x_bytes: List<u8> = [0xa, 14] + List.filled(12, u8(0))
+  y_bytes: List<u8> = [0xb, 9] + List.filled(7, u8(0))
+  expect written(ipv6, [x]) == x_bytes
+  expect written(ipv6, [y]) == concat([[0], y_bytes, [1, 2, 0, 0]])
+
+  x_first = written(ipv6, [x, Option { ..y, depends_on: [0xa] }])
+  expect x_first == concat([x_bytes, [1, 1, 0], y_bytes, [1, 2, 0, 0]])
+
+  y_first = written(ipv6, [Option { ..x, depends_on: [0xb] }, y])
+  expect y_first == concat([[0], y_bytes, [1, 4, 0, 0, 0, 0], x_bytes])
+}
+
+test "an IPv6 receiver skips exactly the gap, however long it is" {
+  for gap in 0..600 {
+    format = Format { room: 1000, filler: :pad_n }
+    bytes = written(format, [required(9, 2, 1000, gap)])
+    var at = 0
+    while bytes[at] <= 1 {
+      at += if bytes[at] == 0 { 1 } else { 2 + Int(bytes[at + 1]) }
+    }
+
+    expect at == gap and bytes[at] == 9
+  }
+}
+
+fn expected_byte(plan: Plan, at: Int) -> Int {
+  for field in plan.fields {
+    if at < field.offset { return 200 }
+    if at < field.offset + field.size { return field.id + 1 }
+  }
+
+  if at < plan.size { 201 } else { 0xee }
+}
+
+test "each byte is an option's or is filler, and those after the header are kept" (seed: u64) {
+  var rng = random.new(seed)
+  var request = random_request(edit rng, 6, 32)
+  request.format.filler = :bytes(FillerBytes { before_option: 200, at_end: 201 })
+  plan = fit(request) catch _ { return }
+
+  var out = [u8(0xee); 40]
+  plan.write(edit out, (field, edit bytes) => {
+    expect bytes.all(byte => byte == 0)
+    bytes.fill(u8(field.id + 1))
+  })
+
+  for at, byte in out { expect byte == expected_byte(plan, at) }
+}
+
+data NoKey {}
+
+test "a failure in the caller's function is passed on" {
+  plan = fit(Request { format: tcp, options: [required(29, 16, 4, 0)] })
+  var out = [u8(0); 40]
+  expect plan.write(edit out, (_, edit _bytes) => fail NoKey {}) fails NoKey {}
+}
