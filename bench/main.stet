@@ -1,0 +1,98 @@
+// Times the package on usual requests, and on ones that are made to be hard. Any argument picks the
+// cases whose names contain it.
+
+import random { Rng }
+import extra/timing
+import ../headerfit { Alignment, Entries, Format, Option, Request, fit, tcp }
+
+const samples_per_case = 16
+
+fn at(multiple: Int, remainder: Int) -> Alignment { Alignment { multiple, remainder } }
+
+// Every option fits, so only their order is in question.
+fn tcp_syn() -> Request {
+  options: List<Option> = [
+    Option { id: 2, size: 4, alignment: at(4, 0), is_required: true },
+    Option { id: 4, size: 2, value: 5 },
+    Option { id: 8, size: 10, value: 5, alignment: at(4, 2) },
+    Option { id: 3, size: 3, value: 9 },
+    Option { id: 34, size: 10, value: 2, alignment: at(2, 0) },
+  ]
+
+  Request { format: tcp, options }
+}
+
+// Twice as many bytes are on offer as will fit.
+fn tcp_crowded() -> Request {
+  blocks = Entries { size: 8, values: [30, 12, 6, 3] }
+  options: List<Option> = [
+    Option { id: 8, size: 10, alignment: at(4, 2), is_required: true },
+    Option { id: 5, size: 2, entries: blocks, alignment: at(4, 2) },
+    Option { id: 30, size: 8, value: 25, alignment: at(4, 0) },
+    Option { id: 31, size: 16, value: 20, alignment: at(4, 0), depends_on: [30], excludes: [32] },
+    Option { id: 32, size: 4, value: 7, depends_on: [30] },
+    Option { id: 28, size: 4, value: 4, alignment: at(2, 0) },
+  ]
+
+  Request { format: tcp, options }
+}
+
+fn random_alignment(edit rng: Rng) -> Alignment {
+  multiple = 1 << rng.below(4)
+  at(multiple, rng.below(multiple))
+}
+
+// Sizes, values and alignments have nothing to do with each other, and a quarter have entries.
+fn mixed(edit rng: Rng, id: Int) -> Option {
+  var option = Option { id, size: 2 + rng.below(9), alignment: random_alignment(edit rng) }
+  option.value = u32(1 + rng.below(100))
+  if rng.below(4) == 0 {
+    values = List.filled_by(4, i => option.value >> i)
+    option.entries = Entries { size: 2 << rng.below(3), values }
+  }
+
+  option
+}
+
+// Every option leaves a gap, so far fewer fit than their sizes suggest.
+fn gaps(edit rng: Rng, id: Int) -> Option {
+  Option { id, size: 2 + rng.below(2), value: u32(100 + rng.below(10)), alignment: at(4, 0) }
+}
+
+// Every option has entries, every byte is worth about the same, and every option leaves a gap. So a
+// great many headers are nearly as good as the best, and all look better than they are.
+fn hostile(edit rng: Rng, id: Int) -> Option {
+  values = List.filled_by(8, _ => u32(1000 + rng.below(10)))
+  entries = Entries { size: 2, values, minimum: 0 }
+  Option { id, size: 1, value: u32(1000 + rng.below(10)), entries, alignment: at(2, 0) }
+}
+
+fn samples(count: Size, room: Int, make: fn(edit Rng, Int) -> Option) -> List<Request> {
+  var rng = random.new(1)
+  List.filled_by(samples_per_case, _ => Request {
+    format: Format { ..tcp, room },
+    options: List.filled_by(count, id => make(edit rng, id)),
+  })
+}
+
+fn main() {
+  var cases: List<(Text, List<Request>)> = [
+    ("tcp syn", [tcp_syn()]),
+    ("tcp crowded", [tcp_crowded()]),
+  ]
+
+  for count in [8] {
+    cases.push(("mixed, {count} in 40 bytes", samples(count, 40, mixed)))
+    cases.push(("gaps, {count} in 40 bytes", samples(count, 40, gaps)))
+  }
+
+  cases.push(("hostile, 4 in 40 bytes", samples(4, 40, hostile)))
+  filter = Env.args().first()?.utf8_lossy() else ""
+  report = timing.run(timing.Options { filter }, (edit bench) => {
+    for (name, requests) in cases {
+      bench.time(name, timing.inputs(requests), request => fit(request).value)
+    }
+  })
+
+  Console.print(report.text())
+}
