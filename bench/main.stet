@@ -81,12 +81,12 @@ fn main() {
     ("tcp crowded", [tcp_crowded()]),
   ]
 
-  for count in [8] {
+  for count in [8, 12] {
     cases.push(("mixed, {count} in 40 bytes", samples(count, 40, mixed)))
     cases.push(("gaps, {count} in 40 bytes", samples(count, 40, gaps)))
+    cases.push(("hostile, {count} in 40 bytes", samples(count, 40, hostile)))
   }
 
-  cases.push(("hostile, 4 in 40 bytes", samples(4, 40, hostile)))
   filter = Env.args().first()?.utf8_lossy() else ""
   report = timing.run(timing.Options { filter }, (edit bench) => {
     for (name, requests) in cases {

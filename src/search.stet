@@ -8,6 +8,7 @@ import ./option_set { Index, OptionSet, only }
 import ./plan { Choice }
 import ./problem { Problem, max_options }
 import ./request { Format, Request }
+import ./visited { Visit, Visited }
 
 // A header that's partly built.
 data State {
@@ -25,6 +26,10 @@ data State {
   payload: Size,
 }
 
+fn State.visit(self) -> Visit {
+  Visit { open: @open, value: @value, end: u32(@end), payload: u32(@payload) }
+}
+
 // What finished headers are compared by.
 data Rank { value: Int, size: Int, payload: Size }
 
@@ -40,6 +45,7 @@ type Search {
 
   // The largest size that fits in the room and ends on a word boundary.
   limit: Int,
+  visited: Visited,
 
   // The choices that led to the state that's being explored.
   path: [Choice; max_options] = [Choice { index: 0 }; max_options],
@@ -56,7 +62,7 @@ pub fn best_choices(request: Request) -> List<Choice> fails Problem {
   if limit < 0 { fail :no_room }
 
   empty = State { open: candidates.available, count: 0, end: 0, value: 0, payload: 0 }
-  var search = Search { format, candidates, limit }
+  var search = Search { format, candidates, limit, visited: Visited.new() }
   search.explore(empty)
   if search.best is none { fail :no_room }
   search.best_path
@@ -65,6 +71,7 @@ pub fn best_choices(request: Request) -> List<Choice> fails Problem {
 // Tries the state as a finished header, and then each way to continue it.
 fn Search.explore(edit self, state: State) {
   if not state.open.has_any(@candidates.required) { @consider(state) }
+  if state.open.is_empty() or not @visited.add(state.visit()) { return }
   for index in state.open.members() { @try_adding(state, index) }
 }
 
