@@ -2,8 +2,7 @@
 // cases whose names contain it.
 
 import random { Rng }
-import extra/timing
-import ../headerfit { Alignment, Entries, Format, Option, Request, fit, tcp }
+import ../headerfit { Alignment, Entries, Format, Option, Problem, Request, fit, tcp }
 
 const samples_per_case = 16
 
@@ -75,24 +74,41 @@ fn samples(count: Size, room: Int, make: fn(edit Rng, Int) -> Option) -> List<Re
   })
 }
 
-fn main() {
-  var cases: List<(Text, List<Request>)> = [
-    ("tcp syn", [tcp_syn()]),
-    ("tcp crowded", [tcp_crowded()]),
-  ]
+// Returns the time for one call, in microseconds. A quick call is repeated for long enough to time.
+fn time_call(call: fn() -> Int fails Problem) -> F64 {
+  var calls = 1
+  loop {
+    start = Clock.monotonic()
 
-  for count in [8, 12] {
-    cases.push(("mixed, {count} in 40 bytes", samples(count, 40, mixed)))
-    cases.push(("gaps, {count} in 40 bytes", samples(count, 40, gaps)))
-    cases.push(("hostile, {count} in 40 bytes", samples(count, 40, hostile)))
-  }
-
-  filter = Env.args().first()?.utf8_lossy() else ""
-  report = timing.run(timing.Options { filter }, (edit bench) => {
-    for (name, requests) in cases {
-      bench.time(name, timing.inputs(requests), request => fit(request).value)
+    // The answers are used, so that the compiler can't drop the work.
+    for _ in 0..calls {
+      if call() < 0 { panic("a plan's value is negative") }
     }
-  })
 
-  Console.print(report.text())
+    elapsed = Clock.monotonic() - start
+    if elapsed >= 5ms { return elapsed.float_seconds() * 1e6 / F64(calls) }
+    calls *= 4
+  }
+}
+
+fn report(name: Str, requests: [Request]) {
+  if not Env.args().all(word => name.contains(word)) { return }
+
+  var times = requests.map(request => time_call(() => fit(request).value))
+  times.sort_by(time => time)
+  columns =
+    [times[times.size / 2], times[times.size - 1]].map(time => time.to_fixed(2).pad_start(14))
+  Console.print("{name.pad_end(28)}{columns.join("")}")
+  _ = Stdout.flush()
+}
+
+fn main() {
+  Console.print("microseconds for a request          median       slowest")
+  report("tcp syn", [tcp_syn()])
+  report("tcp crowded", [tcp_crowded()])
+  for count in [8, 12] {
+    report("mixed, {count} in 40 bytes", samples(count, 40, mixed))
+    report("gaps, {count} in 40 bytes", samples(count, 40, gaps))
+    report("hostile, {count} in 40 bytes", samples(count, 40, hostile))
+  }
 }
