@@ -106,7 +106,7 @@ fn main() {
   Console.print("microseconds for a request          median       slowest")
   report("tcp syn", [tcp_syn()])
   report("tcp crowded", [tcp_crowded()])
-  for count in [8, 12] {
+  for count in [8, 12, 16] {
     report("mixed, {count} in 40 bytes", samples(count, 40, mixed))
     report("gaps, {count} in 40 bytes", samples(count, 40, gaps))
     report("hostile, {count} in 40 bytes", samples(count, 40, hostile))

@@ -54,20 +54,19 @@ fn Bound.add(edit self, piece: Piece) {
   @pieces.push(merged)
 }
 
-pub fn Bound.could_add_value(self, open: OptionSet, room: Size, value: Int) -> Bool {
-  var missing = value, left = u64(room)
+pub fn Bound.most_value(self, open: OptionSet, room: Size) -> Int {
+  var total = u64(0), left = u64(room)
   for piece in @pieces {
     if not open.has_any(piece.owner) { continue }
-    if piece.size > left { return missing <= Int(piece.value * left / piece.size) }
-    missing -= Int(piece.value)
+    if piece.size > left { return Int(total + piece.value * left / piece.size) }
+    total += piece.value
     left -= piece.size
   }
 
-  missing <= 0
+  Int(total)
 }
 
-pub fn Bound.could_add_payload(self, open: OptionSet, room: Size, payload: Int) -> Bool {
-  if payload <= 0 { return true }
-  payload <= room
-    and payload <= @pieces.sum(piece => if open.has_any(piece.owner) { Int(piece.size) } else { 0 })
+// Returns how many bytes the options could add if there were room for them all.
+pub fn Bound.most_payload(self, open: OptionSet) -> Int {
+  @pieces.sum(piece => if open.has_any(piece.owner) { Int(piece.size) } else { 0 })
 }

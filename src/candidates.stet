@@ -46,6 +46,13 @@ pub fn prepare(request: Request) -> Candidates fails Problem {
   candidates
 }
 
+// Returns the bytes that the smallest forms of the required options in a set take.
+pub fn Candidates.reserved(self, open: OptionSet) -> Size {
+  var size: Size = 0
+  for index in open.intersection(@required).members() { size += @list[index].size }
+  size
+}
+
 fn check_ids(options: [Option]) fails Problem {
   for index, option in options {
     if position(options[..index], option.id) is not none { fail :duplicate_id(option.id) }

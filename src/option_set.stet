@@ -8,6 +8,8 @@ pub data OptionSet { bits: u64 = 0 }
 
 pub fn only(index: Index) -> OptionSet { OptionSet { bits: u64(1) << index } }
 
+pub fn OptionSet.size(self) -> Size { @bits.count_ones() }
+
 pub fn OptionSet.is_empty(self) -> Bool { @bits == 0 }
 
 pub fn OptionSet.has(self, index: Index) -> Bool { (@bits >> index) & 1 == 1 }
@@ -22,6 +24,10 @@ pub fn OptionSet.remove_all(edit self, other: OptionSet) { @bits &= ~other.bits 
 
 pub fn OptionSet.union(self, other: OptionSet) -> OptionSet {
   OptionSet { bits: @bits | other.bits }
+}
+
+pub fn OptionSet.intersection(self, other: OptionSet) -> OptionSet {
+  OptionSet { bits: @bits & other.bits }
 }
 
 pub fn OptionSet.without(self, other: OptionSet) -> OptionSet {

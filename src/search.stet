@@ -1,164 +1,270 @@
-// Finds the best header by a depth-first search, which adds one option at a time. It abandons a
-// partial header that couldn't beat the best so far, or that's no better than an earlier one.
+// Finds the best header by dynamic programming over subsets of the options: first those with one
+// option, then those with two, and so on. Each subset keeps its best arrangement for each offset at
+// which it can end, and drops any that couldn't beat the best header so far.
 //
 // Each option goes at the first offset that its alignment allows. Starting later never helps, since
 // whatever fits after a later end also fits after an earlier one.
 
 import ./bound { Bound }
-import ./candidates { Candidates, prepare }
+import ./candidates { Candidate, Candidates, prepare }
+import ./frontier { Arrangement, Frontier, Score, payload_of, score, value_of }
+import ./links { Links, Target }
 import ./option_set { Index, OptionSet, only }
 import ./plan { Choice }
-import ./problem { Problem, max_options }
+import ./problem { Problem }
 import ./request { Format, Request }
-import ./visited { Visit, Visited }
 
-// A header that's partly built.
-data State {
+// The better the best header so far, the more is dropped. So the search starts with quick passes
+// that follow only this many subsets of each size. It stops after a pass that left none out.
+const unlimited = 1 << 56
+const pass_widths = [1, 16, 256, unlimited]
+
+// Enough for the lists of a usual request, so that they needn't grow.
+const usual_count = 32
+
+// Some options that have been placed, in any order.
+data Subset {
   // The options that could still be added. When one is ruled out, so are its dependents. So if an
   // option is open, each one that it needs has either been placed or is open too.
   open: OptionSet,
 
-  // How many options it has, and the offset at which the last of them ends.
-  count: Size = 0,
-  end: Size = 0,
+  // The latest that it may end, and leave room for the open options that are required.
+  last_end: Int,
 
-  // The bytes that are set aside for the smallest forms of required options that are still open.
-  reserved: Size = 0,
+  // Its arrangements are this range of the search's list, from the shortest up.
+  first: u32,
+  after: u32,
 
-  // Its value, and how many of its bytes aren't filler. Both include what's reserved.
-  value: Int = 0,
-  payload: Size = 0,
-}
-
-fn State.new(candidates: Candidates) -> State {
-  var state = State { open: candidates.available }
-  for index in candidates.required.members() {
-    state.reserved += candidates.list[index].size
-    state.value += candidates.list[index].value
-  }
-
-  state.payload = state.reserved
-  state
-}
-
-fn State.visit(self) -> Visit {
-  Visit { open: @open, value: @value, end: u32(@end), payload: u32(@payload) }
+  // The most value that it might lead to, negated, and its filler. A quick pass follows the lowest.
+  priority: (Int, Int) = (Int.max_value(), 0),
 }
 
 // What finished headers are compared by.
-data Rank { value: Int, size: Int, payload: Size }
+data Rank { value: Int, size: Int, payload: Int }
 
 fn Rank.beats(self, other: Rank) -> Bool {
-  if @value != other.value { return @value > other.value }
-  if @size != other.size { return @size < other.size }
-  @payload > other.payload
+  (@value, -@size, @payload) > (other.value, -other.size, other.payload)
 }
 
 type Search {
   format: Format,
   candidates: Candidates,
+  bound: Bound,
 
   // The largest size that fits in the room and ends on a word boundary.
   limit: Size,
-  bound: Bound,
-  visited: Visited,
 
-  // The choices that led to the state that's being explored.
-  path: [Choice; max_options] = [Choice { index: 0 }; max_options],
+  // All that this pass has kept, starting with the empty one. Their scores count the smallest form
+  // of every required option, even one that's still open.
+  arrangements: List<Arrangement> = [],
+
+  // The subsets of the current size, and those of the next.
+  subsets: List<Subset> = [],
+  larger: List<Subset> = [],
 
   best: Rank? = none,
-  best_path: List<Choice> = [],
+  best_choices: List<Choice> = [],
+
+  // Where the best is in `arrangements`, if this pass found it.
+  best_at: Size? = none,
 }
+
+type Scratch { links: Links, frontier: Frontier }
 
 // Returns the options of the best legal header, in their order.
 pub fn best_choices(request: Request) -> List<Choice> fails Problem {
   format = request.format
   candidates = prepare(request)
+  (available, required) = (candidates.available, candidates.required)
   limit = format.room - (format.start + format.room) % format.word_size
-  empty = State.new(candidates)
-  if empty.reserved > limit { fail :no_room }
+  if candidates.reserved(required) > limit { fail :no_room }
 
-  bound = Bound.new(candidates, limit)
-  var search = Search { format, candidates, limit, bound, visited: Visited.new() }
-  search.explore(empty)
-  if search.best is none { fail :no_room }
-  search.best_path
+  var search = Search { format, candidates, bound: Bound.new(candidates, limit), limit }
+  var scratch = Scratch { links: Links.new(), frontier: Frontier.new() }
+  search.arrangements.reserve(usual_count)
+  search.subsets.reserve(usual_count)
+  search.larger.reserve(usual_count)
+  for width in pass_widths {
+    is_complete = search.run_pass(available, width, edit scratch)
+
+    // If any header is legal, then so is one with just the required options, which are far fewer.
+    if search.best is none { _ = search.run_pass(required, unlimited, edit scratch) }
+    if search.best is none { fail :no_room }
+    if is_complete { break }
+  }
+
+  search.best_choices
 }
 
-// Tries the state as a finished header, and then each way to continue it.
-fn Search.explore(edit self, state: State) {
-  if not @could_improve(state) { return }
-  if state.reserved == 0 { @consider(state) }
-  if state.open.is_empty() or not @visited.add(state.visit()) { return }
-  for index in state.open.members() { @try_adding(state, index) }
+// Searches the subsets of some options, and returns whether it followed all that could be the best.
+fn Search.run_pass(edit self, options: OptionSet, width: Size, edit scratch: Scratch) -> Bool {
+  @arrangements.clear()
+  @subsets.clear()
+  var empty = @new_subset(options), is_complete = true
+  @keep(edit empty, Arrangement { score: @required_score() })
+  if empty.can_grow() { @subsets.push(empty) }
+
+  // Each round adds an option to every subset.
+  for _ in 0..options.size() {
+    if @subsets.is_empty() { break }
+    @link_subsets(edit scratch.links)
+    for target in scratch.links.targets {
+      @build_subset(target, scratch.links, edit scratch.frontier)
+    }
+
+    swap(edit @subsets, edit @larger)
+    @larger.clear()
+    if @subsets.size > width {
+      is_complete = false
+      keep_most_promising(edit @subsets, width)
+    }
+  }
+
+  if @best_at.take() is some(at) { @record_choices(at) }
+  is_complete
 }
 
-// Returns false only if no header that begins with this state beats the best so far.
-fn Search.could_improve(self, state: State) -> Bool {
-  best = @best else return true
-  if not @could_reach(state, @limit, best.value) { return false }
+fn Search.required_score(self) -> Score {
+  var total: Score = 0
+  for index in @candidates.required.members() {
+    total += score(@candidates.list[index].value, @candidates.list[index].size)
+  }
 
-  // It has to be worth more, or be a word shorter, or have less filler.
-  @could_reach(state, @limit, best.value + 1)
-    or @could_reach(state, best.size - @format.word_size, best.value)
-    or @could_reach(state, best.size, best.value, best.payload + 1)
+  total
 }
 
-// Returns false only if the state can't grow to this much value and payload within this size.
-fn Search.could_reach(self, state: State, size: Int, value: Int, payload: Int = 0) -> Bool {
-  room = size - state.end - state.reserved
-  room >= 0
-    and @bound.could_add_payload(state.open, room, payload - state.payload)
-    and @bound.could_add_value(state.open, room, value - state.value)
+fn Search.new_subset(self, open: OptionSet) -> Subset {
+  first = u32(@arrangements.size)
+  Subset { open, last_end: @limit - @candidates.reserved(open), first, after: first }
 }
 
-fn Search.try_adding(edit self, state: State, index: Index) {
+fn Subset.can_grow(self) -> Bool { @after > @first and not @open.is_empty() }
+
+fn keep_most_promising(edit subsets: List<Subset>, count: Size) {
+  if count > 1 {
+    subsets.sort_by(subset => subset.priority)
+  } else if subsets.find_min_by(subset => subset.priority) is some(at) {
+    subsets.swap(0, at)
+  }
+
+  subsets.truncate(count)
+}
+
+// Links each subset to those that have one more option.
+fn Search.link_subsets(self, edit links: Links) {
+  links.reset(@subsets.sum(subset => subset.open.size()))
+  for source, subset in @subsets {
+    open = @still_fitting(subset)
+    for index in open.members() {
+      candidate = @candidates.list[index]
+      if open.has_any(candidate.needs) { continue }
+      links.add(source, index, open.without(only(index)).without(candidate.rivals))
+    }
+  }
+}
+
+// Rules out the options that are too large to follow even the subset's shortest arrangement.
+fn Search.still_fitting(self, subset: Subset) -> OptionSet {
+  end = Int(@arrangements[subset.first].end)
+  var open = subset.open
+  for index in subset.open.without(@candidates.required).members() {
+    candidate = @candidates.list[index]
+
+    // The two are tested apart because a required option might go in this one's gap.
+    if end + candidate.size > subset.last_end or @end_with(candidate, end) > @limit {
+      open.remove_all(candidate.dependents)
+    }
+  }
+
+  open
+}
+
+// Returns where an option's smallest form ends, if it follows a header that ends at `end`.
+inline fn Search.end_with(self, candidate: Candidate, end: Size) -> Size {
+  end + candidate.alignment.gap_from(@format.start + end) + candidate.size
+}
+
+fn Search.build_subset(edit self, target: Target, links: Links, edit frontier: Frontier) {
+  var subset = @new_subset(target.open)
+  links.each_to(target, (source, index) => {
+    @offer_extensions(@subsets[source], index, subset.last_end, edit frontier)
+  })
+
+  frontier.drain(arrangement => @keep(edit subset, arrangement))
+  if subset.can_grow() { @larger.push(subset) }
+}
+
+// Offers each of a subset's arrangements, followed by each form of an option that fits.
+fn Search.offer_extensions(
+  self,
+  source: Subset,
+  index: Index,
+  last_end: Int,
+  edit frontier: Frontier,
+) {
   candidate = @candidates.list[index]
-  if state.open.has_any(candidate.needs) { return }
+  gain = if @candidates.required.has(index) { 0 } else { score(candidate.value, candidate.size) }
+  for earlier in source.first..source.after {
+    var end = @end_with(candidate, @arrangements[earlier].end)
+    if end > last_end { return }
 
-  var next = State {
-    ..state,
-    open: state.open.without(only(index)).without(candidate.rivals),
-    count: state.count + 1,
-    end: state.end + candidate.alignment.gap_from(@format.start + state.end) + candidate.size,
-  }
-
-  if @candidates.required.has(index) {
-    next.reserved -= candidate.size
-  } else {
-    next.value += candidate.value
-    next.payload += candidate.size
-  }
-
-  if next.end + next.reserved > @limit { return }
-
-  // Its largest form is tried first, which tends to find a good header sooner.
-  var extra = 0
-  for value in candidate.extra_values {
-    if next.end + next.reserved + candidate.entry_size > @limit { break }
-    next.end += candidate.entry_size
-    next.value += value
-    next.payload += candidate.entry_size
-    extra += 1
-  }
-
-  loop {
-    @path[state.count] = Choice { index, entry_count: candidate.entry_count + extra }
-    @explore(next)
-    if extra == 0 { return }
-    extra -= 1
-    next.end -= candidate.entry_size
-    next.value -= candidate.extra_values[extra]
-    next.payload -= candidate.entry_size
+    var total = @arrangements[earlier].score + gain
+    frontier.offer(Arrangement { score: total, earlier, end: u16(end), option: u8(index) })
+    for value in candidate.extra_values {
+      end += candidate.entry_size
+      if end > last_end { break }
+      total += score(value, candidate.entry_size)
+      frontier.offer(Arrangement { score: total, earlier, end: u16(end), option: u8(index) })
+    }
   }
 }
 
-// Keeps a finished header if it's the best so far.
-fn Search.consider(edit self, state: State) {
-  rank = Rank { value: state.value, size: @format.padded_size(state.end), payload: state.payload }
-  if @best is some(best) and not rank.beats(best) { return }
+// Adds an arrangement to the newest subset, unless it can't lead to a better header.
+fn Search.keep(edit self, edit subset: Subset, arrangement: Arrangement) {
+  (value, payload) = (value_of(arrangement.score), payload_of(arrangement.score))
+  room = subset.last_end - arrangement.end
+  most = value + @bound.most_value(subset.open, room)
+  if @best is some(best) and most <= best.value {
+    if most < best.value or not @could_win_tie(subset, arrangement, best) { return }
+  }
 
-  @best = rank
-  @best_path.clear()
-  @best_path.extend(@path[..state.count])
+  if not subset.open.has_any(@candidates.required) {
+    rank = Rank { value, size: @format.padded_size(arrangement.end), payload }
+    if @best.map(best => rank.beats(best)) else true {
+      (@best, @best_at) = (rank, @arrangements.size)
+    }
+  }
+
+  @arrangements.push(arrangement)
+  subset.after += 1
+  subset.priority = min(subset.priority, (-most, @limit - room - payload))
+}
+
+// Whether the arrangement might reach the best value in fewer words, or in as many with less
+// filler.
+fn Search.could_win_tie(self, subset: Subset, arrangement: Arrangement, best: Rank) -> Bool {
+  missing = best.value - value_of(arrangement.score)
+  room = subset.last_end - arrangement.end - (@limit - best.size)
+  shorter = room - @format.word_size
+  if shorter >= 0 and @bound.most_value(subset.open, shorter) >= missing { return true }
+
+  room >= 0
+    and payload_of(arrangement.score) + min(room, @bound.most_payload(subset.open)) > best.payload
+    and @bound.most_value(subset.open, room) >= missing
+}
+
+// Follows an arrangement back to the empty one.
+fn Search.record_choices(edit self, last: Size) {
+  @best_choices.clear()
+  var at = last
+  while at != 0 {
+    arrangement = @arrangements[at]
+    candidate = @candidates.list[arrangement.option]
+    extra_bytes = arrangement.end - @end_with(candidate, @arrangements[arrangement.earlier].end)
+    entry_count = candidate.entry_count + extra_bytes / candidate.entry_size
+    @best_choices.push(Choice { index: arrangement.option, entry_count })
+    at = arrangement.earlier
+  }
+
+  @best_choices.reverse()
 }

@@ -15,8 +15,8 @@ fn expect_best(request: Request, best: Score?) {
 
 test "the plan is legal, and no subset in any order beats it" (seed: u64) {
   var rng = random.new(seed)
-  for count in 0..=6 {
-    request = random_request(edit rng, count, 32)
+  for round in 0..35 {
+    request = random_request(edit rng, round % 7, 32)
     expect_best(request, best_score(request))
   }
 }

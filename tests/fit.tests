@@ -170,3 +170,12 @@ test "an option that hasn't enough entries to offer waits" {
   expect waiting_ids(fit_in(40, [Option { ..sack([]), value: 1 }])) == [5]
   expect fit_in(40, [Option { ..sack([]), is_required: true }]) fails :too_few_entries(5)
 }
+
+test "a required option can go in the gap before an optional one" {
+  plan = fit_in(8, [
+    Option { id: 1, size: 3, is_required: true },
+    Option { id: 2, size: 5, value: 1, alignment: at(4, 3) },
+  ])
+
+  expect places(plan) == [(1, 0), (2, 3)]
+}

@@ -1,0 +1,57 @@
+// Groups the ways to add an option to a subset by the subset that they lead to.
+
+import ./option_set { Index, OptionSet }
+
+// Subsets are told apart by the options that are still open, since only those affect what follows.
+pub data Target { open: OptionSet, last_link: u32 }
+
+// The links to each target form a chain. They're numbered from 1, so that 0 can end it.
+data Link { source: u32, option: u8, previous: u32 }
+
+pub type Links {
+  pub readonly targets: List<Target> = [],
+  links: List<Link> = [],
+
+  // A hash table with linear probing, of the targets' numbers. Those are from 1 too.
+  slots: List<u32> = [],
+}
+
+pub fn Links.new() -> Links { Links {} }
+
+// Forgets everything, and makes room for this many links.
+pub fn Links.reset(edit self, most_links: Size) {
+  @targets.clear()
+  @targets.reserve(most_links)
+  @links.clear()
+  @links.reserve(most_links)
+  @slots.clear()
+  @slots.grow_to(2 * most_links + 1, 0)
+}
+
+pub fn Links.add(edit self, source: Size, option: Index, open: OptionSet) {
+  require 2 * @links.size < @slots.size
+
+  var at = Int((open.bits *% 0x9e37_79b9_7f4a_7c15).mul_high(u64(@slots.size)))
+  while @slots[at] != 0 and @targets[@slots[at] - 1].open != open {
+    at = if at + 1 < @slots.size { at + 1 } else { 0 }
+  }
+
+  if @slots[at] == 0 {
+    @targets.push(Target { open, last_link: 0 })
+    @slots[at] = u32(@targets.size)
+  }
+
+  edit target = @targets[@slots[at] - 1]
+  @links.push(Link { source: u32(source), option: u8(option), previous: target.last_link })
+  target.last_link = u32(@links.size)
+}
+
+// Calls visit with the source and the option of each link to a target.
+pub inline fn Links.each_to(self, target: Target, visit: fn(Size, Index)) {
+  var number = target.last_link
+  while number != 0 {
+    link = @links[number - 1]
+    visit(link.source, link.option)
+    number = link.previous
+  }
+}
