@@ -1,6 +1,6 @@
 import random
 import ../headerfit { Request, fit }
-import ./model { Score, best_score, legal_score }
+import ./model { Score, best_score, best_score_by_subsets, legal_score }
 import ./samples { random_request }
 
 fn expect_best(request: Request, best: Score?) {
@@ -18,6 +18,16 @@ test "the plan is legal, and no subset in any order beats it" (seed: u64) {
   for round in 0..35 {
     request = random_request(edit rng, round % 7, 32)
     expect_best(request, best_score(request))
+  }
+}
+
+// With this many options, the search's quick passes leave subsets out.
+test "the plan is the best for up to 11 options" (seed: u64) {
+  set_time_limit(120s)
+  var rng = random.new(seed)
+  for count in 7..=11 {
+    request = random_request(edit rng, count, 40)
+    expect_best(request, best_score_by_subsets(request))
   }
 }
 

@@ -76,19 +76,47 @@ pub fn legal_score(request: Request, plan: Plan) -> Score? {
 pub fn best_score(request: Request) -> Score? { best_from([], request) }
 
 fn best_from(header: [Placed], request: Request) -> Score? {
-  format = request.format
-  var scores = List<Score>(), size = end_of(header)
-  while not is_whole(size, format) { size += 1 }
-  if size > format.room { return none }
-  if is_complete(header, size, request) { scores.push(score(header, size)) }
+  var scores =
+    next_options(header, request).filter_map(placed => best_from(header + [placed], request))
+  if finished_score(header, request) is some(finished) { scores.push(finished) }
+  scores.max()
+}
 
+fn finished_score(header: [Placed], request: Request) -> Score? {
+  var size = end_of(header)
+  while not is_whole(size, request.format) { size += 1 }
+  if is_complete(header, size, request) { score(header, size) } else { none }
+}
+
+fn next_options(header: [Placed], request: Request) -> List<Placed> {
+  var all = List<Placed>()
   for option in request.options {
     if not may_follow(header, option) { continue }
     var offset = end_of(header)
-    while not is_aligned(option, offset, format) { offset += 1 }
-    for placed in forms(option, offset) {
-      if best_from(header + [placed], request) is some(best) { scores.push(best) }
+    while not is_aligned(option, offset, request.format) { offset += 1 }
+    all.append(forms(option, offset).filter(form => offset + form.size <= request.format.room))
+  }
+
+  all
+}
+
+// Gives the same answer for more options. Two headers with the same options and the same end can be
+// continued in the same ways, so it keeps only the better one.
+pub fn best_score_by_subsets(request: Request) -> Score? {
+  var scores = List<Score>(), headers: List<List<Placed>> = [[]]
+  while not headers.is_empty() {
+    var longer = Map<(List<Int>, Int), List<Placed>>()
+    for header in headers {
+      if finished_score(header, request) is some(finished) { scores.push(finished) }
+      for placed in next_options(header, request) {
+        next = header + [placed]
+        end = end_of(next)
+        edit kept = longer.get_or_insert((next.map(each => each.option.id).sorted(), end), next)
+        if score(next, end) > score(kept, end) { kept = next }
+      }
     }
+
+    headers = longer.values()
   }
 
   scores.max()
