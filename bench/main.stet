@@ -111,4 +111,9 @@ fn main() {
     report("gaps, {count} in 40 bytes", samples(count, 40, gaps))
     report("hostile, {count} in 40 bytes", samples(count, 40, hostile))
   }
+
+  for count in [32, 64] {
+    report("mixed, {count} in 40 bytes", samples(count, 40, mixed))
+    report("gaps, {count} in 40 bytes", samples(count, 40, gaps))
+  }
 }

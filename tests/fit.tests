@@ -179,3 +179,11 @@ test "a required option can go in the gap before an optional one" {
 
   expect places(plan) == [(1, 0), (2, 3)]
 }
+
+test "of many options with one shape, the required and the most valuable are sent" {
+  var options =
+    List.filled_by(64, id => Option { id, size: 3, value: u32(id), alignment: at(4, 0) })
+  options[2].is_required = true
+  plan = fit_in(40, options)
+  expect plan.fields.map(field => field.id).sorted() == [2, 55, 56, 57, 58, 59, 60, 61, 62, 63]
+}
