@@ -24,6 +24,7 @@ pub type Problem = problem.Problem
 pub type Request = request.Request
 pub type Waiting = plan.Waiting
 
+pub const default_max_states: u32 = request.default_max_states
 pub const max_options = problem.max_options
 
 // TCP's options, with No-Operation between them and End of Option List after. IPv4's are the same.

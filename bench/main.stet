@@ -91,10 +91,14 @@ fn time_call(call: fn() -> Int fails Problem) -> F64 {
   }
 }
 
+fn value_if_found(request: Request) -> Int {
+  fit(request).value catch :too_many_states(_) { 0 }
+}
+
 fn report(name: Str, requests: [Request]) {
   if not Env.args().all(word => name.contains(word)) { return }
 
-  var times = requests.map(request => time_call(() => fit(request).value))
+  var times = requests.map(request => time_call(() => value_if_found(request)))
   times.sort_by(time => time)
   columns =
     [times[times.size / 2], times[times.size - 1]].map(time => time.to_fixed(2).pad_start(14))
@@ -115,5 +119,10 @@ fn main() {
   for count in [32, 64] {
     report("mixed, {count} in 40 bytes", samples(count, 40, mixed))
     report("gaps, {count} in 40 bytes", samples(count, 40, gaps))
+  }
+
+  report("hostile, 16 in 60 bytes", samples(16, 60, hostile))
+  for count in [20, 64] {
+    report("hostile, {count}, to give up", samples(count, 40, hostile))
   }
 }

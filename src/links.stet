@@ -2,8 +2,8 @@
 
 import ./option_set { Index, OptionSet }
 
-// Subsets are told apart by the options that are still open, since only those affect what follows.
-pub data Target { open: OptionSet, last_link: u32 }
+// An option is open if any link to the target leaves it open.
+pub data Target { placed: OptionSet, open: OptionSet, last_link: u32 }
 
 // The links to each target form a chain. They're numbered from 1, so that 0 can end it.
 data Link { source: u32, option: u8, previous: u32 }
@@ -28,20 +28,21 @@ pub fn Links.reset(edit self, most_links: Size) {
   @slots.grow_to(2 * most_links + 1, 0)
 }
 
-pub fn Links.add(edit self, source: Size, option: Index, open: OptionSet) {
+pub fn Links.add(edit self, source: Size, option: Index, placed: OptionSet, open: OptionSet) {
   require 2 * @links.size < @slots.size
 
-  var at = Int((open.bits *% 0x9e37_79b9_7f4a_7c15).mul_high(u64(@slots.size)))
-  while @slots[at] != 0 and @targets[@slots[at] - 1].open != open {
+  var at = Int((placed.bits *% 0x9e37_79b9_7f4a_7c15).mul_high(u64(@slots.size)))
+  while @slots[at] != 0 and @targets[@slots[at] - 1].placed != placed {
     at = if at + 1 < @slots.size { at + 1 } else { 0 }
   }
 
   if @slots[at] == 0 {
-    @targets.push(Target { open, last_link: 0 })
+    @targets.push(Target { placed, open, last_link: 0 })
     @slots[at] = u32(@targets.size)
   }
 
   edit target = @targets[@slots[at] - 1]
+  target.open.add_all(open)
   @links.push(Link { source: u32(source), option: u8(option), previous: target.last_link })
   target.last_link = u32(@links.size)
 }

@@ -21,7 +21,12 @@ pub type Problem =
 
   // Both options are required, and one of them excludes the other.
   | conflict(Id, Id)
+
+  // There's no legal header, even with only the required options.
   | no_room
+
+  // The search gave up at the request's `max_states`.
+  | too_many_states(u32)
 
 Problem is Shown {
   fn text(self) -> Text {
@@ -33,6 +38,7 @@ Problem is Shown {
       :too_few_entries(id) => "option {id} is needed, but has fewer entries than its minimum"
       :conflict(id, other) => "options {id} and {other} are both needed, but can't go together"
       :no_room => "the required options and their filler don't fit in the header"
+      :too_many_states(limit) => "the search needs more than max_states, which is {limit}"
     }
   }
 }

@@ -93,4 +93,14 @@ pub fn Format.padded_size(self, end: Size) -> Int {
   end + Alignment { multiple: @word_size }.gap_from(@start + end)
 }
 
-pub data Request { format: Format, options: List<Option> }
+// The search keeps at most one state for each subset of the options and each offset, and some for
+// the links between subsets. So this is enough for any 16 options in 60 bytes.
+pub const default_max_states: u32 = 1 << 22
+
+pub data Request {
+  format: Format,
+  options: List<Option>,
+
+  // Limits the search's memory, and so its time. Both can double with each further option.
+  max_states: u32 = default_max_states,
+}

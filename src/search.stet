@@ -24,6 +24,8 @@ const usual_count = 32
 
 // Some options that have been placed, in any order.
 data Subset {
+  placed: OptionSet,
+
   // The options that could still be added. When one is ruled out, so are its dependents. So if an
   // option is open, each one that it needs has either been placed or is open too.
   open: OptionSet,
@@ -53,6 +55,7 @@ type Search {
 
   // The largest size that fits in the room and ends on a word boundary.
   limit: Size,
+  max_states: u32,
 
   // All that this pass has kept, starting with the empty one. Their scores count the smallest form
   // of every required option, even one that's still open.
@@ -79,7 +82,8 @@ pub fn best_choices(request: Request) -> List<Choice> fails Problem {
   limit = format.room - (format.start + format.room) % format.word_size
   if candidates.reserved(required) > limit { fail :no_room }
 
-  var search = Search { format, candidates, bound: Bound.new(candidates, limit), limit }
+  bound = Bound.new(candidates, limit)
+  var search = Search { format, candidates, bound, limit, max_states: request.max_states }
   var scratch = Scratch { links: Links.new(), frontier: Frontier.new() }
   search.arrangements.reserve(usual_count)
   search.subsets.reserve(usual_count)
@@ -100,16 +104,20 @@ pub fn best_choices(request: Request) -> List<Choice> fails Problem {
 fn Search.run_pass(edit self, options: OptionSet, width: Size, edit scratch: Scratch) -> Bool {
   @arrangements.clear()
   @subsets.clear()
-  var empty = @new_subset(options), is_complete = true
+  var empty = @new_subset(OptionSet {}, options), is_complete = true
   @keep(edit empty, Arrangement { score: @required_score() })
   if empty.can_grow() { @subsets.push(empty) }
 
   // Each round adds an option to every subset.
   for _ in 0..options.size() {
     if @subsets.is_empty() { break }
+    most_links = @subsets.sum(subset => subset.open.size())
+    @check_states(most_links)
+    scratch.links.reset(most_links)
     @link_subsets(edit scratch.links)
     for target in scratch.links.targets {
       @build_subset(target, scratch.links, edit scratch.frontier)
+      @check_states(most_links)
     }
 
     swap(edit @subsets, edit @larger)
@@ -124,6 +132,10 @@ fn Search.run_pass(edit self, options: OptionSet, width: Size, edit scratch: Scr
   is_complete
 }
 
+fn Search.check_states(self, links: Int) fails Problem {
+  if @arrangements.size + links > @max_states { fail :too_many_states(@max_states) }
+}
+
 fn Search.required_score(self) -> Score {
   var total: Score = 0
   for index in @candidates.required.members() {
@@ -133,9 +145,9 @@ fn Search.required_score(self) -> Score {
   total
 }
 
-fn Search.new_subset(self, open: OptionSet) -> Subset {
+fn Search.new_subset(self, placed: OptionSet, open: OptionSet) -> Subset {
   first = u32(@arrangements.size)
-  Subset { open, last_end: @limit - @candidates.reserved(open), first, after: first }
+  Subset { placed, open, last_end: @limit - @candidates.reserved(open), first, after: first }
 }
 
 fn Subset.can_grow(self) -> Bool { @after > @first and not @open.is_empty() }
@@ -152,13 +164,13 @@ fn keep_most_promising(edit subsets: List<Subset>, count: Size) {
 
 // Links each subset to those that have one more option.
 fn Search.link_subsets(self, edit links: Links) {
-  links.reset(@subsets.sum(subset => subset.open.size()))
   for source, subset in @subsets {
     open = @still_fitting(subset)
     for index in open.members() {
       candidate = @candidates.list[index]
       if open.has_any(candidate.needs) { continue }
-      links.add(source, index, open.without(only(index)).without(candidate.rivals))
+      placed = subset.placed.union(only(index))
+      links.add(source, index, placed, open.without(placed).without(candidate.rivals))
     }
   }
 }
@@ -185,7 +197,7 @@ inline fn Search.end_with(self, candidate: Candidate, end: Size) -> Size {
 }
 
 fn Search.build_subset(edit self, target: Target, links: Links, edit frontier: Frontier) {
-  var subset = @new_subset(target.open)
+  var subset = @new_subset(target.placed, target.open)
   links.each_to(target, (source, index) => {
     @offer_extensions(@subsets[source], index, subset.last_end, edit frontier)
   })

@@ -4,7 +4,8 @@ import ./model { Score, best_score, best_score_by_subsets, legal_score }
 import ./samples { random_request }
 
 fn expect_best(request: Request, best: Score?) {
-  plan = fit(request) catch _ {
+  plan = fit(request) catch problem {
+    expect problem is not :too_many_states(_)
     expect best is none
     return
   }
@@ -28,6 +29,20 @@ test "the plan is the best for up to 11 options" (seed: u64) {
   for count in 7..=11 {
     request = random_request(edit rng, count, 40)
     expect_best(request, best_score_by_subsets(request))
+  }
+}
+
+test "a search that runs out of states fails, and never returns a worse plan" (seed: u64) {
+  var rng = random.new(seed)
+  request = random_request(edit rng, 6, 32)
+  best = fit(request) catch _ { return }
+  for max_states in u32(0)..100 {
+    plan = fit(Request { ..request, max_states }) catch problem {
+      expect problem == :too_many_states(max_states)
+      continue
+    }
+
+    expect plan == best
   }
 }
 

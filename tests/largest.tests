@@ -1,0 +1,39 @@
+import ../headerfit { Alignment, Entries, Format, Option, Request, fit, tcp }
+
+// Each takes an odd number of bytes and starts at an even offset, so it wastes a byte. Then all
+// pairs of bytes are worth 10, apart from the first pair of each option, which is worth 10 plus its
+// id.
+fn wasteful(count: Size) -> List<Option> {
+  entries = Entries { size: 2, values: [10, 10], minimum: 0 }
+  alignment = Alignment { multiple: 2 }
+  List.filled_by(count, id => Option { id, size: 1, value: u32(10 + id), entries, alignment })
+}
+
+test "a request that defeats the bound is still solved" {
+  set_time_limit(120s)
+  expect fit(Request { format: tcp, options: wasteful(13) }).value == 20 * 10 + 12 * 13 / 2
+}
+
+test "the search gives up at max_states" {
+  request = Request { format: tcp, options: wasteful(64), max_states: 10_000 }
+  expect fit(request) fails :too_many_states(10_000)
+}
+
+test "the largest room can be filled with the largest values" {
+  most = u32.max_value()
+  entries = Entries { size: 1, values: List.filled(70_000, most) }
+  option = Option { id: 1, size: 1, value: most, entries }
+  plan = fit(Request { format: Format { room: 65_535, start: 65_535 }, options: [option] })
+  expect plan.size == 65_535 and plan.value == 65_535 * Int(most)
+  expect plan.waiting[0].part == :entries_from(65_534)
+}
+
+test "options that are far too large wait, or fail if they're required" {
+  entries = Entries { size: 65_535, values: List.filled(70_000, u32.max_value()), minimum: 69_000 }
+  huge = Option { id: 1, size: 65_535, entries }
+  expect fit(Request { format: tcp, options: [huge] }).fields == []
+  expect fit(Request {
+    format: tcp,
+    options: [Option { ..huge, is_required: true }],
+  }) fails :no_room
+}
