@@ -2,6 +2,7 @@
 
 pub module
 
+import lru { Lru }
 import ./src/filler
 import ./src/plan { lay_out }
 import ./src/problem
@@ -41,3 +42,50 @@ pub const ipv6: Format = Format { room: 2046, start: 2, word_size: 8, filler: :p
 // Returns the most valuable legal header. Of those that tie, it's the shortest, and then the one
 // with the least filler.
 pub fn fit(request: Request) -> Plan fails Problem { lay_out(request, best_choices(request)) }
+
+type Outcome = planned(Frozen<Plan>) | failed(Problem)
+
+fn outcome_of(request: Request) -> Outcome {
+  plan = fit(request) catch problem { return :failed(problem) }
+  :planned(Frozen.of(plan))
+}
+
+// Remembers the answers to its most recent requests, including those that failed.
+pub type Planner {
+  outcomes: Lru<Request, Outcome>,
+
+  // How many requests it had to search for.
+  pub readonly searches: Size = 0,
+}
+  claim lru.is_well_formed(@outcomes)
+  claim every entry in @outcomes.entries { entry.value == outcome_of(entry.key) }
+
+// The capacity is how many different requests it remembers.
+pub fn Planner.new(capacity: Size = 64) -> Planner {
+  require capacity >= 1
+
+  Planner { outcomes: Lru.new(max_entries: capacity, max_weight: 0) }
+}
+
+// Does what `fit` does, with no search or allocation if it remembers an equal request. The plan is
+// shared, and stays valid after the planner has forgotten it.
+pub fn Planner.fit(edit self, request: Request) -> Frozen<Plan> fails Problem {
+  claim match outcome_of(request) {
+    :planned(plan) => succeeds and result == plan
+    :failed(problem) => fails problem
+  }
+
+  match @outcome(request) {
+    :planned(plan) => plan
+    :failed(problem) => fail problem
+  }
+}
+
+fn Planner.outcome(edit self, request: Request) -> Outcome {
+  if @outcomes.find_index(request) is some(at) { return @outcomes.value(at) }
+
+  outcome = outcome_of(request)
+  @searches += 1
+  _ = @outcomes.put(request, outcome, weight: 0)
+  outcome
+}

@@ -2,7 +2,7 @@
 // cases whose names contain it.
 
 import random { Rng }
-import ../headerfit { Alignment, Entries, Format, Option, Problem, Request, fit, tcp }
+import ../headerfit { Alignment, Entries, Format, Option, Planner, Problem, Request, fit, tcp }
 
 const samples_per_case = 16
 
@@ -92,13 +92,35 @@ fn time_call(call: fn() -> Int fails Problem) -> F64 {
 }
 
 fn value_if_found(request: Request) -> Int {
-  fit(request).value catch :too_many_states(_) { 0 }
+  fit(request).total_value catch :too_many_states(_) { 0 }
 }
 
-fn report(name: Str, requests: [Request]) {
+// Does all that a sender does for a packet: it finds the plan and writes the header.
+fn send(edit planner: Planner, request: Request) -> Int {
+  var header = [u8(0); 40]
+  planner.fit(request).write(edit header, (field, edit bytes) => {
+    bytes[0] = u8(field.id)
+    bytes[1] = u8(bytes.size)
+  })
+
+  Int(header[3])
+}
+
+// Returns a planner that's full of requests that are nearly the same as a crowded one.
+fn busy_planner() -> Planner {
+  var planner = Planner.new(), request = tcp_crowded()
+  for value in u32(100)..200 {
+    request.options[5].value = value
+    _ = planner.fit(request)
+  }
+
+  planner
+}
+
+fn report(name: Str, requests: [Request], job: fn(Request) -> Int fails Problem = value_if_found) {
   if not Env.args().all(word => name.contains(word)) { return }
 
-  var times = requests.map(request => time_call(() => value_if_found(request)))
+  var times = requests.map(request => time_call(() => job(request)))
   times.sort_by(time => time)
   columns =
     [times[times.size / 2], times[times.size - 1]].map(time => time.to_fixed(2).pad_start(14))
@@ -108,6 +130,9 @@ fn report(name: Str, requests: [Request]) {
 
 fn main() {
   Console.print("microseconds for a request          median       slowest")
+  var planner = busy_planner()
+  report("tcp syn, cached, written", [tcp_syn()], request => send(edit planner, request))
+  report("tcp crowded, cached, written", [tcp_crowded()], request => send(edit planner, request))
   report("tcp syn", [tcp_syn()])
   report("tcp crowded", [tcp_crowded()])
   for count in [8, 12, 16] {

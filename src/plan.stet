@@ -20,7 +20,7 @@ pub type Plan {
 
   // How many bytes the options take, with all their filler.
   pub readonly size: Size,
-  pub readonly value: Int,
+  pub readonly total_value: Int,
 }
   claim are_apart(@fields, @size)
   claim (@format.start + @size) % @format.word_size == 0
@@ -79,7 +79,7 @@ pub fn lay_out(request: Request, choices: [Choice]) -> Plan {
   }
 
   waiting = left_over(request.options, fields)
-  Plan { format, fields, waiting, size: format.padded_size(end), value }
+  Plan { format, fields, waiting, size: format.padded_size(end), total_value: value }
 }
 
 // Whether the field has the option's id and size, and starts where the option may.

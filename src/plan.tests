@@ -12,7 +12,7 @@ const tcp = Request {
 test "each option starts as early as it may, and the end is padded" {
   plan = lay_out(tcp, [Choice { index: 1 }, Choice { index: 0 }])
   expect plan.fields == [Field { id: 8, offset: 2, size: 10 }, Field { id: 3, offset: 12, size: 3 }]
-  expect plan.size == 16 and plan.value == 3
+  expect plan.size == 16 and plan.total_value == 3
   expect plan.waiting == [Waiting { id: 4 }]
 }
 

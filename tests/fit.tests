@@ -28,7 +28,7 @@ test "two options beat the one that's worth most for its size" {
     Option { id: 3, size: 4, value: 4 },
   ])
 
-  expect plan.value == 8 and waiting_ids(plan) == [1]
+  expect plan.total_value == 8 and waiting_ids(plan) == [1]
 }
 
 test "a tie goes to the shorter header, and then to less filler" {
@@ -146,7 +146,7 @@ test "TCP has room for four SACK blocks, or three beside timestamps" {
   expect fit_in(40, [blocks]).waiting == []
 
   plan = fit_in(40, [timestamps, blocks])
-  expect plan.size == 40 and plan.value == 9
+  expect plan.size == 40 and plan.total_value == 9
   expect plan.waiting == [Waiting { id: 5, part: :entries_from(3) }]
 }
 
@@ -156,7 +156,7 @@ test "an entry gives way to an option that's worth more" {
 }
 
 test "a valuable entry can't be sent without those before it" {
-  expect fit_in(20, [sack([1, 1, 100])]).value == 2
+  expect fit_in(20, [sack([1, 1, 100])]).total_value == 2
 }
 
 test "an option is never sent with fewer entries than its minimum" {

@@ -11,7 +11,7 @@ fn wasteful(count: Size) -> List<Option> {
 
 test "a request that defeats the bound is still solved" {
   set_time_limit(120s)
-  expect fit(Request { format: tcp, options: wasteful(13) }).value == 20 * 10 + 12 * 13 / 2
+  expect fit(Request { format: tcp, options: wasteful(13) }).total_value == 20 * 10 + 12 * 13 / 2
 }
 
 test "the search gives up at max_states" {
@@ -24,7 +24,7 @@ test "the largest room can be filled with the largest values" {
   entries = Entries { size: 1, values: List.filled(70_000, most) }
   option = Option { id: 1, size: 1, value: most, entries }
   plan = fit(Request { format: Format { room: 65_535, start: 65_535 }, options: [option] })
-  expect plan.size == 65_535 and plan.value == 65_535 * Int(most)
+  expect plan.size == 65_535 and plan.total_value == 65_535 * Int(most)
   expect plan.waiting[0].part == :entries_from(65_534)
 }
 

@@ -67,7 +67,7 @@ pub fn legal_score(request: Request, plan: Plan) -> Score? {
   }
 
   if not is_complete(header, plan.size, request) { return none }
-  if plan.value != header.sum(placed => placed.value) { return none }
+  if plan.total_value != header.sum(placed => placed.value) { return none }
   score(header, plan.size)
 }
 
