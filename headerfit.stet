@@ -4,9 +4,10 @@ pub module
 
 import lru { Lru }
 import ./src/filler
-import ./src/plan { lay_out }
+import ./src/plan { is_accounted_for, lay_out }
 import ./src/problem
 import ./src/request
+import ./src/rules
 import ./src/search { best_choices }
 
 pub type Alignment = request.Alignment
@@ -41,7 +42,25 @@ pub const ipv6: Format = Format { room: 2046, start: 2, word_size: 8, filler: :p
 
 // Returns the most valuable legal header. Of those that tie, it's the shortest, and then the one
 // with the least filler.
-pub fn fit(request: Request) -> Plan fails Problem { lay_out(request, best_choices(request)) }
+pub fn fit(request: Request) -> Plan fails Problem {
+  claim if succeeds {
+    result.format == request.format and rules.is_aligned(result, request)
+  }
+
+  claim if succeeds {
+    every option in request.options { is_accounted_for(option, result.fields, result.waiting) }
+  }
+
+  // These depend on the search, which isn't proved.
+  tested claim if succeeds {
+    result.size <= request.format.room and rules.has_no_repeats(result)
+  }
+
+  tested claim if succeeds { rules.has_required(result, request) }
+  tested claim if succeeds { rules.keeps_links(result, request) }
+
+  lay_out(request, best_choices(request))
+}
 
 type Outcome = planned(Frozen<Plan>) | failed(Problem)
 

@@ -64,6 +64,8 @@ pub fn lay_out(request: Request, choices: [Choice]) -> Plan {
     is_place_for(field, request.options[choices[i].index], request.format)
   }
 
+  claim every option in request.options { is_accounted_for(option, result.fields, result.waiting) }
+
   format = request.format
   var fields = List<Field>(), end: Size = 0, value = 0
   fields.reserve(choices.size)
@@ -89,7 +91,19 @@ pub spec fn is_place_for(field: Field, option: Option, format: Format) -> Bool {
     and (format.start + field.offset) % option.alignment.multiple == option.alignment.remainder
 }
 
+// Whether all of an option is waiting, or it's in the header and any entries that aren't are
+// waiting.
+pub spec fn is_accounted_for(option: Option, fields: [Field], waiting: [Waiting]) -> Bool {
+  waiting.has(Waiting { id: option.id, part: :whole }) or any field in fields {
+    field.id == option.id
+      and (field.entry_count >= (option.entries?.values.size else 0)
+        or waiting.has(Waiting { id: option.id, part: :entries_from(field.entry_count) }))
+  }
+}
+
 fn left_over(options: [Option], fields: [Field]) -> List<Waiting> {
+  claim every option in options { is_accounted_for(option, fields, result) }
+
   var waiting = List<Waiting>()
   for option in options {
     match fields.first_where(field => field.id == option.id) {
