@@ -146,6 +146,7 @@ fn main() {
     report("gaps, {count} in 40 bytes", samples(count, 40, gaps))
   }
 
+  report("mixed, 16 in 2040 bytes", samples(16, 2040, mixed))
   report("hostile, 16 in 60 bytes", samples(16, 60, hostile))
   for count in [20, 64] {
     report("hostile, {count}, to give up", samples(count, 40, hostile))

@@ -94,10 +94,10 @@ pub fn best_choices(request: Request) -> List<Choice> fails Problem {
     // If any header is legal, then so is one with just the required options, which are far fewer.
     if search.best is none { _ = search.run_pass(required, unlimited, edit scratch) }
     if search.best is none { fail :no_room }
-    if is_complete { break }
+    if is_complete { return search.best_choices }
   }
 
-  search.best_choices
+  panic("the last pass leaves no subset out")
 }
 
 // Searches the subsets of some options, and returns whether it followed all that could be the best.

@@ -1,5 +1,5 @@
 import ../headerfit {
-  Alignment, Entries, Format, Id, Option, Plan, Request, Waiting, fit, max_options,
+  Alignment, Entries, Format, Id, Option, Plan, Problem, Request, Waiting, fit, max_options,
 }
 
 fn at(multiple: Int, remainder: Int) -> Alignment { Alignment { multiple, remainder } }
@@ -186,4 +186,28 @@ test "of many options with one shape, the required and the most valuable are sen
   options[2].is_required = true
   plan = fit_in(40, options)
   expect plan.fields.map(field => field.id).sorted() == [2, 55, 56, 57, 58, 59, 60, 61, 62, 63]
+}
+
+test "each problem has a message that names its cause" {
+  problems: List<Problem> = [
+    :too_many_options(65),
+    :duplicate_id(7),
+    :dependency_cycle(7),
+    :missing_dependency(7, 8),
+    :too_few_entries(7),
+    :conflict(7, 8),
+    :no_room,
+    :too_many_states(100),
+  ]
+
+  expect problems.map(problem => "{problem}") == [
+    "65 options were offered, and the most is 64",
+    "two options have the id 7",
+    "option 7 depends on itself",
+    "option 7 needs option 8, which wasn't offered",
+    "option 7 is needed, but has fewer entries than its minimum",
+    "options 7 and 8 are both needed, but can't go together",
+    "the required options and their filler don't fit in the header",
+    "the search needs more than max_states, which is 100",
+  ]
 }

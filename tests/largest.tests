@@ -37,3 +37,9 @@ test "options that are far too large wait, or fail if they're required" {
     options: [Option { ..huge, is_required: true }],
   }) fails :no_room
 }
+
+test "the default max_states is enough for 16 such options in 60 bytes" {
+  set_time_limit(120s)
+  plan = fit(Request { format: Format { ..tcp, room: 60 }, options: wasteful(16) })
+  expect plan.total_value == 30 * 10 + 15 * 16 / 2
+}
