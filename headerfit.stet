@@ -65,6 +65,11 @@ pub fn fit(request: Request) -> Plan fails Problem {
 type Outcome = planned(Frozen<Plan>) | failed(Problem)
 
 fn outcome_of(request: Request) -> Outcome {
+  claim match result {
+    :planned(plan) => fit(request) == plan
+    :failed(problem) => fit(request) fails problem
+  }
+
   plan = fit(request) catch problem { return :failed(problem) }
   :planned(Frozen.of(plan))
 }
