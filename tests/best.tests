@@ -1,7 +1,7 @@
 import random
-import ../headerfit { Request, fit }
-import ./model { Score, best_score, best_score_by_subsets, legal_score }
-import ./samples { random_request }
+import ../headerfit { Format, Request, fit, ipv6 }
+import ./model { Score, best_score, best_score_by_bytes, best_score_by_subsets, legal_score }
+import ./samples { large_request, random_request }
 
 fn expect_best(request: Request, best: Score?) {
   plan = fit(request) catch problem {
@@ -30,6 +30,28 @@ test "the plan is the best for up to 11 options" (seed: u64) {
     request = random_request(edit rng, count, 40)
     expect_best(request, best_score_by_subsets(request))
   }
+}
+
+test "no header is better for having more filler than it needs" (seed: u64) {
+  var rng = random.new(seed)
+  for count in 0..=8 {
+    request = random_request(edit rng, count, 40)
+    expect_best(request, best_score_by_bytes(request))
+  }
+}
+
+test "the plan is the best in IPv6's 2,046 bytes" (seed: u64) {
+  var rng = random.new(seed)
+  request = large_request(edit rng, 6, ipv6)
+  expect_best(request, best_score_by_bytes(request))
+}
+
+test "the plan is the best in a room of up to 65,535 bytes" (seed: u64) {
+  var rng = random.new(seed)
+  room = 65_535 >> rng.below(10)
+  format = Format { room, start: rng.below(65_536), word_size: 1 + rng.below(room / 16) }
+  request = large_request(edit rng, 5, format)
+  expect_best(request, best_score_by_subsets(request))
 }
 
 test "a search that runs out of states fails, and never returns a worse plan" (seed: u64) {

@@ -121,3 +121,49 @@ pub fn best_score_by_subsets(request: Request) -> Score? {
 
   scores.max()
 }
+
+// Gives the same answer without assuming that options go as early as they can, or that padding is
+// as short as it can be. At each offset it tries a byte of filler, and each option that may start
+// there. A subset is numbered by its bits, and has the best value and payload for each offset.
+pub fn best_score_by_bytes(request: Request) -> Score? {
+  (options, format) = (request.options, request.format)
+  all_forms = options.map(option => forms(option, 0))
+  var scores = List<Score>(), rows = List.filled(1 << options.size, List<(Int, Int)?>())
+  improve(edit rows[0], 0, (0, 0), format)
+  for subset in 0..rows.size {
+    if rows[subset].is_empty() { continue }
+
+    var members = List<Placed>()
+    for index, option in options {
+      if (subset >> index) & 1 == 1 {
+        members.push(Placed { option, offset: 0, size: 0, value: 0, entry_count: 0 })
+      }
+    }
+
+    has_required = options.all(option => not option.is_required or has_id(members, option.id))
+    may_add = options.map(option => may_follow(members, option))
+    for offset in 0..=format.room {
+      (value, payload) = rows[subset][offset] else continue
+      if has_required and is_whole(offset, format) {
+        scores.push((value, -offset, payload - offset))
+      }
+
+      improve(edit rows[subset], offset + 1, (value, payload), format)
+      for index, option in options {
+        if not may_add[index] or not is_aligned(option, offset, format) { continue }
+        for form in all_forms[index] {
+          worth = (value + form.value, payload + form.size)
+          improve(edit rows[subset | (1 << index)], offset + form.size, worth, format)
+        }
+      }
+    }
+  }
+
+  scores.max()
+}
+
+fn improve(edit row: List<(Int, Int)?>, offset: Int, worth: (Int, Int), format: Format) {
+  if offset > format.room { return }
+  row.grow_to(format.room + 1, none)
+  row[offset] = max(row[offset] else worth, worth)
+}

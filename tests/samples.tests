@@ -56,3 +56,17 @@ pub fn random_request(edit rng: Rng, count: Size, most_room: Size) -> Request {
   rng.shuffle(edit options)
   Request { format, options }
 }
+
+// Returns a request like those, with sizes and alignments in proportion to a larger room.
+pub fn large_request(edit rng: Rng, count: Size, format: Format) -> Request {
+  scale = format.room / 16
+  var options = random_request(edit rng, count, 0).options
+  for edit option in options {
+    option.size = 1 + rng.below(option.size * scale)
+    if edit option.entries is some(entries) { entries.size = 1 + rng.below(entries.size * scale) }
+    multiple = pick(edit rng, [1, 8, 64, 1 + rng.below(scale)])
+    option.alignment = Alignment { multiple, remainder: rng.below(multiple) }
+  }
+
+  Request { format, options }
+}
