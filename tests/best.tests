@@ -1,18 +1,8 @@
 import random
 import ../headerfit { Format, Request, fit, ipv6 }
-import ./model { Score, best_score, best_score_by_bytes, best_score_by_subsets, legal_score }
+import ./compare { expect_best }
+import ./model { best_score, best_score_by_bytes, best_score_by_subsets }
 import ./samples { large_request, random_request }
-
-fn expect_best(request: Request, best: Score?) {
-  plan = fit(request) catch problem {
-    expect problem is not :too_many_states(_)
-    expect best is none
-    return
-  }
-
-  expect best is not none
-  expect legal_score(request, plan) == best
-}
 
 test "the plan is legal, and no subset in any order beats it" (seed: u64) {
   var rng = random.new(seed)
