@@ -2,7 +2,7 @@ import random
 import ../headerfit { Format, Request, fit, ipv6 }
 import ./compare { expect_best }
 import ./model { best_score, best_score_by_bytes, best_score_by_subsets }
-import ./samples { large_request, random_request }
+import ./samples { large_request, random_request, tangled_request }
 
 test "the plan is legal, and no subset in any order beats it" (seed: u64) {
   var rng = random.new(seed)
@@ -42,6 +42,14 @@ test "the plan is the best in a room of up to 65,535 bytes" (seed: u64) {
   format = Format { room, start: rng.below(65_536), word_size: 1 + rng.below(room / 16) }
   request = large_request(edit rng, 5, format)
   expect_best(request, best_score_by_subsets(request))
+}
+
+test "a failure names a problem that the request really has" (seed: u64) {
+  var rng = random.new(seed)
+  for round in 0..30 {
+    request = tangled_request(edit rng, 1 + round % 6)
+    expect_best(request, best_score_by_subsets(request))
+  }
 }
 
 test "a search that runs out of states fails, and never returns a worse plan" (seed: u64) {

@@ -1,6 +1,6 @@
 // The spec's rules, written as plainly as they can be. Nothing here calls the package's code.
 
-import ../headerfit { Format, Option, Plan, Request }
+import ../headerfit { Format, Option, Plan, Problem, Request }
 
 // A header's value, and its size and filler negated, so that a greater score is a better header.
 pub type Score = (Int, Int, Int)
@@ -166,4 +166,50 @@ fn improve(edit row: List<(Int, Int)?>, offset: Int, worth: (Int, Int), format: 
   if offset > format.room { return }
   row.grow_to(format.room + 1, none)
   row[offset] = max(row[offset] else worth, worth)
+}
+
+fn find(request: Request, id: Int) -> Option? {
+  request.options.first_where(option => option.id == id)
+}
+
+// Returns these ids, with all that their options depend on, directly or through others.
+fn with_dependencies(request: Request, ids: [Int]) -> Set<Int> {
+  var all = Set.of(ids)
+  for _ in request.options {
+    for option in request.options {
+      if all.has(option.id) { all.extend(option.depends_on) }
+    }
+  }
+
+  all
+}
+
+// Returns every problem that a request has, other than a lack of room or of states.
+pub fn problems_of(request: Request) -> List<Problem> {
+  options = request.options
+  needed = with_dependencies(request, options.filter(each => each.is_required).map(each => each.id))
+  var problems = List<Problem>()
+  if options.size > 64 { problems.push(:too_many_options(options.size)) }
+  for option in options {
+    id = option.id
+    if options.count(other => other.id == id) > 1 { problems.push(:duplicate_id(id)) }
+    if with_dependencies(request, option.depends_on).has(id) {
+      problems.push(:dependency_cycle(id))
+    }
+
+    if not needed.has(id) { continue }
+
+    if forms(option, 0).is_empty() { problems.push(:too_few_entries(id)) }
+    for other in option.depends_on {
+      if find(request, other) is none { problems.push(:missing_dependency(id, other)) }
+    }
+
+    for other in option.excludes {
+      if other != id and needed.has(other) and find(request, other) is not none {
+        problems.push(:conflict(id, other))
+      }
+    }
+  }
+
+  problems
 }

@@ -70,3 +70,16 @@ pub fn large_request(edit rng: Rng, count: Size, format: Format) -> Request {
 
   Request { format, options }
 }
+
+// Returns a request with more required options and more links, which may go round in a cycle. Now
+// and then two options have the same id.
+pub fn tangled_request(edit rng: Rng, count: Size) -> Request {
+  var request = random_request(edit rng, count, 60)
+  for edit option in request.options {
+    if rng.chance(0.2) { option.is_required = true }
+    if rng.chance(0.02) { option.id = rng.below(count) }
+    option.depends_on.extend(some_ids(edit rng, 0, count, 0.08))
+  }
+
+  request
+}
