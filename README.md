@@ -72,6 +72,8 @@ These are for a 40-byte header, on one core of an AMD EPYC. bench/main.stet meas
 
 A request can have 64 options, and 65,535 bytes of room. At worst, the search's work doubles with each option, so it fails when it reaches the request's `max_states`, and never settles for a worse header. The default is enough for any 16 options in 60 bytes. The hard requests that reached it took half a second and 110 MB.
 
+`max_states` limits memory, and isn't a limit on time. Each partial header that it counts is tried with every count of an option's entries that fits, so long lists of entries in a large room are slow. Two options with 30,000 one-byte entries each, in 45,000 bytes, take a second or two, and come nowhere near it. If requests come from outside, limit their room or their entries too.
+
 ## What's proved, and what's tested
 These are proved, for calls that return:
 - Each option in a plan starts where its alignment allows, and has the size that its entries give it. None overlap, and the header ends on a word boundary.

@@ -66,6 +66,15 @@ fn hostile(edit rng: Rng, id: Int) -> Option {
   Option { id, size: 1, value: u32(1000 + rng.below(10)), entries, alignment: at(2, 0) }
 }
 
+// This keeps few states, but tries each with thousands of counts of entries.
+fn long_lists() -> Request {
+  entries = Entries { size: 1, values: List.filled(30_000, u32(1)) }
+  Request {
+    format: Format { room: 45_000 },
+    options: [1, 2].map(id => Option { id, size: 1, entries }),
+  }
+}
+
 fn samples(count: Size, room: Int, make: fn(edit Rng, Int) -> Option) -> List<Request> {
   var rng = random.new(1)
   List.filled_by(samples_per_case, _ => Request {
@@ -147,6 +156,7 @@ fn main() {
   }
 
   report("mixed, 16 in 2040 bytes", samples(16, 2040, mixed))
+  report("30,000 entries, twice", [long_lists()])
   report("hostile, 16 in 60 bytes", samples(16, 60, hostile))
   for count in [20, 64] {
     report("hostile, {count}, to give up", samples(count, 40, hostile))

@@ -101,6 +101,8 @@ pub data Request {
   format: Format,
   options: List<Option>,
 
-  // Limits the search's memory, and so its time. Both can double with each further option.
+  // Limits how many partial headers the search keeps, which can double with each further option.
+  // That limits its memory. It isn't a limit on its time, since each partial header is tried with
+  // every count of an option's entries that fits, and those tries aren't counted.
   max_states: u32 = default_max_states,
 }
