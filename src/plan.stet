@@ -1,5 +1,6 @@
 // A finished arrangement: where each option goes, and what's left for another packet.
 
+import ./filler { Filler }
 import ./request { Format, Id, Option, Request }
 
 // An option's place in the header. The offset counts from the first byte of the options.
@@ -34,16 +35,58 @@ pub fn Plan.write<E>(self, edit out: [u8], fill: fn(Field, edit [u8]) fails E) f
 
   claim out[@size..] == (old out)[@size..]
 
+  // Each field is filled once, in order, and keeps what `fill` left in it.
+  claim before fill_field(field, bytes, _) {
+    @fields.get(fill_field.calls.size) == field
+      and bytes.size == field.size
+      and every byte in bytes { byte == 0 }
+  }
+
+  claim if succeeds { fill_field.calls.size == @fields.size }
+  claim every fill_field(field, bytes, _) returned _ { appears_at(out, bytes, field.offset) }
+
+  // All the other bytes are filler.
+  claim if succeeds {
+    has_filler_before(@fields, out, @format.filler)
+      and @format.filler.fills(out[end_of(@fields)..@size], :at_end)
+  }
+
   edit header = out[..@size]
   header.fill(0)
   var end: Size = 0
-  for field in @fields {
+  for done, field in @fields {
+    invariant end == end_of(@fields[..done]) and fill_field.calls.size == done
+    invariant every at in end..@size { header[at] == 0 }
+    invariant has_filler_before(@fields[..done], header, @format.filler)
+    invariant every fill_field(filled, bytes, _) returned _ {
+      filled.offset + bytes.size <= end and appears_at(header, bytes, filled.offset)
+    }
+
     @format.filler.write(edit header[end..field.offset], :before_option)
     end = field.offset + field.size
-    fill(field, edit header[field.offset..end])
+    fill_field(field, edit header[field.offset..end], fill)
   }
 
   @format.filler.write(edit header[end..], :at_end)
+}
+
+// A claim can't name the calls of a parameter, so `write` makes them all through this.
+inline fn fill_field<E>(field: Field, edit bytes: [u8], fill: fn(Field, edit [u8]) fails E)
+    fails E {
+  fill(field, edit bytes)
+}
+
+pub spec fn end_of(fields: [Field]) -> Int {
+  if fields.last() is some(last) { last.offset + last.size } else { 0 }
+}
+
+// Whether there's only filler between each field and the one before it.
+spec fn has_filler_before(fields: [Field], header: [u8], filler: Filler) -> Bool {
+  every i, field in fields {
+    start = end_of(fields[..i])
+    start <= field.offset <= header.size
+      and filler.fills(header[start..field.offset], :before_option)
+  }
 }
 
 // Whether each field ends before the next one starts, and the last one by `end`.
