@@ -4,7 +4,7 @@ pub module
 
 import lru { Lru }
 import ./src/filler
-import ./src/plan { is_accounted_for, lay_out }
+import ./src/plan { is_accounted_for, is_unsent, lay_out, value_of, waits_once }
 import ./src/problem
 import ./src/request
 import ./src/rules
@@ -49,6 +49,14 @@ pub fn fit(request: Request) -> Plan fails Problem {
 
   claim if succeeds {
     every option in request.options { is_accounted_for(option, result.fields, result.waiting) }
+  }
+
+  claim if succeeds {
+    every each in result.waiting { is_unsent(each, request.options, result.fields) }
+  }
+
+  claim if succeeds {
+    waits_once(result.waiting) and result.total_value == value_of(result.fields, request.options)
   }
 
   // These depend on the search, which isn't proved.

@@ -2,7 +2,7 @@
 
 import ./option_set { Index, OptionSet, only }
 import ./problem { Problem, max_options }
-import ./request { Alignment, Id, Option, PositiveLength, Request }
+import ./request { Alignment, Id, Option, PositiveLength, Request, has_unique_ids }
 
 pub data Candidate {
   // These describe the option's smallest form.
@@ -35,6 +35,8 @@ pub data Candidates {
 }
 
 pub fn prepare(request: Request) -> Candidates fails Problem {
+  claim if succeeds { has_unique_ids(request.options) }
+
   options = request.options
   if options.size > max_options { fail :too_many_options(options.size) }
   check_ids(options)
@@ -55,6 +57,8 @@ pub fn Candidates.reserved(self, open: OptionSet) -> Size {
 }
 
 fn check_ids(options: [Option]) fails Problem {
+  claim succeeds == has_unique_ids(options)
+
   for index, option in options {
     if position(options[..index], option.id) is not none { fail :duplicate_id(option.id) }
   }

@@ -1,7 +1,7 @@
 // A finished arrangement: where each option goes, and what's left for another packet.
 
 import ./filler { Filler }
-import ./request { Format, Id, Option, Request }
+import ./request { Format, Id, Option, Request, has_unique_ids }
 
 // An option's place in the header. The offset counts from the first byte of the options.
 pub data Field { id: Id, offset: Size, size: Size, entry_count: Size = 0 }
@@ -108,12 +108,18 @@ pub fn lay_out(request: Request, choices: [Choice]) -> Plan {
   }
 
   claim every option in request.options { is_accounted_for(option, result.fields, result.waiting) }
+  claim every each in result.waiting { is_unsent(each, request.options, result.fields) }
+  claim if has_unique_ids(request.options) { waits_once(result.waiting) }
+  claim if has_unique_ids(request.options) {
+    result.total_value == value_of(result.fields, request.options)
+  }
 
   format = request.format
   var fields = List<Field>(), end: Size = 0, value = 0
   fields.reserve(choices.size)
   for choice in choices {
     invariant are_apart(fields, end)
+    invariant if has_unique_ids(request.options) { value == value_of(fields, request.options) }
 
     option = request.options[choice.index]
     offset = end + option.alignment.gap_from(format.start + end)
@@ -144,11 +150,45 @@ pub spec fn is_accounted_for(option: Option, fields: [Field], waiting: [Waiting]
   }
 }
 
+// Whether what's waiting is all of an option that isn't in the header, or just those of its entries
+// that aren't.
+pub spec fn is_unsent(waiting: Waiting, options: [Option], fields: [Field]) -> Bool {
+  any option in options {
+    option.id == waiting.id and match waiting.part {
+      :whole => every field in fields { field.id != option.id }
+      :entries_from(first) => first < (option.entries?.values.size else 0)
+        and any field in fields { field.id == option.id and field.entry_count == first }
+    }
+  }
+}
+
+pub spec fn waits_once(waiting: [Waiting]) -> Bool {
+  every i in 0..waiting.size {
+    every j in 0..i { waiting[j].id != waiting[i].id }
+  }
+}
+
+// What the fields' options are worth, with the entries that they carry.
+pub spec fn value_of(fields: [Field], options: [Option]) -> Int {
+  fields.sum(field => field_value(field, options))
+}
+
+pub spec fn field_value(field: Field, options: [Option]) -> Int {
+  at = options.find_where(option => option.id == field.id) else return 0
+  options[at].worth(field.entry_count)
+}
+
 fn left_over(options: [Option], fields: [Field]) -> List<Waiting> {
   claim every option in options { is_accounted_for(option, fields, result) }
+  claim every each in result { is_unsent(each, options, fields) }
+  claim if has_unique_ids(options) { waits_once(result) }
 
   var waiting = List<Waiting>()
-  for option in options {
+  for done, option in options {
+    invariant every each in waiting {
+      any i in 0..done { options[i].id == each.id }
+    }
+
     match fields.first_where(field => field.id == option.id) {
       none => waiting.push(Waiting { id: option.id })
       some(field) => if field.entry_count < option.entries_offered() {

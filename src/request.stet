@@ -64,7 +64,21 @@ pub fn Option.size_with(self, entry_count: Size) -> Size {
   @size + entry_count * entries.size
 }
 
+// The option's value, with that of its first few entries.
+pub spec fn Option.worth(self, entry_count: Int) -> Int {
+  entries = @entries else return @value
+  @value + entries.values[..entry_count.clamp(0, entries.values.size)].sum()
+}
+
+pub spec fn has_unique_ids(options: [Option]) -> Bool {
+  every i in 0..options.size {
+    every j in 0..i { options[j].id != options[i].id }
+  }
+}
+
 pub fn Option.value_with(self, entry_count: Size) -> Int {
+  claim result == @worth(entry_count)
+
   var value = Int(@value)
   if @entries is some(entries) {
     for each in entries.values[..entry_count] { value += each }

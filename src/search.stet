@@ -12,7 +12,7 @@ import ./links { Links, Target }
 import ./option_set { Index, OptionSet, only }
 import ./plan { Choice }
 import ./problem { Problem }
-import ./request { Format, Request }
+import ./request { Format, Request, has_unique_ids }
 
 // The better the best header so far, the more is dropped. So the search starts with quick passes
 // that follow only this many subsets of each size. It stops after a pass that left none out.
@@ -76,6 +76,8 @@ type Scratch { links: Links, frontier: Frontier }
 
 // Returns the options of the best legal header, in their order.
 pub fn best_choices(request: Request) -> List<Choice> fails Problem {
+  claim if succeeds { has_unique_ids(request.options) }
+
   format = request.format
   candidates = prepare(request)
   (available, required) = (candidates.available, candidates.required)
