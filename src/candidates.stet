@@ -45,7 +45,6 @@ pub fn prepare(request: Request) -> Candidates fails Problem {
   candidates.link_dependencies(options)
   candidates.find_available(options)
   candidates.link_rivals(options)
-  candidates.order_twins()
   candidates
 }
 
@@ -135,38 +134,4 @@ fn Candidates.link_rivals(edit self, options: [Option]) fails Problem {
   }
 
   for index in @required.members() { @available.remove_all(@list[index].rivals) }
-}
-
-// Twins have the same size and alignment, and no other rules, so each can take the other's place in
-// any header. Making the lesser need the greater leaves n + 1 subsets of n twins to try, not 2^n.
-fn Candidates.order_twins(edit self) {
-  var plain = OptionSet {}
-  for index in @available.members() {
-    if not @list[index].is_plain() { continue }
-    for other in plain.members() {
-      if @list[index].size != @list[other].size
-          or @list[index].alignment != @list[other].alignment {
-        continue
-      }
-
-      (greater, lesser) = if @precedence(index) > @precedence(other) {
-        (index, other)
-      } else {
-        (other, index)
-      }
-
-      @list[lesser].needs.add(greater)
-      @list[greater].dependents.add(lesser)
-    }
-
-    plain.add(index)
-  }
-}
-
-fn Candidate.is_plain(self) -> Bool {
-  @extra_values.is_empty() and @needs.is_empty() and @dependents.size() == 1 and @rivals.is_empty()
-}
-
-fn Candidates.precedence(self, index: Index) -> (Bool, Int) {
-  (@required.has(index), @list[index].value)
 }

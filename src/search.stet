@@ -13,6 +13,7 @@ import ./option_set { Index, OptionSet, only }
 import ./plan { Choice }
 import ./problem { Problem }
 import ./request { Format, Request, has_unique_ids }
+import ./twins { order_twins }
 
 // The better the best header so far, the more is dropped. So the search starts with quick passes
 // that follow only this many subsets of each size. It stops after a pass that left none out.
@@ -79,7 +80,8 @@ pub fn best_choices(request: Request) -> List<Choice> fails Problem {
   claim if succeeds { has_unique_ids(request.options) }
 
   format = request.format
-  candidates = prepare(request)
+  var candidates = prepare(request)
+  order_twins(edit candidates)
   (available, required) = (candidates.available, candidates.required)
   limit = format.room - (format.start + format.room) % format.word_size
   if candidates.reserved(required) > limit { fail :no_room }
