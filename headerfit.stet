@@ -59,6 +59,19 @@ pub fn fit(request: Request) -> Plan fails Problem {
     waits_once(result.waiting) and result.total_value == value_of(result.fields, request.options)
   }
 
+  // A request that has a problem is refused, and a failure names a problem that it really has.
+  claim if succeeds {
+    every problem: Problem { not rules.has_problem(request.options, problem) }
+  }
+
+  claim if fails problem {
+    match problem {
+      :no_room => true
+      :too_many_states(limit) => limit == request.max_states
+      else => rules.has_problem(request.options, problem)
+    }
+  }
+
   // These depend on the search, which isn't proved.
   tested claim if succeeds {
     result.size <= request.format.room and rules.has_no_repeats(result)

@@ -6,44 +6,93 @@ pub type Index = Int where 0 <= it < max_options
 
 pub data OptionSet { bits: u64 = 0 }
 
-pub fn only(index: Index) -> OptionSet { OptionSet { bits: u64(1) << index } }
+// Claims use this in place of `has`, so that proofs in other modules needn't reason about bits.
+pub spec fn OptionSet.holds(self, index: Int) -> Bool {
+  opaque
+
+  claim if result { 0 <= index < max_options and @bits != 0 }
+
+  has_bit(@bits, index)
+}
+
+pub spec fn OptionSet.is_within(self, other: OptionSet) -> Bool {
+  every i in 0..max_options {
+    if @holds(i) { other.holds(i) }
+  }
+}
+
+pub fn only(index: Index) -> OptionSet {
+  claim every i in 0..max_options { result.holds(i) == (i == index) }
+
+  OptionSet { bits: u64(1) << index }
+}
 
 pub fn OptionSet.size(self) -> Size { @bits.count_ones() }
 
-pub fn OptionSet.is_empty(self) -> Bool { @bits == 0 }
+pub fn OptionSet.is_empty(self) -> Bool {
+  claim result == every i in 0..max_options { not @holds(i) }
 
-pub fn OptionSet.has(self, index: Index) -> Bool { (@bits >> index) & 1 == 1 }
+  prove @bits == 0 or @holds(@bits.trailing_zeros())
+  @bits == 0
+}
 
-pub fn OptionSet.has_any(self, other: OptionSet) -> Bool { @bits & other.bits != 0 }
+pub fn OptionSet.has(self, index: Index) -> Bool {
+  claim result == @holds(index)
 
-pub fn OptionSet.add(edit self, index: Index) { @add_all(only(index)) }
+  (@bits >> index) & 1 == 1
+}
 
-pub fn OptionSet.add_all(edit self, other: OptionSet) { @bits |= other.bits }
+pub fn OptionSet.has_any(self, other: OptionSet) -> Bool {
+  claim result == any i in 0..max_options { @holds(i) and other.holds(i) }
 
-pub fn OptionSet.remove_all(edit self, other: OptionSet) { @bits &= ~other.bits }
+  not @intersection(other).is_empty()
+}
+
+pub fn OptionSet.add(edit self, index: Index) {
+  claim every i in 0..max_options { @holds(i) == ((old self).holds(i) or i == index) }
+
+  @add_all(only(index))
+}
+
+pub fn OptionSet.add_all(edit self, other: OptionSet) { self = @union(other) }
+
+pub fn OptionSet.remove_all(edit self, other: OptionSet) { self = @without(other) }
 
 pub fn OptionSet.union(self, other: OptionSet) -> OptionSet {
+  claim every i in 0..max_options { result.holds(i) == (@holds(i) or other.holds(i)) }
+
   OptionSet { bits: @bits | other.bits }
 }
 
 pub fn OptionSet.intersection(self, other: OptionSet) -> OptionSet {
+  claim every i in 0..max_options { result.holds(i) == (@holds(i) and other.holds(i)) }
+
   OptionSet { bits: @bits & other.bits }
 }
 
 pub fn OptionSet.without(self, other: OptionSet) -> OptionSet {
+  claim every i in 0..max_options { result.holds(i) == (@holds(i) and not other.holds(i)) }
+
   OptionSet { bits: @bits & ~other.bits }
 }
 
 // Returns the members, from the lowest index up.
-pub fn OptionSet.members(self) -> Members { Members { bits: @bits } }
+pub fn OptionSet.members(self) -> Members { Members { left: self } }
 
-pub type Members { bits: u64 }
+pub type Members { pub readonly left: OptionSet }
 
 pub Members is Iterator {
   fn next(edit self) -> Index? {
-    if @bits == 0 { return none }
-    index = @bits.trailing_zeros()
-    @bits &= @bits - 1
+    claim match result {
+      some(index) => (old @left).holds(index)
+        and (every i in 0..index { not (old @left).holds(i) })
+        and every i in 0..max_options { @left.holds(i) == ((old @left).holds(i) and i != index) }
+      none => @left == old @left and every i in 0..max_options { not @left.holds(i) }
+    }
+
+    if @left.bits == 0 { return none }
+    index = @left.bits.trailing_zeros()
+    @left.bits &= @left.bits - 1
     index
   }
 }

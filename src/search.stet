@@ -13,6 +13,7 @@ import ./option_set { Index, OptionSet, only }
 import ./plan { Choice }
 import ./problem { Problem }
 import ./request { Format, Request, has_unique_ids }
+import ./rules { has_problem }
 import ./twins { order_twins }
 
 // The better the best header so far, the more is dropped. So the search starts with quick passes
@@ -78,6 +79,17 @@ type Scratch { links: Links, frontier: Frontier }
 // Returns the options of the best legal header, in their order.
 pub fn best_choices(request: Request) -> List<Choice> fails Problem {
   claim if succeeds { has_unique_ids(request.options) }
+  claim if succeeds {
+    every problem: Problem { not has_problem(request.options, problem) }
+  }
+
+  claim if fails problem {
+    match problem {
+      :no_room => true
+      :too_many_states(limit) => limit == request.max_states
+      else => has_problem(request.options, problem)
+    }
+  }
 
   format = request.format
   var candidates = prepare(request)
@@ -106,6 +118,8 @@ pub fn best_choices(request: Request) -> List<Choice> fails Problem {
 
 // Searches the subsets of some options, and returns whether it followed all that could be the best.
 fn Search.run_pass(edit self, options: OptionSet, width: Size, edit scratch: Scratch) -> Bool {
+  claim if fails problem { problem == :too_many_states(@max_states) }
+
   @arrangements.clear()
   @subsets.clear()
   var empty = @new_subset(OptionSet {}, options), is_complete = true
