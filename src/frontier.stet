@@ -16,7 +16,14 @@ pub data Arrangement { score: Score = 0, earlier: u32 = 0, end: u16 = 0, option:
 
 // Has the best arrangement that ends at each offset. A score of 0 marks an offset that has none,
 // since every option has some payload. Only those from `low` up to `high` can be in use.
-pub type Frontier { by_end: List<Arrangement> = [], low: Int = Int.max_value(), high: Size = 0 }
+pub type Frontier {
+  by_end: List<Arrangement> = [],
+  low: Int = Int.max_value(),
+  high: Size = 0,
+
+  // The score of the last one that was popped.
+  to_beat: Score = 0,
+}
 
 pub fn Frontier.new() -> Frontier { Frontier { by_end: List.filled(64, Arrangement {}) } }
 
@@ -28,17 +35,19 @@ pub inline fn Frontier.offer(edit self, arrangement: Arrangement) {
   @high = max(@high, end + 1)
 }
 
-// Visits the arrangements that are worth continuing, from the shortest up, and forgets them all.
-pub inline fn Frontier.drain(edit self, visit: fn(Arrangement)) {
-  var highest: Score = 0
-  for end in @low..@high {
-    arrangement = @by_end[end]
-    @by_end[end].score = 0
-    if arrangement.score > highest {
-      highest = arrangement.score
-      visit(arrangement)
+// Removes and returns the shortest arrangement that's worth continuing. Call it until there's none
+// before offering any more.
+pub inline fn Frontier.pop(edit self) -> Arrangement? {
+  while @low < @high {
+    arrangement = @by_end[@low]
+    @by_end[@low].score = 0
+    @low += 1
+    if arrangement.score > @to_beat {
+      @to_beat = arrangement.score
+      return arrangement
     }
   }
 
-  (@low, @high) = (Int.max_value(), 0)
+  (@low, @high, @to_beat) = (Int.max_value(), 0, 0)
+  none
 }

@@ -2,7 +2,7 @@ fn kept(edit frontier: Frontier, offers: [(u16, Score)]) -> List<(u16, Score)> {
   for (end, points) in offers { frontier.offer(Arrangement { end, score: points }) }
 
   var found = List<(u16, Score)>()
-  frontier.drain(arrangement => found.push((arrangement.end, arrangement.score)))
+  while frontier.pop() is some(arrangement) { found.push((arrangement.end, arrangement.score)) }
   found
 }
 

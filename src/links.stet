@@ -6,7 +6,7 @@ import ./option_set { Index, OptionSet }
 pub data Target { placed: OptionSet, open: OptionSet, last_link: u32 }
 
 // The links to each target form a chain. They're numbered from 1, so that 0 can end it.
-data Link { source: u32, option: u8, previous: u32 }
+pub data Link { source: u32, option: u8, previous: u32 }
 
 pub type Links {
   pub readonly targets: List<Target> = [],
@@ -47,12 +47,16 @@ pub fn Links.add(edit self, source: Size, option: Index, placed: OptionSet, open
   target.last_link = u32(@links.size)
 }
 
-// Calls visit with the source and the option of each link to a target.
-pub inline fn Links.each_to(self, target: Target, visit: fn(Size, Index)) {
-  var number = target.last_link
-  while number != 0 {
-    link = @links[number - 1]
-    visit(link.source, link.option)
-    number = link.previous
+// Returns the links to a target, from the newest back.
+pub fn Links.to(self, target: Target) -> Chain { Chain { links: @links, number: target.last_link } }
+
+pub type Chain { links: [Link], number: u32 }
+
+pub Chain is Iterator {
+  fn next(edit self) -> Link? {
+    if @number == 0 { return none }
+    link = @links[@number - 1]
+    @number = link.previous
+    link
   }
 }

@@ -11,7 +11,7 @@ test "links are grouped by the options placed, as in a Map" (rounds: List<List<(
     expect links.targets.map(target => target.placed.bits) == model.keys()
     for target in links.targets {
       var found = List<(Int, Int)>()
-      links.each_to(target, (source, option) => found.push((source, option)))
+      for link in links.to(target) { found.push((link.source, link.option)) }
       expect model.get(target.placed.bits) == found
     }
   }

@@ -127,7 +127,7 @@ fn Search.run_pass(edit self, options: OptionSet, width: Size, edit scratch: Scr
   if empty.can_grow() { @subsets.push(empty) }
 
   // Each round adds an option to every subset.
-  for _ in 0..options.size() {
+  for _ in 0..@candidates.list.size {
     if @subsets.is_empty() { break }
     most_links = @subsets.sum(subset => subset.open.size())
     @check_states(most_links)
@@ -216,11 +216,11 @@ inline fn Search.end_with(self, candidate: Candidate, end: Size) -> Size {
 
 fn Search.build_subset(edit self, target: Target, links: Links, edit frontier: Frontier) {
   var subset = @new_subset(target.placed, target.open)
-  links.each_to(target, (source, index) => {
-    @offer_extensions(@subsets[source], index, subset.last_end, edit frontier)
-  })
+  for link in links.to(target) {
+    @offer_extensions(@subsets[link.source], link.option, subset.last_end, edit frontier)
+  }
 
-  frontier.drain(arrangement => @keep(edit subset, arrangement))
+  while frontier.pop() is some(arrangement) { @keep(edit subset, arrangement) }
   if subset.can_grow() { @larger.push(subset) }
 }
 
