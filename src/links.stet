@@ -1,6 +1,7 @@
 // Groups the ways to add an option to a subset by the subset that they lead to.
 
 import ./option_set { Index, OptionSet }
+import ./problem { max_options }
 
 // An option is open if any link to the target leaves it open.
 pub data Target { placed: OptionSet, open: OptionSet, last_link: u32 }
@@ -15,11 +16,61 @@ pub type Links {
   // A hash table with linear probing, of the targets' numbers. Those are from 1 too.
   slots: List<u32> = [],
 }
+  claim every target in @targets { target.last_link <= @links.size }
+  claim every i, link in @links { link.previous <= i }
+
+// The links of the chain that starts with this number.
+spec fn chain_from(links: [Link], number: Int) -> [Link] {
+  decreases number
+
+  if not (1 <= number <= links.size) { return [] }
+  link = links[number - 1]
+  [link] + chain_from(links, min(link.previous, number - 1))
+}
+
+proof fn chains_are_kept(links: [Link], newest: Link, number: Int) {
+  require number <= links.size
+  claim chain_from(links + [newest], number) == chain_from(links, number)
+}
+
+pub spec fn Links.all_to(self, target: Target) -> [Link] { chain_from(@links, target.last_link) }
+
+// Whether the only change is a link to the target at this position, which may be a new one.
+pub spec fn Links.has_added(
+  self,
+  before: Links,
+  at: Int,
+  source: Int,
+  option: Int,
+  placed: OptionSet,
+  open: OptionSet,
+) -> Bool {
+  if not (0 <= at <= before.targets.size and @targets.size == max(before.targets.size, at + 1)) {
+    return false
+  }
+
+  (target, was) = (@targets[at], before.targets.get(at))
+  chain = @all_to(target)
+  chain.size >= 1
+    and chain[0].source == source
+    and chain[0].option == option
+    and chain[1..] == (if was is some(earlier) { before.all_to(earlier) } else { [] })
+    and target.placed == placed
+    and (was?.placed else placed) == placed
+    and (every i in 0..max_options {
+      target.open.holds(i) == (open.holds(i) or was is some(earlier) and earlier.open.holds(i))
+    })
+    and every i, other in before.targets {
+      i == at or @targets[i] == other and @all_to(other) == before.all_to(other)
+    }
+}
 
 pub fn Links.new() -> Links { Links {} }
 
 // Forgets everything, and makes room for this many links.
 pub fn Links.reset(edit self, most_links: Size) {
+  claim @targets.is_empty()
+
   @targets.clear()
   @targets.reserve(most_links)
   @links.clear()
@@ -30,6 +81,8 @@ pub fn Links.reset(edit self, most_links: Size) {
 
 pub fn Links.add(edit self, source: Size, option: Index, placed: OptionSet, open: OptionSet) {
   require 2 * @links.size < @slots.size
+
+  claim any at in 0..@targets.size { @has_added(old self, at, source, option, placed, open) }
 
   var at = Int((placed.bits *% 0x9e37_79b9_7f4a_7c15).mul_high(u64(@slots.size)))
   while @slots[at] != 0 and @targets[@slots[at] - 1].placed != placed {
@@ -45,15 +98,34 @@ pub fn Links.add(edit self, source: Size, option: Index, placed: OptionSet, open
   target.open.add_all(open)
   @links.push(Link { source: u32(source), option: u8(option), previous: target.last_link })
   target.last_link = u32(@links.size)
+  prove every number in 0..=old @links.size {
+    chain_from(@links, number) == chain_from(old @links, number)
+  } by {
+    chains_are_kept(old @links, @links[@links.size - 1], number)
+  }
+
+  prove @has_added(old self, @slots[at] - 1, source, option, placed, open)
 }
 
 // Returns the links to a target, from the newest back.
-pub fn Links.to(self, target: Target) -> Chain { Chain { links: @links, number: target.last_link } }
+pub fn Links.to(self, target: Target) -> Chain {
+  claim result.remaining() == @all_to(target)
+
+  Chain { links: @links, number: target.last_link }
+}
 
 pub type Chain { links: [Link], number: u32 }
+  claim every i, link in @links { link.previous <= i }
+
+pub spec fn Chain.remaining(self) -> [Link] { chain_from(@links, @number) }
 
 pub Chain is Iterator {
   fn next(edit self) -> Link? {
+    claim match result {
+      some(link) => (old self).remaining() == [link] + @remaining()
+      none => (old self).remaining().is_empty() and @remaining().is_empty()
+    }
+
     if @number == 0 { return none }
     link = @links[@number - 1]
     @number = link.previous
