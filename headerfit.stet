@@ -3,6 +3,7 @@
 pub module
 
 import lru { Lru }
+import ./src/candidates { prepare }
 import ./src/filler
 import ./src/plan { is_accounted_for, is_unsent, lay_out, value_of, waits_once }
 import ./src/problem
@@ -80,7 +81,7 @@ pub fn fit(request: Request) -> Plan fails Problem {
   tested claim if succeeds { rules.has_required(result, request) }
   tested claim if succeeds { rules.keeps_links(result, request) }
 
-  lay_out(request, best_choices(request))
+  lay_out(request, best_choices(prepare(request), request.format, request.max_states))
 }
 
 type Outcome = planned(Frozen<Plan>) | failed(Problem)

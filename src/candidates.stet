@@ -64,8 +64,16 @@ pub fn prepare(request: Request) -> Candidates fails Problem {
 
 // Returns the bytes that the smallest forms of the required options in a set take.
 pub fn Candidates.reserved(self, open: OptionSet) -> Size {
+  claim result == @owed(open, :bytes)
+
   var size: Size = 0
-  for index in open.intersection(@required).members() { size += @list[index].size }
+  for index in open.intersection(@required).members() {
+    invariant _rest.left.is_within(@required)
+    invariant size + @owed(_rest.left, :bytes) == @owed(open, :bytes)
+
+    size += @list[index].size
+  }
+
   size
 }
 

@@ -1,6 +1,8 @@
 // Picks out the arrangements of a subset that are worth continuing. One that ends later than
 // another is only worth it if it has a higher score.
 
+import ./plan { Choice }
+
 // A header's value, and below it how many of its bytes aren't filler. Each option and entry takes a
 // byte or more and is worth less than 2^32, so the value of a header that fits is under 2^48.
 pub type Score = u64
@@ -20,7 +22,15 @@ pub fn payload_of(score: Score) -> Int {
 }
 
 // A partial header. It's an earlier one, given by its place in the search's list, and one option.
-pub data Arrangement { score: Score = 0, earlier: u32 = 0, end: u16 = 0, option: u8 = 0 }
+pub data Arrangement {
+  score: Score = 0,
+  earlier: u32 = 0,
+  end: u16 = 0,
+  option: u8 = 0,
+
+  // All of its options, in order.
+  header: ProofOnly<List<Choice>> = proof_only([]),
+}
 
 // Has the best arrangement that ends at each offset. A score of 0 marks an offset that has none,
 // since every option has some payload. Only those from `low` up to `high` can be in use.

@@ -21,6 +21,21 @@ pub spec fn OptionSet.is_within(self, other: OptionSet) -> Bool {
   }
 }
 
+// The lowest member, or max_options if there's none.
+pub spec fn OptionSet.lowest(self) -> Int {
+  opaque
+
+  claim 0 <= result <= max_options and (result == max_options or @holds(result))
+  claim every i in 0..result { not @holds(i) }
+
+  @bits.trailing_zeros()
+}
+
+// Whether this is what's left of a set, partway through its members.
+pub spec fn OptionSet.has_rest_of(self, set: OptionSet) -> Bool {
+  every i in 0..max_options { @holds(i) == (set.holds(i) and i >= @lowest()) }
+}
+
 pub fn only(index: Index) -> OptionSet {
   claim every i in 0..max_options { result.holds(i) == (i == index) }
 

@@ -122,7 +122,7 @@ pub fn lay_out(request: Request, choices: [Choice]) -> Plan {
     invariant if has_unique_ids(request.options) { value == value_of(fields, request.options) }
 
     option = request.options[choice.index]
-    offset = end + option.alignment.gap_from(format.start + end)
+    offset = format.next_offset(option.alignment, end)
     size = option.size_with(choice.entry_count)
     fields.push(Field { id: option.id, offset, size, entry_count: choice.entry_count })
     end = offset + size

@@ -100,11 +100,48 @@ pub data Format {
   filler: Filler = :bytes(FillerBytes {}),
 }
 
+// The first offset from `end` on at which an option with this rule may start.
+pub spec fn Format.first_offset(self, rule: Alignment, end: Int) -> Int {
+  opaque
+
+  claim end <= result < end + rule.multiple
+  claim if end >= 0 { (@start + result) % rule.multiple == rule.remainder }
+
+  end + (rule.remainder - @start - end).floor_mod(rule.multiple)
+}
+
+// No offset from `end` on that meets a rule is before the first one.
+pub proof fn first_offset_is_first(format: Format, rule: Alignment, end: Int, offset: Int) {
+  require 0 <= end <= offset, (format.start + offset) % rule.multiple == rule.remainder
+  claim format.first_offset(rule, end) <= offset
+}
+
+pub proof fn first_offset_grows(format: Format, rule: Alignment, end: Int, later: Int) {
+  require 0 <= end <= later
+  claim format.first_offset(rule, end) <= format.first_offset(rule, later)
+
+  first_offset_is_first(format, rule, end, format.first_offset(rule, later))
+}
+
+// Returns the first offset from `end` on at which an option with this rule may start.
+pub inline fn Format.next_offset(self, rule: Alignment, end: Size) -> Size {
+  claim result == @first_offset(rule, end)
+
+  offset = end + rule.gap_from(@start + end)
+  proof first_offset_is_first(self, rule, end, offset)
+  offset
+}
+
+pub spec fn Format.whole_size(self, end: Int) -> Int {
+  @first_offset(Alignment { multiple: @word_size }, end)
+}
+
 // Returns the size of the options once they're padded, if the last of them ends at this offset.
 pub fn Format.padded_size(self, end: Size) -> Int {
   claim (@start + result) % @word_size == 0 and end <= result < end + @word_size
+  claim result == @whole_size(end)
 
-  end + Alignment { multiple: @word_size }.gap_from(@start + end)
+  @next_offset(Alignment { multiple: @word_size }, end)
 }
 
 // The search keeps at most one state for each subset of the options and each offset, and some for

@@ -5,13 +5,14 @@ part of candidates
 // Whether the sets agree with each other, which is all that the search needs to know of them.
 pub spec fn Candidates.is_well_formed(self) -> Bool {
   @list.size <= max_options
-    and (every candidate in @list { candidate.size >= 1 })
+    and (every candidate in @list { candidate.is_in_range() })
     and has_closed_needs(@list)
     and has_matching_dependents(@list)
     and is_closed(@list, @required)
     and is_closed(@list, @available)
     and @required.is_within(@available)
     and has_closed_rivals(@list)
+    and have_rivals_in_return(@list)
     and every i in 0..@list.size {
       every j in 0..@list.size {
         if @available.holds(i) and @required.holds(j) { not @list[i].rivals.holds(j) }
@@ -35,11 +36,55 @@ pub spec fn Candidates.describe(self, options: [Option]) -> Bool {
     }
 }
 
+// Bytes and value are added up in the same ways, so each sum is defined once for both.
+pub type Measure = bytes | value
+
+// The amount in a candidate's smallest form.
+pub spec fn Candidate.least(self, measure: Measure) -> Int {
+  if measure == :bytes { @size } else { @value }
+}
+
+// The same for a required option, and 0 for any other.
+pub spec fn Candidates.share(self, index: Int, measure: Measure) -> Int {
+  if @required.holds(index) and @list.get(index) is some(candidate) {
+    candidate.least(measure)
+  } else {
+    0
+  }
+}
+
+// The amount in the smallest forms of the required options in a set.
+pub spec fn Candidates.owed(self, set: OptionSet, measure: Measure) -> Int {
+  claim if measure == :bytes { result >= 0 }
+
+  range_list(0, max_options).sum(i => if set.holds(i) { @share(i, measure) } else { 0 })
+}
+
+pub proof fn owes_one_less(candidates: Candidates, set: OptionSet, rest: OptionSet, index: Int) {
+  require set.holds(index),
+    every i in 0..max_options { rest.holds(i) == (set.holds(i) and i != index) }
+  claim every measure: Measure {
+    candidates.owed(set, measure)
+      == candidates.owed(rest, measure) + candidates.share(index, measure)
+  } by {
+    sum_differs_at(
+      range_list(0, max_options),
+      index,
+      i => if set.holds(i) { candidates.share(i, measure) } else { 0 },
+      i => if rest.holds(i) { candidates.share(i, measure) } else { 0 },
+    )
+  }
+}
+
+pub spec fn Candidate.is_in_range(self) -> Bool {
+  @size >= 1 and @value >= 0 and @entry_count + @extra_values.size <= 1 << 56
+}
+
 pub spec fn Candidate.has_shape_of(self, option: Option) -> Bool {
   values = if option.entries is some(entries) { entries.values[..] } else { [] }
   @entry_count == min(option.entries?.minimum else 0, values.size)
     and @size == option.size + @entry_count * (option.entries?.size else 0)
-    and @size >= 1
+    and @is_in_range()
     and @value == option.worth(@entry_count)
     and @entry_size == (option.entries?.size else 1)
     and @extra_values == values[@entry_count..]
@@ -83,6 +128,15 @@ pub spec fn has_dependents(list: [Candidate], set: OptionSet) -> Bool {
 
 pub spec fn has_closed_rivals(list: [Candidate]) -> Bool {
   every i in 0..list.size { has_dependents(list, list[i].rivals) }
+}
+
+// Whether a candidate can only be another's rival by having a rival or a need of its own.
+spec fn have_rivals_in_return(list: [Candidate]) -> Bool {
+  every i in 0..list.size {
+    every j in 0..list.size {
+      if list[i].rivals.holds(j) { not is_empty(list[j].rivals) or not is_empty(list[j].needs) }
+    }
+  }
 }
 
 pub spec fn have_needs_of(list: [Candidate], options: [Option]) -> Bool {
