@@ -10,6 +10,7 @@ import ./src/problem
 import ./src/request
 import ./src/rules
 import ./src/search { best_choices }
+import ./src/translation { layout_is_legal }
 
 pub type Alignment = request.Alignment
 pub type Entries = request.Entries
@@ -45,7 +46,7 @@ pub const ipv6: Format = Format { room: 2046, start: 2, word_size: 8, filler: :p
 // with the least filler.
 pub fn fit(request: Request) -> Plan fails Problem {
   claim if succeeds {
-    result.format == request.format and rules.is_aligned(result, request)
+    result.format == request.format and rules.is_legal(request, result.fields, result.size)
   }
 
   claim if succeeds {
@@ -73,15 +74,12 @@ pub fn fit(request: Request) -> Plan fails Problem {
     }
   }
 
-  // These depend on the search, which isn't proved.
-  tested claim if succeeds {
-    result.size <= request.format.room and rules.has_no_repeats(result)
-  }
-
-  tested claim if succeeds { rules.has_required(result, request) }
-  tested claim if succeeds { rules.keeps_links(result, request) }
-
-  lay_out(request, best_choices(prepare(request), request.format, request.max_states))
+  candidates = prepare(request)
+  spec offered = candidates
+  choices = best_choices(candidates, request.format, request.max_states)
+  best = lay_out(request, choices)
+  proof layout_is_legal(offered, request, choices, best.fields, best.size)
+  best
 }
 
 type Outcome = planned(Frozen<Plan>) | failed(Problem)

@@ -90,7 +90,7 @@ spec fn has_filler_before(fields: [Field], header: [u8], filler: Filler) -> Bool
 }
 
 // Whether each field ends before the next one starts, and the last one by `end`.
-spec fn are_apart(fields: [Field], end: Int) -> Bool {
+pub spec fn are_apart(fields: [Field], end: Int) -> Bool {
   every i, field in fields {
     field.offset + field.size <= end
       and every j in 0..i { fields[j].offset + fields[j].size <= field.offset }
@@ -102,11 +102,8 @@ pub data Choice { index: Size, entry_count: Size = 0 }
 
 // Puts the chosen options in the given order, each as early as its alignment allows.
 pub fn lay_out(request: Request, choices: [Choice]) -> Plan {
-  claim result.format == request.format and result.fields.size == choices.size
-  claim every i, field in result.fields {
-    is_place_for(field, request.options[choices[i].index], request.format)
-  }
-
+  claim result.format == request.format and is_laid_out(request, choices, result.fields)
+  claim result.size == request.format.whole_size(end_of(result.fields))
   claim every option in request.options { is_accounted_for(option, result.fields, result.waiting) }
   claim every each in result.waiting { is_unsent(each, request.options, result.fields) }
   claim if has_unique_ids(request.options) { waits_once(result.waiting) }
@@ -117,8 +114,9 @@ pub fn lay_out(request: Request, choices: [Choice]) -> Plan {
   format = request.format
   var fields = List<Field>(), end: Size = 0, value = 0
   fields.reserve(choices.size)
-  for choice in choices {
-    invariant are_apart(fields, end)
+  for done, choice in choices {
+    invariant are_apart(fields, end), end == end_of(fields)
+    invariant is_laid_out(request, choices[..done], fields)
     invariant if has_unique_ids(request.options) { value == value_of(fields, request.options) }
 
     option = request.options[choice.index]
@@ -131,6 +129,16 @@ pub fn lay_out(request: Request, choices: [Choice]) -> Plan {
 
   waiting = left_over(request.options, fields)
   Plan { format, fields, waiting, size: format.padded_size(end), total_value: value }
+}
+
+// Whether each field is its choice's, and starts as early as it can.
+pub spec fn is_laid_out(request: Request, choices: [Choice], fields: [Field]) -> Bool {
+  fields.size == choices.size and every i, field in fields {
+    request.options.get(choices[i].index) is some(option)
+      and is_place_for(field, option, request.format)
+      and field.entry_count == choices[i].entry_count
+      and field.offset == request.format.first_offset(option.alignment, end_of(fields[..i]))
+  }
 }
 
 // Whether the field has the option's id and size, and starts where the option may.

@@ -1,11 +1,64 @@
 // The rules that a plan has to keep, for claims to name. None of this is compiled.
 
-import ./plan { Field, Plan, is_place_for }
+import ./plan { Field, are_apart, is_place_for, value_of }
 import ./problem { Problem }
 import ./request { Id, Option, Request }
 
-spec fn has_id(fields: [Field], id: Id) -> Bool {
+// Whether a header with these fields, padded to this size, keeps all of a request's rules. It may
+// have any amount of filler, anywhere.
+pub spec fn is_legal(request: Request, fields: [Field], size: Int) -> Bool {
+  0 <= size <= request.format.room
+    and (request.format.start + size) % request.format.word_size == 0
+    and are_apart(fields, size)
+    and are_offered(fields, request)
+    and has_no_repeats(fields)
+    and has_required(fields, request)
+    and keeps_links(fields, request)
+}
+
+// A better header has a greater standing. It's worth more, or else is shorter, or else has less
+// filler.
+pub spec fn standing(request: Request, fields: [Field], size: Int) -> (Int, Int, Int) {
+  (value_of(fields, request.options), -size, fields.sum(field => field.size))
+}
+
+pub spec fn has_id(fields: [Field], id: Id) -> Bool {
   any field in fields { field.id == id }
+}
+
+// Whether each field is an option's, with its alignment, and a count of entries that it may carry.
+pub spec fn are_offered(fields: [Field], request: Request) -> Bool {
+  every field in fields {
+    any option in request.options {
+      is_place_for(field, option, request.format) and may_carry(option, field.entry_count)
+    }
+  }
+}
+
+pub spec fn may_carry(option: Option, entry_count: Int) -> Bool {
+  entries = option.entries else return entry_count == 0
+  entries.minimum <= entry_count <= entries.values.size
+}
+
+pub spec fn has_required(fields: [Field], request: Request) -> Bool {
+  every option in request.options {
+    if option.is_required { has_id(fields, option.id) }
+  }
+}
+
+pub spec fn has_no_repeats(fields: [Field]) -> Bool {
+  every i, field in fields { not has_id(fields[..i], field.id) }
+}
+
+pub spec fn keeps_links(fields: [Field], request: Request) -> Bool {
+  every option in request.options {
+    every i, field in fields {
+      if field.id == option.id {
+        (every id in option.depends_on { has_id(fields[..i], id) })
+          and every id in option.excludes { id == option.id or not has_id(fields, id) }
+      }
+    }
+  }
 }
 
 pub spec fn is_offered(options: [Option], id: Id) -> Bool {
@@ -64,31 +117,4 @@ pub spec fn has_problem(options: [Option], problem: Problem) -> Bool {
 
 pub spec fn lacks_entries(option: Option) -> Bool {
   option.entries is some(entries) and entries.values.size < entries.minimum
-}
-
-pub spec fn is_aligned(plan: Plan, request: Request) -> Bool {
-  every field in plan.fields {
-    any option in request.options { is_place_for(field, option, request.format) }
-  }
-}
-
-pub spec fn has_required(plan: Plan, request: Request) -> Bool {
-  every option in request.options {
-    if option.is_required { has_id(plan.fields, option.id) }
-  }
-}
-
-pub spec fn has_no_repeats(plan: Plan) -> Bool {
-  every i, field in plan.fields { not has_id(plan.fields[..i], field.id) }
-}
-
-pub spec fn keeps_links(plan: Plan, request: Request) -> Bool {
-  every option in request.options {
-    every i, field in plan.fields {
-      if field.id == option.id {
-        (every id in option.depends_on { has_id(plan.fields[..i], id) })
-          and every id in option.excludes { id == option.id or not has_id(plan.fields, id) }
-      }
-    }
-  }
 }
