@@ -180,3 +180,19 @@ pub proof fn bytes_fit_in_end(list: [Candidate], format: Format, header: [Choice
 
   if header.size > 0 { bytes_fit_in_end(list, format, header[..header.size - 1]) }
 }
+
+pub proof fn ends_grow(list: [Candidate], format: Format, header: [Choice], count: Int) {
+  require 0 <= count <= header.size
+  claim end_of(list, format, header[..count]) + total(list, header[count..], :bytes)
+    <= end_of(list, format, header)
+  claim total(list, header[count..], :bytes) >= 0
+
+  if count < header.size { ends_grow(list, format, header[..header.size - 1], count) }
+}
+
+pub proof fn has_few_options(candidates: Candidates, header: [Choice]) {
+  require is_in_order(candidates, header)
+  claim header.size <= candidates.list.size
+
+  pigeonhole_in_range(header, choice => choice.index, 0, candidates.list.size)
+}

@@ -136,6 +136,13 @@ pub spec fn Format.whole_size(self, end: Int) -> Int {
   @first_offset(Alignment { multiple: @word_size }, end)
 }
 
+// Two sizes that end on word boundaries are the same, or at least a word apart.
+pub proof fn whole_sizes_are_apart(format: Format, size: Int, other: Int) {
+  require size >= 0, (format.start + size) % format.word_size == 0
+  require other >= 0, (format.start + other) % format.word_size == 0
+  claim size <= other or size >= other + format.word_size
+}
+
 // Returns the size of the options once they're padded, if the last of them ends at this offset.
 pub fn Format.padded_size(self, end: Size) -> Int {
   claim (@start + result) % @word_size == 0 and end <= result < end + @word_size

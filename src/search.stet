@@ -5,20 +5,23 @@
 // Each option goes at the first offset that its alignment allows. Starting later never helps, since
 // whatever fits after a later end also fits after an earlier one.
 
-part proofs/search
+part proofs/search, proofs/rival
 
-import ./bound { Bound }
+import ./bound { Bound, could_be_added, payload_is_limited, value_is_limited }
 import ./candidates { Candidate, Candidates, Measure }
 import ./frontier { Arrangement, Frontier, Score, payload_of, score, value_of }
 import ./header {
-  bytes_fit_in_end, credit, credit_is_total_and_owed, end_after, end_of, gain, has_just,
+  amount, bytes_fit_in_end, credit_is_total_and_lacking, ends_grow, gains, has_few_options,
+  has_option, lacking, credit, credit_is_total_and_owed, end_after, end_of, gain, has_just,
   is_in_order, is_legal, is_on_offer, score_of, standing, total,
 }
-import ./links { Links, Target }
+import ./links { Link, Links, Target }
 import ./option_set { Index, OptionSet, only }
 import ./plan { Choice }
 import ./problem { Problem, max_options }
-import ./request { Alignment, Format, first_offset_grows }
+import ./request {
+  Alignment, Format, first_offset_grows, first_offset_is_first, whole_sizes_are_apart,
+}
 import ./twins { order_twins, was_legal_before }
 
 // The better the best header so far, the more is dropped. So the search starts with quick passes
@@ -77,6 +80,10 @@ type Search {
 
   // Where the best is in `arrangements`, if this pass found it.
   best_at: Size? = none,
+
+  // The header that the proof follows, and how many options the subsets being built have.
+  rival: ProofOnly<List<Choice>> = proof_only([]),
+  depth: ProofOnly<Size> = proof_only(0),
 }
 
 type Scratch { links: Links, frontier: Frontier }
@@ -94,19 +101,34 @@ pub fn best_choices(take offered: Candidates, format: Format, max_states: u32) -
   var candidates = offered
   order_twins(edit candidates)
   spec ordered = candidates
-  choices = run_passes(candidates, format, max_states)
+  choices = run_passes(candidates, format, max_states, proof_only([]))
   proof was_legal_before(ordered, unordered, format, choices)
   choices
 }
 
-fn run_passes(take candidates: Candidates, format: Format, max_states: u32) -> List<Choice>
-    fails Problem {
+fn run_passes(
+  take candidates: Candidates,
+  format: Format,
+  max_states: u32,
+  rival: ProofOnly<List<Choice>>,
+) -> List<Choice> fails Problem {
   proved require candidates.is_well_formed()
   claim if succeeds { is_legal(candidates, format, result) }
   claim if fails problem {
     problem == :no_room or problem == :too_many_states(max_states)
   }
 
+  claim if is_legal(candidates, format, rival) {
+    if succeeds {
+      standing(candidates.list, format, result) >= standing(candidates.list, format, rival)
+    } else {
+      fails :too_many_states(_)
+    }
+  }
+
+  spec is_rival_legal = is_legal(candidates, format, rival)
+  spec least = if is_rival_legal { required_part(candidates, rival) } else { rival }
+  proof if is_rival_legal { required_part_is_legal(candidates, format, rival) }
   (available, required) = (candidates.available, candidates.required)
   limit = format.room - (format.start + format.room) % format.word_size
   if candidates.reserved(required) > limit { fail :no_room }
@@ -120,10 +142,13 @@ fn run_passes(take candidates: Candidates, format: Format, max_states: u32) -> L
   for width in pass_widths {
     invariant search.is_between_passes(scratch)
 
-    is_complete = search.run_pass(available, width, edit scratch)
+    is_complete = search.run_pass(available, width, edit scratch, rival)
 
     // If any header is legal, then so is one with just the required options, which are far fewer.
-    if search.best is none { _ = search.run_pass(required, unlimited, edit scratch) }
+    if search.best is none {
+      _ = search.run_pass(required, unlimited, edit scratch, proof_only(least))
+    }
+
     if search.best is none { fail :no_room }
     if is_complete { return search.best_choices }
   }
@@ -132,11 +157,25 @@ fn run_passes(take candidates: Candidates, format: Format, max_states: u32) -> L
 }
 
 // Searches the subsets of some options, and returns whether it followed all that could be the best.
-fn Search.run_pass(edit self, options: OptionSet, width: Size, edit scratch: Scratch) -> Bool {
+fn Search.run_pass(
+  edit self,
+  options: OptionSet,
+  width: Size,
+  edit scratch: Scratch,
+  rival: ProofOnly<List<Choice>>,
+) -> Bool {
   proved require @is_between_passes(scratch), can_continue(@candidates, OptionSet {}, options)
-  claim if succeeds { @is_between_passes(scratch) }
+  proved require if is_legal(@candidates, @format, rival) {
+    every k in 0..rival.size { options.holds(rival[k].index) }
+  }
+
+  claim if succeeds { @is_between_passes(scratch) and @rival == rival }
+  claim if succeeds and result { @has_matched_rival() }
+  claim if succeeds and width == unlimited { result }
   claim if fails problem { problem == :too_many_states(@max_states) }
 
+  (@rival, @depth) = (rival, proof_only(0))
+  proof if is_legal(@candidates, @format, rival) { has_few_options(@candidates, rival) }
   @arrangements.clear()
   @subsets.clear()
   var empty = @new_subset(OptionSet {}, options), is_complete = true
@@ -144,15 +183,21 @@ fn Search.run_pass(edit self, options: OptionSet, width: Size, edit scratch: Scr
   if empty.can_grow() { @subsets.push(empty) }
 
   // Each round adds an option to every subset.
-  for _ in 0..@candidates.list.size {
+  for round in 0..@candidates.list.size {
+    invariant if is_complete { @is_following_rival(@subsets, round) } else { width < unlimited }
     invariant @is_running(), @are_sound(@subsets), @larger.is_empty(), scratch.frontier.is_empty()
 
     if @subsets.is_empty() { break }
+    @depth = proof_only(round + 1)
     most_links = @subsets.sum(subset => subset.open.size())
     @check_states(most_links)
     scratch.links.reset(most_links)
     @link_subsets(edit scratch.links)
-    for target in scratch.links.targets {
+    for built, target in scratch.links.targets {
+      invariant if is_complete {
+        @is_following_rival(@larger, @depth) or @has_rivals_target(scratch.links, built)
+      }
+
       invariant @is_running(),
         @are_sound(@subsets),
         @are_sound(@larger),
@@ -218,13 +263,26 @@ fn keep_most_promising(edit subsets: List<Subset>, count: Size) {
 fn Search.link_subsets(self, edit links: Links) {
   proved require @is_set_up(), @are_sound(@subsets), links.targets.is_empty()
   claim @has_sound_targets(links)
+  claim if any i in 0..@subsets.size { @has_shadow(@subsets[i], @depth - 1) } {
+    @has_rivals_target(links, 0)
+  }
 
   for source, subset in @subsets {
     invariant @has_sound_targets(links)
+    invariant if any i in 0..source { @has_shadow(@subsets[i], @depth - 1) } {
+      @has_rivals_target(links, 0)
+    }
 
     open = @still_fitting(subset)
     for index in open.members() {
       invariant @has_sound_targets(links), _rest.left.is_within(open)
+      invariant if any i in 0..source { @has_shadow(@subsets[i], @depth - 1) } {
+        @has_rivals_target(links, 0)
+      }
+
+      invariant if @has_shadow(subset, @depth - 1) {
+        _rest.left.holds(@rival[@depth - 1].index) or @has_rivals_target(links, 0)
+      }
 
       candidate = @candidates.list[index]
       if open.has_any(candidate.needs) { continue }
@@ -232,7 +290,10 @@ fn Search.link_subsets(self, edit links: Links) {
       left_open = open.without(placed).without(candidate.rivals)
       prove leads_to(@candidates, subset, index, placed)
       prove can_continue(@candidates, placed, left_open)
+      prove if @is_rivals_step(subset, index) { @is_on_course(placed, left_open, @depth) }
+      spec before = links
       links.add(source, index, placed, left_open)
+      proof link_keeps_rival(self, links, before, source, index, placed, left_open)
     }
   }
 }
@@ -241,6 +302,7 @@ fn Search.link_subsets(self, edit links: Links) {
 fn Search.still_fitting(self, subset: Subset) -> OptionSet {
   proved require @is_set_up(), @is_sound(subset)
   claim can_continue(@candidates, subset.placed, result), result.is_within(subset.open)
+  claim if @has_shadow(subset, @depth - 1) { @is_on_course(subset.placed, result, @depth - 1) }
 
   end = Int(@arrangements[subset.first].end)
   var open = subset.open
@@ -248,11 +310,20 @@ fn Search.still_fitting(self, subset: Subset) -> OptionSet {
   for index in optional.members() {
     invariant can_continue(@candidates, subset.placed, open), open.is_within(subset.open)
     invariant _rest.left.is_within(optional)
+    invariant if @has_shadow(subset, @depth - 1) { @is_on_course(subset.placed, open, @depth - 1) }
 
     candidate = @candidates.list[index]
 
     // The two are tested apart because a required option might go in this one's gap.
     if end + candidate.size > subset.last_end or @end_with(candidate, end) > @limit {
+      prove if @has_shadow(subset, @depth - 1) {
+        every k in @depth - 1..@rival.size { @rival[k].index != index }
+      } by {
+        prove every k in @depth - 1..@rival.size { @rival[k].index != index } by {
+          rivals_options_fit(self, subset, k)
+        }
+      }
+
       open.remove_all(candidate.dependents)
     }
   }
@@ -269,9 +340,19 @@ fn Search.build_subset(edit self, target: Target, links: Links, edit frontier: F
   proved require @is_running(), @are_sound(@subsets), @are_sound(@larger), frontier.is_empty()
   proved require is_sound_target(@candidates, @subsets, links, target)
   claim @is_running(), @are_sound(@subsets), @are_sound(@larger), frontier.is_empty()
+  claim (old @arrangements).is_prefix_of(@arrangements)
+  claim if (old self).is_following_rival(old @larger, @depth)
+      or (old self).is_rivals_target(links, target) {
+    @is_following_rival(@larger, @depth)
+  }
 
+  spec is_rivals = @is_rivals_target(links, target)
   var subset = @new_subset(target.placed, target.open)
   for link in links.to(target) {
+    invariant if is_rivals {
+      @awaits_shadow(frontier) or @has_rivals_link(_rest.remaining())
+    }
+
     invariant @may_keep_all(frontier, subset.placed, subset.last_end)
     invariant every each in _rest.remaining() { links.all_to(target).has(each) }
 
@@ -280,7 +361,18 @@ fn Search.build_subset(edit self, target: Target, links: Links, edit frontier: F
 
   while frontier.pop() is some(arrangement) {
     invariant @is_running(), @are_sound(@subsets), @are_sound(@larger), @is_sound(subset)
-    invariant subset.after == @arrangements.size
+    invariant subset.after == @arrangements.size, (old @arrangements).is_prefix_of(@arrangements)
+    invariant every at in subset.first..subset.after {
+      every end: Int {
+        if frontier.at(end) is not none { @arrangements[at].end <= end }
+      }
+    }
+
+    invariant if (old self).has_matched_rival() { @has_matched_rival() }
+    invariant if is_rivals {
+      @has_matched_rival() or @has_shadow(subset, @depth) or @awaits_shadow(frontier)
+    }
+
     invariant @may_keep_all(frontier, subset.placed, subset.last_end)
 
     @keep(edit subset, arrangement)
@@ -301,40 +393,97 @@ fn Search.offer_extensions(
     @is_sound(source),
     leads_to(@candidates, source, index, target.placed)
   proved require @may_keep_all(frontier, target.placed, target.last_end)
+  proved require @is_sound(target), frontier.to_beat == 0
+  spec is_rivals =
+    @is_rivals_step(source, index) and @is_on_course(target.placed, target.open, @depth)
   claim @may_keep_all(frontier, target.placed, target.last_end)
+  claim if is_rivals or @awaits_shadow(old frontier) { @awaits_shadow(frontier) }
 
-  candidate = @candidates.list[index]
-  added = if @candidates.required.has(index) { 0 } else { score(candidate.value, candidate.size) }
   for earlier in source.first..source.after {
     invariant @may_keep_all(frontier, target.placed, target.last_end)
+    invariant if @awaits_shadow(old frontier) { @awaits_shadow(frontier) }
+    invariant if is_rivals {
+      @awaits_shadow(frontier)
+        or any at in earlier..source.after { @is_shadow(@arrangements[at], @depth - 1) }
+    }
 
-    before = @arrangements[earlier]
-    var end = @end_with(candidate, before.end)
+    spec before = @arrangements[earlier]
+    proof if is_rivals { rivals_step_fits(self, target, before.end) }
+    end = @end_with(@candidates.list[index], @arrangements[earlier].end)
     if end > target.last_end { return }
 
-    var next = Arrangement {
-      score: before.score + added,
-      earlier,
-      end: u16(end),
-      option: u8(index),
-      header: proof_only(before.header + [choice_of(candidate, index, 0)]),
+    @offer_forms(source, earlier, index, end, target, edit frontier)
+    prove if is_rivals and @is_shadow(before, @depth - 1) { @awaits_shadow(frontier) } by {
+      (candidate, choice) = (@candidates.list[index], @rival[@depth - 1])
+      prove choice == choice_of(candidate, index, choice.entry_count - candidate.entry_count)
+      prove @has_offered(frontier, before, choice, target.last_end)
+    }
+  }
+}
+
+// Offers one arrangement, followed by each form of an option that fits. The smallest form does, and
+// ends at `first_end`.
+inline fn Search.offer_forms(
+  self,
+  source: Subset,
+  earlier: u32,
+  index: Index,
+  first_end: Size,
+  target: Subset,
+  edit frontier: Frontier,
+) {
+  proved require @is_running(), @is_sound(source), source.first <= earlier < source.after
+  proved require leads_to(@candidates, source, index, target.placed), index < @candidates.list.size
+  proved require first_end
+    == @format.first_offset(@candidates.list[index].alignment, @arrangements[earlier].end)
+      + @candidates.list[index].size
+  proved require first_end <= target.last_end
+  proved require @may_keep_all(frontier, target.placed, target.last_end)
+  claim @may_keep_all(frontier, target.placed, target.last_end)
+  claim every end: Int { frontier.score_at(end) >= (old frontier).score_at(end) }
+  claim every count in 0..=@candidates.list[index].extra_values.size {
+    @has_offered(
+      frontier,
+      @arrangements[earlier],
+      choice_of(@candidates.list[index], index, count),
+      target.last_end,
+    )
+  }
+
+  (candidate, before) = (@candidates.list[index], @arrangements[earlier])
+  proof forms_are_on_offer(@candidates, source, index, target.placed)
+  added = if @candidates.required.has(index) { 0 } else { score(candidate.value, candidate.size) }
+  var end = first_end
+  var next = Arrangement {
+    score: before.score + added,
+    earlier,
+    end: u16(end),
+    option: u8(index),
+    header: proof_only(before.header + [choice_of(candidate, index, 0)]),
+  }
+
+  proof smallest_form(self, before, index)
+  proof extension_may_be_kept(self, source, target, next, choice_of(candidate, index, 0))
+  frontier.offer(next)
+  for done, value in candidate.extra_values {
+    invariant @may_keep_all(frontier, target.placed, target.last_end)
+    invariant every at: Int { frontier.score_at(at) >= (old frontier).score_at(at) }
+    invariant next.earlier == earlier, next.option == index
+    invariant end
+      == end_after(@candidates.list, @format, before.end, choice_of(candidate, index, done))
+    invariant next.score == @score_after(before, choice_of(candidate, index, done))
+    invariant every count in 0..=done {
+      @has_offered(frontier, before, choice_of(candidate, index, count), target.last_end)
     }
 
-    proof extension_may_be_kept(self, source, target, next, choice_of(candidate, index, 0))
+    proof next_form(self, before, index, done)
+    end += candidate.entry_size
+    if end > target.last_end { return }
+    next.score += score(value, candidate.entry_size)
+    next.end = u16(end)
+    next.header = proof_only(before.header + [choice_of(candidate, index, done + 1)])
+    proof extension_may_be_kept(self, source, target, next, choice_of(candidate, index, done + 1))
     frontier.offer(next)
-    for done, value in candidate.extra_values {
-      invariant @may_keep_all(frontier, target.placed, target.last_end)
-      invariant @are_end_and_score(before, choice_of(candidate, index, done), end, next.score)
-      invariant next.earlier == earlier, next.option == index
-
-      end += candidate.entry_size
-      if end > target.last_end { break }
-      next.score += score(value, candidate.entry_size)
-      next.end = u16(end)
-      next.header = proof_only(before.header + [choice_of(candidate, index, done + 1)])
-      proof extension_may_be_kept(self, source, target, next, choice_of(candidate, index, done + 1))
-      frontier.offer(next)
-    }
   }
 }
 
@@ -342,13 +491,23 @@ fn Search.offer_extensions(
 fn Search.keep(edit self, edit subset: Subset, arrangement: Arrangement) {
   proved require @is_running(), @is_sound(subset), subset.after == @arrangements.size
   proved require @may_keep(arrangement, subset.placed, subset.last_end)
+  proved require every at in subset.first..subset.after { @arrangements[at].end <= arrangement.end }
+  spec is_shadow = (old self).is_on_course((old subset).placed, (old subset).open, old @depth)
+    and (old self).is_shadow(arrangement, old @depth)
+  claim if (old self).has_matched_rival() { @has_matched_rival() }
+  claim if is_shadow { @has_matched_rival() or @has_shadow(subset, @depth) }
   claim @is_running(), @is_sound(subset), subset.after == @arrangements.size
   claim @arrangements == old @arrangements or @arrangements == old @arrangements + [arrangement]
 
   (value, payload) = (value_of(arrangement.score), payload_of(arrangement.score))
   room = subset.last_end - arrangement.end
   most = value + @bound.most_value(subset.open, room)
+  proof if is_shadow and @depth == @rival.size { whole_shadow_matches(self, subset, arrangement) }
   if @best is some(best) and most <= best.value {
+    proof if is_shadow and not @has_matched_rival() {
+      shadow_is_promising(self, subset, arrangement, best)
+    }
+
     if most < best.value or not @could_win_tie(subset, arrangement, best) { return }
   }
 
@@ -368,6 +527,8 @@ fn Search.keep(edit self, edit subset: Subset, arrangement: Arrangement) {
 // Whether the arrangement might reach the best value in fewer words, or in as many with less
 // filler.
 fn Search.could_win_tie(self, subset: Subset, arrangement: Arrangement, best: Rank) -> Bool {
+  claim result == @might_win_tie(subset, arrangement, best)
+
   missing = best.value - value_of(arrangement.score)
   room = subset.last_end - arrangement.end - (@limit - best.size)
   shorter = room - @format.word_size

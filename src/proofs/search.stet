@@ -4,7 +4,8 @@ part of search
 
 spec fn Search.is_set_up(self) -> Bool {
   @candidates.is_well_formed()
-    and @format.whole_size(@limit) == @limit
+    and @bound.covers(@candidates, @limit)
+    and (@format.start + @limit) % @format.word_size == 0
     and @limit <= @format.room < @limit + @format.word_size
     and @candidates.owed(@candidates.required, :bytes) <= @limit
 }
@@ -67,6 +68,7 @@ spec fn Search.is_sound(self, subset: Subset) -> Bool {
     and subset.first <= subset.after <= @arrangements.size
     and every at in subset.first..subset.after {
       belongs_to(@arrangements[at], subset.placed, subset.last_end)
+        and every later in at..subset.after { @arrangements[at].end <= @arrangements[later].end }
     }
 }
 
@@ -77,6 +79,7 @@ spec fn Search.are_sound(self, subsets: [Subset]) -> Bool {
 // Whether `best` is the rank of a legal header that can be recovered.
 spec fn Search.has_true_best(self) -> Bool {
   best = @best else return @best_at is none
+  if best.size < 0 or (@format.start + best.size) % @format.word_size != 0 { return false }
   if @best_at is some(at) {
     at < @arrangements.size and is_rank_of(@candidates, @format, best, @arrangements[at].header)
   } else {
@@ -186,7 +189,7 @@ proof fn finished_is_legal(search: Search, subset: Subset, arrangement: Arrangem
   unfold is_true(candidates, format, arrangement)
   score_splits(candidates, format, arrangement.header, subset.placed, subset.open)
   prove candidates.owed(subset.open, :bytes) == 0 and candidates.owed(subset.open, :value) == 0
-  first_offset_grows(
+  first_offset_is_first(
     format,
     Alignment { multiple: format.word_size },
     arrangement.end,
@@ -211,19 +214,78 @@ spec fn choice_of(candidate: Candidate, index: Index, count: Int) -> Choice {
   Choice { index, entry_count: (candidate.entry_count + count).clamp(0, 1 << 56) }
 }
 
-// Whether these are the end and the score of an arrangement that's followed by a choice.
-spec fn Search.are_end_and_score(
+spec fn Search.score_after(self, before: Arrangement, choice: Choice) -> Int {
+  opaque
+
+  before.score + gain(@candidates, choice, :value) * 65_536 + gain(@candidates, choice, :bytes)
+}
+
+// Whether the frontier has something as good as an arrangement that's followed by a choice, unless
+// that ends too late.
+spec fn Search.has_offered(
   self,
+  frontier: Frontier,
   before: Arrangement,
   choice: Choice,
-  end: Int,
-  points: Int,
+  last_end: Int,
 ) -> Bool {
-  end == end_after(@candidates.list, @format, before.end, choice)
-    and points
-      == before.score
-        + gain(@candidates, choice, :value) * 65_536
-        + gain(@candidates, choice, :bytes)
+  end = end_after(@candidates.list, @format, before.end, choice)
+  end > last_end or frontier.score_at(end) >= @score_after(before, choice)
+}
+
+proof fn forms_are_on_offer(
+  candidates: Candidates,
+  source: Subset,
+  index: Index,
+  placed: OptionSet,
+) {
+  require candidates.is_well_formed(), can_continue(candidates, source.placed, source.open)
+  require leads_to(candidates, source, index, placed), index < candidates.list.size
+
+  spec candidate = candidates.list[index]
+  claim every count in 0..=candidate.extra_values.size {
+    is_on_offer(candidates, choice_of(candidate, index, count))
+  }
+
+  unfold leads_to(candidates, source, index, placed)
+}
+
+proof fn smallest_form(search: Search, before: Arrangement, index: Index) {
+  require search.candidates.is_well_formed(), index < search.candidates.list.size
+
+  spec candidate = search.candidates.list[index]
+  spec choice = choice_of(candidate, index, 0)
+  claim end_after(search.candidates.list, search.format, before.end, choice)
+    == search.format.first_offset(candidate.alignment, before.end) + candidate.size
+  claim search.score_after(before, choice)
+    == before.score
+      + if search.candidates.required.holds(index) {
+        0
+      } else {
+        candidate.value * 65_536 + candidate.size
+      }
+}
+
+// What one more entry adds, and that further ones end later still.
+proof fn next_form(search: Search, before: Arrangement, index: Index, count: Int) {
+  require search.candidates.is_well_formed(), index < search.candidates.list.size
+  require 0 <= count < search.candidates.list[index].extra_values.size
+
+  spec list = search.candidates.list
+  spec candidate = list[index]
+  spec end = end_after(list, search.format, before.end, choice_of(candidate, index, count))
+  claim end_after(list, search.format, before.end, choice_of(candidate, index, count + 1))
+    == end + candidate.entry_size
+  claim search.score_after(before, choice_of(candidate, index, count + 1))
+    == search.score_after(before, choice_of(candidate, index, count))
+      + candidate.extra_values[count] * 65_536
+      + candidate.entry_size
+  claim every more in count + 1..=candidate.extra_values.size {
+    end_after(list, search.format, before.end, choice_of(candidate, index, more))
+      >= end + candidate.entry_size
+  } by {
+    mul_monotonic(count + 1, more, candidate.entry_size)
+  }
 }
 
 proof fn extension_may_be_kept(
@@ -238,7 +300,13 @@ proof fn extension_may_be_kept(
     next.end <= target.last_end
   require next.option == choice.index, is_on_offer(search.candidates, choice)
   require next.header == search.arrangements[next.earlier].header + [choice]
-  require search.are_end_and_score(search.arrangements[next.earlier], choice, next.end, next.score)
+  require next.end == end_after(
+    search.candidates.list,
+    search.format,
+    search.arrangements[next.earlier].end,
+    choice,
+  )
+  require next.score == search.score_after(search.arrangements[next.earlier], choice)
   claim search.may_keep(next, target.placed, target.last_end)
 
   before = search.arrangements[next.earlier]
