@@ -9,6 +9,7 @@ part proofs/search, proofs/rival
 
 import ./bound { Bound, could_be_added, payload_is_limited, value_is_limited }
 import ./candidates { Candidate, Candidates, Measure }
+import ./champion { champion, champion_is_best, is_as_good }
 import ./frontier { Arrangement, Frontier, Score, payload_of, score, value_of }
 import ./header {
   amount, bytes_fit_in_end, credit_is_total_and_lacking, ends_grow, gains, has_few_options,
@@ -22,7 +23,7 @@ import ./problem { Problem, max_options }
 import ./request {
   Alignment, Format, first_offset_grows, first_offset_is_first, whole_sizes_are_apart,
 }
-import ./twins { order_twins, was_legal_before }
+import ./twins { order_twins, ordering_loses_nothing, with_ordered_twins, was_legal_before }
 
 // The better the best header so far, the more is dropped. So the search starts with quick passes
 // that follow only this many subsets of each size. It stops after a pass that left none out.
@@ -97,11 +98,30 @@ pub fn best_choices(take offered: Candidates, format: Format, max_states: u32) -
     problem == :no_room or problem == :too_many_states(max_states)
   }
 
+  claim every other: List<Choice> {
+    if succeeds {
+      is_as_good(offered, format, result, other)
+    } else {
+      fails :too_many_states(_) or not is_legal(offered, format, other)
+    }
+  }
+
   spec unordered = offered
   var candidates = offered
   order_twins(edit candidates)
   spec ordered = candidates
-  choices = run_passes(candidates, format, max_states, proof_only([]))
+  spec rival = champion(ordered, format)
+  prove every other: List<Choice> {
+    if is_legal(unordered, format, other) {
+      is_legal(ordered, format, rival)
+        and standing(ordered.list, format, rival) >= standing(unordered.list, format, other)
+    }
+  } by {
+    ordering_loses_nothing(ordered, unordered, format, other)
+    champion_is_best(ordered, format, with_ordered_twins(unordered, other))
+  }
+
+  choices = run_passes(candidates, format, max_states, proof_only(rival))
   proof was_legal_before(ordered, unordered, format, choices)
   choices
 }

@@ -7,7 +7,10 @@ import ./candidates {
   Candidate, Candidates, has_closed_needs, has_closed_rivals, has_matching_dependents,
   have_same_shapes, is_closed,
 }
-import ./header { is_legal, sets_change_no_standing, standing }
+import ./header {
+  end_of, has_no_repeats, has_option, is_in_order, is_on_offer, total, is_legal,
+  sets_change_no_standing, standing,
+}
 import ./option_set { Index, OptionSet, only }
 import ./plan { Choice }
 import ./problem { max_options }
