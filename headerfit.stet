@@ -10,7 +10,7 @@ import ./src/problem
 import ./src/request
 import ./src/rules
 import ./src/search { best_choices }
-import ./src/translation { layout_is_legal }
+import ./src/translation { every_header_has_choices, layout_is_legal }
 
 pub type Alignment = request.Alignment
 pub type Entries = request.Entries
@@ -45,37 +45,52 @@ pub const ipv6: Format = Format { room: 2046, start: 2, word_size: 8, filler: :p
 // Returns the most valuable legal header. Of those that tie, it's the shortest, and then the one
 // with the least filler.
 pub fn fit(request: Request) -> Plan fails Problem {
+  spec options = request.options
+
+  // The header keeps all of the request's rules, and no header that does is better.
   claim if succeeds {
     result.format == request.format and rules.is_legal(request, result.fields, result.size)
   }
 
   claim if succeeds {
-    every option in request.options { is_accounted_for(option, result.fields, result.waiting) }
+    every header: rules.Header {
+      if rules.is_legal(request, header.fields, header.size) {
+        rules.standing(request, result.fields, result.size)
+          >= rules.standing(request, header.fields, header.size)
+      }
+    }
+  }
+
+  claim if succeeds { result.total_value == value_of(result.fields, options) }
+
+  // Nothing is lost, and nothing would be sent twice.
+  claim if succeeds {
+    every option in options { is_accounted_for(option, result.fields, result.waiting) }
   }
 
   claim if succeeds {
-    every each in result.waiting { is_unsent(each, request.options, result.fields) }
-  }
-
-  claim if succeeds {
-    waits_once(result.waiting) and result.total_value == value_of(result.fields, request.options)
+    waits_once(result.waiting)
+      and every each in result.waiting { is_unsent(each, options, result.fields) }
   }
 
   // A request that has a problem is refused, and a failure names a problem that it really has.
   claim if succeeds {
-    every problem: Problem { not rules.has_problem(request.options, problem) }
+    every problem: Problem { not rules.has_problem(options, problem) }
   }
 
   claim if fails problem {
     match problem {
-      :no_room => true
+      :no_room => every header: rules.Header {
+        not rules.is_legal(request, header.fields, header.size)
+      }
       :too_many_states(limit) => limit == request.max_states
-      else => rules.has_problem(request.options, problem)
+      else => rules.has_problem(options, problem)
     }
   }
 
   candidates = prepare(request)
   spec offered = candidates
+  proof every_header_has_choices(offered, request)
   choices = best_choices(candidates, request.format, request.max_states)
   best = lay_out(request, choices)
   proof layout_is_legal(offered, request, choices, best.fields, best.size)

@@ -4,6 +4,9 @@ import ./plan { Field, are_apart, is_place_for, value_of }
 import ./problem { Problem }
 import ./request { Id, Option, Request }
 
+// Any header at all, whether or not the package would make it.
+pub data Header { fields: List<Field>, size: Size }
+
 // Whether a header with these fields, padded to this size, keeps all of a request's rules. It may
 // have any amount of filler, anywhere.
 pub spec fn is_legal(request: Request, fields: [Field], size: Int) -> Bool {

@@ -2,10 +2,10 @@
 // choices. These lemmas carry facts from one to the other. None of this is compiled.
 
 import ./candidates { Candidate, Candidates, clash, is_flawed }
-import ./header { amount, end_of, has_option, is_legal, is_on_offer, standing, total }
+import ./header { amount, end_of, has_option, is_in_order, is_legal, is_on_offer, standing, total }
 import ./plan { Choice, Field, are_apart, field_value, is_laid_out, is_place_for }
 import ./problem { max_options }
-import ./request { Format, Option, Request }
+import ./request { Alignment, Id, Request, first_offset_is_first, has_unique_ids }
 import ./rules
 
 // Whether each field is its choice's, wherever it has been put.
@@ -99,4 +99,177 @@ pub proof fn layout_is_legal(
   }
 
   prove rules.keeps_links(fields, request)
+}
+
+// The choices that a header's fields stand for.
+pub spec fn choices_of(request: Request, fields: [Field]) -> [Choice] {
+  opaque
+
+  claim if rules.are_offered(fields, request) and has_unique_ids(request.options) {
+    correspond(request, result, fields)
+  }
+
+  fields.map(field => Choice {
+    index: request.options.find_where(option => option.id == field.id) else 0,
+    entry_count: field.entry_count,
+  })
+}
+
+// Moving each field back to the first offset that it can have never makes a header longer.
+proof fn packing_loses_nothing(
+  candidates: Candidates,
+  request: Request,
+  choices: [Choice],
+  fields: [Field],
+  size: Int,
+) {
+  require candidates.describe(request.options), correspond(request, choices, fields)
+  require size >= 0,
+    are_apart(fields, size),
+    every choice in choices { is_on_offer(candidates, choice) }
+  claim end_of(candidates.list, request.format, choices) <= size
+
+  last = fields.size - 1
+  if last >= 0 {
+    packing_loses_nothing(candidates, request, choices[..last], fields[..last], fields[last].offset)
+    amounts_agree(candidates, request, choices[last], fields[last])
+    first_offset_is_first(
+      request.format,
+      candidates.list[choices[last].index].alignment,
+      end_of(candidates.list, request.format, choices[..last]),
+      fields[last].offset,
+    )
+  }
+}
+
+proof fn chain_comes_first(request: Request, fields: [Field], chain: rules.Chain, at: Int, id: Id) {
+  require rules.keeps_links(fields, request), 0 <= at < fields.size
+  require chain.links(request.options, fields[at].id, id)
+  decreases chain.ids.size
+  claim rules.has_id(fields[..at], id)
+
+  prove rules.depends_directly(request.options, chain.ids[0], chain.ids[1])
+  prove rules.has_id(fields[..at], chain.ids[1])
+
+  if chain.ids.size > 2
+      and fields[..at].find_where(field => field.id == chain.ids[1]) is some(next) {
+    chain_comes_first(request, fields, rules.Chain { ids: chain.ids[1..] }, next, id)
+  }
+}
+
+proof fn dependency_comes_first(request: Request, fields: [Field], at: Int, id: Id) {
+  require rules.keeps_links(fields, request), 0 <= at < fields.size
+  claim if rules.depends(request.options, fields[at].id, id) { rules.has_id(fields[..at], id) }
+
+  prove every chain: rules.Chain {
+    if chain.links(request.options, fields[at].id, id) { rules.has_id(fields[..at], id) }
+  } by {
+    chain_comes_first(request, fields, chain, at, id)
+  }
+}
+
+proof fn choices_are_in_order(
+  candidates: Candidates,
+  request: Request,
+  choices: [Choice],
+  fields: [Field],
+  size: Int,
+) {
+  require candidates.is_well_formed(), candidates.describe(request.options)
+  require rules.is_legal(request, fields, size), correspond(request, choices, fields)
+  claim is_in_order(candidates, choices)
+  claim every i in 0..max_options {
+    if candidates.required.holds(i) { has_option(choices, i) }
+  }
+
+  (options, list) = (request.options, candidates.list)
+  prove every i, option in options { rules.has_id(fields, option.id) == has_option(choices, i) }
+  prove every k in 0..choices.size {
+    every i in 0..list.size {
+      if list[choices[k].index].needs.holds(i) {
+        any j in 0..k { choices[j].index == i }
+      }
+    }
+  } by {
+    dependency_comes_first(request, fields, k, options[i].id)
+  }
+
+  prove every i in 0..list.size {
+    if candidates.required.holds(i) { has_option(choices, i) }
+  } by {
+    prove every k in 0..fields.size {
+      if rules.depends(options, fields[k].id, options[i].id) { rules.has_id(fields, options[i].id) }
+    } by {
+      dependency_comes_first(request, fields, k, options[i].id)
+    }
+  }
+
+  prove every k in 0..choices.size {
+    every i in 0..list.size {
+      if list[i].dependents.holds(choices[k].index) { has_option(choices, i) }
+    }
+  }
+
+  prove every k in 0..choices.size {
+    every j in 0..choices.size { not clash(options, choices[k].index, choices[j].index) }
+  }
+
+  prove every k in 0..choices.size {
+    every j in 0..choices.size { not list[choices[k].index].rivals.holds(choices[j].index) }
+  }
+
+  prove every k in 0..choices.size {
+    rules.may_carry(options[choices[k].index], choices[k].entry_count)
+  }
+
+  prove every k in 0..choices.size { not is_flawed(options[choices[k].index], options) }
+  prove every k in 0..choices.size { candidates.available.holds(choices[k].index) }
+  prove every k in 0..choices.size { is_on_offer(candidates, choices[k]) }
+  prove every k in 0..choices.size {
+    every j in 0..k { choices[j].index != choices[k].index }
+  } by {
+    prove fields[..k][j] == fields[j]
+  }
+}
+
+// Any legal header, wherever its filler is, has choices that are legal and at least as good.
+proof fn choices_are_no_worse(
+  candidates: Candidates,
+  request: Request,
+  fields: [Field],
+  size: Int,
+) {
+  require candidates.is_well_formed(),
+    candidates.describe(request.options),
+    rules.is_legal(request, fields, size)
+
+  spec choices = choices_of(request, fields)
+  claim is_legal(candidates, request.format, choices)
+  claim standing(candidates.list, request.format, choices) >= rules.standing(request, fields, size)
+
+  format = request.format
+  choices_are_in_order(candidates, request, choices, fields, size)
+  totals_agree(candidates, request, choices, fields)
+  packing_loses_nothing(candidates, request, choices, fields, size)
+  first_offset_is_first(
+    format,
+    Alignment { multiple: format.word_size },
+    end_of(candidates.list, format, choices),
+    size,
+  )
+}
+
+pub proof fn every_header_has_choices(candidates: Candidates, request: Request) {
+  require candidates.is_well_formed(), candidates.describe(request.options)
+  claim every header: rules.Header {
+    if rules.is_legal(request, header.fields, header.size) {
+      any choices: List<Choice> {
+        is_legal(candidates, request.format, choices)
+          and standing(candidates.list, request.format, choices)
+            >= rules.standing(request, header.fields, header.size)
+      }
+    }
+  } by {
+    choices_are_no_worse(candidates, request, header.fields, header.size)
+  }
 }
