@@ -7,7 +7,7 @@ import ./src/candidates { prepare }
 import ./src/filler
 import ./src/plan { is_accounted_for, is_unsent, lay_out, value_of, waits_once }
 import ./src/problem
-import ./src/request
+import ./src/request { enough_states }
 import ./src/rules
 import ./src/search { best_choices }
 import ./src/translation { every_header_has_choices, layout_is_legal }
@@ -41,6 +41,10 @@ pub const tcp: Format = Format {
 
 // The options of an IPv6 Hop-by-Hop or Destination Options header, after its first two bytes.
 pub const ipv6: Format = Format { room: 2046, start: 2, word_size: 8, filler: :pad_n }
+
+// With the default `max_states`, `fit` never gives up on 16 TCP options, or on 10 of IPv6's.
+claim default_max_states >= enough_states(16, tcp.room)
+claim default_max_states >= enough_states(10, ipv6.room)
 
 // Returns the most valuable legal header. Of those that tie, it's the shortest, and then the one
 // with the least filler.
@@ -83,7 +87,8 @@ pub fn fit(request: Request) -> Plan fails Problem {
       :no_room => every header: rules.Header {
         not rules.is_legal(request, header.fields, header.size)
       }
-      :too_many_states(limit) => limit == request.max_states
+      :too_many_states(limit) =>
+        limit == request.max_states and limit < enough_states(options.size, request.format.room)
       else => rules.has_problem(options, problem)
     }
   }

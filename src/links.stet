@@ -18,6 +18,31 @@ pub type Links {
 }
   claim every target in @targets { target.last_link <= @links.size }
   claim every i, link in @links { link.previous <= i }
+  claim every i in 0..@targets.size {
+    every j in 0..i { @targets[j].placed != @targets[i].placed }
+  }
+  claim every i in 0..@targets.size {
+    any at in 0..@slots.size { is_found_at(@slots, at, i + 1, @targets[i].placed) }
+  }
+
+// Where the search for a set's target starts.
+inline fn first_slot(placed: OptionSet, slot_count: Size) -> Size {
+  claim slot_count == 0 or result < slot_count
+
+  Int((placed.bits *% 0x9e37_79b9_7f4a_7c15).mul_high(u64(slot_count)))
+}
+
+// Whether a search from `first` passes over a slot on its way to `last`.
+spec fn is_passed(slot: Int, first: Int, last: Int) -> Bool {
+  if first <= last { first <= slot < last } else { slot >= first or slot < last }
+}
+
+// Whether a slot has a target's number, and a search for it meets no empty slot first.
+spec fn is_found_at(slots: [u32], at: Int, number: Int, placed: OptionSet) -> Bool {
+  slots.get(at) is some(found) and found == number and every slot in 0..slots.size {
+    if is_passed(slot, first_slot(placed, slots.size), at) { slots[slot] != 0 }
+  }
+}
 
 // The links of the chain that starts with this number.
 spec fn chain_from(links: [Link], number: Int) -> [Link] {
@@ -84,8 +109,15 @@ pub fn Links.add(edit self, source: Size, option: Index, placed: OptionSet, open
 
   claim any at in 0..@targets.size { @has_added(old self, at, source, option, placed, open) }
 
-  var at = Int((placed.bits *% 0x9e37_79b9_7f4a_7c15).mul_high(u64(@slots.size)))
+  spec first = first_slot(placed, @slots.size)
+  var at = first_slot(placed, @slots.size)
   while @slots[at] != 0 and @targets[@slots[at] - 1].placed != placed {
+    invariant every slot in 0..@slots.size {
+      if is_passed(slot, first, at) {
+        1 <= @slots[slot] <= @targets.size and @targets[@slots[slot] - 1].placed != placed
+      }
+    }
+
     at = if at + 1 < @slots.size { at + 1 } else { 0 }
   }
 

@@ -36,6 +36,35 @@ pub spec fn OptionSet.has_rest_of(self, set: OptionSet) -> Bool {
   every i in 0..max_options { @holds(i) == (set.holds(i) and i >= @lowest()) }
 }
 
+pub spec fn OptionSet.is_below(self, count: Int) -> Bool {
+  every i in 0..max_options {
+    if @holds(i) { i < count }
+  }
+}
+
+pub proof fn is_small(set: OptionSet, count: Int) {
+  require 0 <= count <= max_options, set.is_below(count)
+  claim set.bits < 1 << count, set.size() <= count
+
+  if count < max_options {
+    rest = set.bits >> count
+    prove rest == 0 or set.holds(count + rest.trailing_zeros())
+    prove if rest == 0 { set.bits.count_ones() <= count } by bits
+  }
+}
+
+pub proof fn has_one_more(set: OptionSet, larger: OptionSet, index: Index) {
+  require not set.holds(index)
+  require every i in 0..max_options { larger.holds(i) == (set.holds(i) or i == index) }
+  claim larger.size() == set.size() + 1
+
+  expected = set.union(only(index))
+  difference = larger.bits ^ expected.bits
+  prove difference == 0
+    or larger.holds(difference.trailing_zeros()) != expected.holds(difference.trailing_zeros())
+  prove larger == expected
+}
+
 pub fn only(index: Index) -> OptionSet {
   claim every i in 0..max_options { result.holds(i) == (i == index) }
 

@@ -151,8 +151,14 @@ pub fn Format.padded_size(self, end: Size) -> Int {
   @next_offset(Alignment { multiple: @word_size }, end)
 }
 
-// The search keeps at most one state for each subset of the options and each offset, and some for
-// the links between subsets. So this is enough for any 16 options in 60 bytes.
+// The search keeps at most one state for each subset of the options and each offset, and one for
+// each link from a subset to a larger one.
+pub spec fn enough_states(option_count: Int, room: Int) -> Int {
+  (1 << max(option_count, 0)) * (room + 1 + option_count)
+}
+
+// This is enough for any 16 options in 60 bytes. That's a little more than `enough_states`
+// promises, since only the subsets of one size have links at a time.
 pub const default_max_states: u32 = 1 << 22
 
 pub data Request {

@@ -5,7 +5,7 @@
 // Each option goes at the first offset that its alignment allows. Starting later never helps, since
 // whatever fits after a later end also fits after an earlier one.
 
-part proofs/search, proofs/rival
+part proofs/search, proofs/rival, proofs/states
 
 import ./bound { Bound, could_be_added, payload_is_limited, value_is_limited }
 import ./candidates { Candidate, Candidates, Measure }
@@ -17,11 +17,12 @@ import ./header {
   is_in_order, is_legal, is_on_offer, score_of, standing, total,
 }
 import ./links { Link, Links, Target }
-import ./option_set { Index, OptionSet, only }
+import ./option_set { Index, OptionSet, has_one_more, is_small, only }
 import ./plan { Choice }
 import ./problem { Problem, max_options }
 import ./request {
-  Alignment, Format, first_offset_grows, first_offset_is_first, whole_sizes_are_apart,
+  Alignment, Format, enough_states, first_offset_grows, first_offset_is_first,
+  whole_sizes_are_apart,
 }
 import ./twins { order_twins, ordering_loses_nothing, with_ordered_twins, was_legal_before }
 
@@ -95,7 +96,9 @@ pub fn best_choices(take offered: Candidates, format: Format, max_states: u32) -
   proved require offered.is_well_formed()
   claim if succeeds { is_legal(offered, format, result) }
   claim if fails problem {
-    problem == :no_room or problem == :too_many_states(max_states)
+    problem == :no_room
+      or problem == :too_many_states(max_states)
+        and max_states < enough_states(offered.list.size, format.room)
   }
 
   claim every other: List<Choice> {
@@ -135,7 +138,9 @@ fn run_passes(
   proved require candidates.is_well_formed()
   claim if succeeds { is_legal(candidates, format, result) }
   claim if fails problem {
-    problem == :no_room or problem == :too_many_states(max_states)
+    problem == :no_room
+      or problem == :too_many_states(max_states)
+        and max_states < enough_states(candidates.list.size, format.room)
   }
 
   claim if is_legal(candidates, format, rival) {
@@ -192,7 +197,9 @@ fn Search.run_pass(
   claim if succeeds { @is_between_passes(scratch) and @rival == rival }
   claim if succeeds and result { @has_matched_rival() }
   claim if succeeds and width == unlimited { result }
-  claim if fails problem { problem == :too_many_states(@max_states) }
+  claim if fails problem {
+    problem == :too_many_states(@max_states) and not @has_enough_states()
+  }
 
   (@rival, @depth) = (rival, proof_only(0))
   proof if is_legal(@candidates, @format, rival) { has_few_options(@candidates, rival) }
@@ -202,28 +209,43 @@ fn Search.run_pass(
   @keep(edit empty, Arrangement { score: @required_score() })
   if empty.can_grow() { @subsets.push(empty) }
 
+  spec var built: [OptionSet] = [OptionSet {}]
+
   // Each round adds an option to every subset.
   for round in 0..@candidates.list.size {
     invariant if is_complete { @is_following_rival(@subsets, round) } else { width < unlimited }
     invariant @is_running(), @are_sound(@subsets), @larger.is_empty(), scratch.frontier.is_empty()
+    invariant @has_built_only(built), have_size(@subsets, round)
+    invariant every i in 0..built.size { built[i].size() <= round }
 
     if @subsets.is_empty() { break }
     @depth = proof_only(round + 1)
     most_links = @subsets.sum(subset => subset.open.size())
+    proof links_are_few(self)
+    proof states_are_few(self, built, most_links)
     @check_states(most_links)
     scratch.links.reset(most_links)
     @link_subsets(edit scratch.links)
-    for built, target in scratch.links.targets {
+    for done, target in scratch.links.targets {
       invariant if is_complete {
-        @is_following_rival(@larger, @depth) or @has_rivals_target(scratch.links, built)
+        @is_following_rival(@larger, @depth) or @has_rivals_target(scratch.links, done)
       }
 
       invariant @is_running(),
         @are_sound(@subsets),
         @are_sound(@larger),
         scratch.frontier.is_empty()
+      invariant @has_built_only(built), have_size(@larger, round + 1)
+      invariant every i in 0..built.size {
+        built[i].size() <= round
+          or built[i].size() == round + 1
+            and any j in 0..done { scratch.links.targets[j].placed == built[i] }
+      }
 
+      proof target_has_one_more(self, scratch.links, target, round)
       @build_subset(target, scratch.links, edit scratch.frontier)
+      spec built = built + [target.placed]
+      proof states_are_few(self, built, most_links)
       @check_states(most_links)
     }
 
@@ -268,7 +290,7 @@ fn Search.new_subset(self, placed: OptionSet, open: OptionSet) -> Subset {
 fn Subset.can_grow(self) -> Bool { @after > @first and not @open.is_empty() }
 
 fn keep_most_promising(edit subsets: List<Subset>, count: Size) {
-  claim every subset in subsets { (old subsets).has(subset) }
+  claim subsets.size <= old subsets.size, every subset in subsets { (old subsets).has(subset) }
 
   if count > 1 {
     subsets.sort_by(subset => subset.priority)
@@ -361,6 +383,11 @@ fn Search.build_subset(edit self, target: Target, links: Links, edit frontier: F
   proved require is_sound_target(@candidates, @subsets, links, target)
   claim @is_running(), @are_sound(@subsets), @are_sound(@larger), frontier.is_empty()
   claim (old @arrangements).is_prefix_of(@arrangements)
+  claim @arrangements.size <= old @arrangements.size + @limit + 1
+  claim @larger == old @larger
+    or @larger.last() is some(last)
+      and last.placed == target.placed
+      and @larger == old @larger + [last]
   claim if (old self).is_following_rival(old @larger, @depth)
       or (old self).is_rivals_target(links, target) {
     @is_following_rival(@larger, @depth)
@@ -386,6 +413,11 @@ fn Search.build_subset(edit self, target: Target, links: Links, edit frontier: F
       every end: Int {
         if frontier.at(end) is not none { @arrangements[at].end <= end }
       }
+    }
+
+    invariant subset.after - subset.first <= @limit + 1
+    invariant every end: Int {
+      if frontier.at(end) is not none { subset.after - subset.first <= end }
     }
 
     invariant if (old self).has_matched_rival() { @has_matched_rival() }

@@ -64,6 +64,7 @@ spec fn belongs_to(arrangement: Arrangement, placed: OptionSet, last_end: Int) -
 
 spec fn Search.is_sound(self, subset: Subset) -> Bool {
   can_continue(@candidates, subset.placed, subset.open)
+    and subset.placed.is_below(@candidates.list.size)
     and subset.last_end == @limit - @candidates.owed(subset.open, :bytes)
     and subset.first <= subset.after <= @arrangements.size
     and every at in subset.first..subset.after {
@@ -112,10 +113,13 @@ spec fn is_sound_target(
   links: Links,
   target: Target,
 ) -> Bool {
-  can_continue(candidates, target.placed, target.open) and every link in links.all_to(target) {
-    link.source < subsets.size
-      and leads_to(candidates, subsets[link.source], link.option, target.placed)
-  }
+  can_continue(candidates, target.placed, target.open)
+    and target.placed.is_below(candidates.list.size)
+    and not links.all_to(target).is_empty()
+    and every link in links.all_to(target) {
+      link.source < subsets.size
+        and leads_to(candidates, subsets[link.source], link.option, target.placed)
+    }
 }
 
 spec fn Search.has_sound_targets(self, links: Links) -> Bool {
