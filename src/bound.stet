@@ -65,6 +65,7 @@ fn Bound.add(edit self, piece: Piece) {
   while @pieces.last() is some(last)
       and last.owner == piece.owner
       and not last.is_denser_than(merged) {
+    // Merging changes nothing that the proof of the bound needs.
     invariant merged.owner == piece.owner, stand_in_for(@pieces + [merged], old @pieces + [piece])
 
     spec later = merged
@@ -82,9 +83,7 @@ pub fn Bound.most_value(self, open: OptionSet, room: Size) -> Int {
   claim result == @value_limit(open, room)
 
   var total = u64(0), left = u64(room)
-  for at, piece in @pieces {
-    invariant total + greedy(@pieces[at..], open, left) == @value_limit(open, room)
-
+  for piece in @pieces {
     if not open.has_any(piece.owner) { continue }
     if piece.size > left { return Int(total + piece.value * left / piece.size) }
     total += piece.value

@@ -119,18 +119,7 @@ fn Candidates.link_needs(edit self, options: [Option]) -> OptionSet {
 
   var needed = OptionSet {}
   for index, option in options {
-    invariant differ_only_in_needs(@list, old @list)
-    invariant every i in @list.size..max_options { not needed.holds(i) }
-    invariant every i in 0..@list.size { @list[i].needs.is_within(needed) }
-    invariant every i in 0..@list.size {
-      every j in 0..@list.size {
-        @list[i].needs.holds(j) == (i < index and options[i].depends_on.has(options[j].id))
-      }
-    }
-
     for done, id in option.depends_on {
-      invariant differ_only_in_needs(@list, old @list)
-      invariant every i in @list.size..max_options { not needed.holds(i) }
       invariant every i in 0..@list.size { @list[i].needs.is_within(needed) }
       invariant every i in 0..@list.size {
         every j in 0..@list.size {
@@ -163,8 +152,6 @@ fn Candidates.inherit_needs(edit self, needed: OptionSet, options: ProofOnly<Lis
   claim every i in 0..@list.size { is_closed(@list, @list[i].needs) }
 
   for middle in needed.members() {
-    invariant differ_only_in_needs(@list, old @list), have_needs_of(@list, options)
-    invariant _rest.left.is_within(needed)
     invariant every i in 0..@list.size { @list[i].needs.is_within(needed) }
     invariant every i in 0..@list.size {
       every j in 0..@list.size {
@@ -177,7 +164,6 @@ fn Candidates.inherit_needs(edit self, needed: OptionSet, options: ProofOnly<Lis
     spec before = @list
     inherited = @list[middle].needs
     for done, edit each in @list {
-      invariant differ_only_in_needs(@list, before)
       invariant every i in 0..@list.size {
         every j in 0..max_options {
           @list[i].needs.holds(j)
@@ -215,7 +201,6 @@ fn Candidates.link_dependents(edit self, options: [Option]) fails Problem {
   for index, option in options {
     invariant differ_only_in_dependents(@list, old @list), has_dependents_among(@list, index)
     invariant is_closed(old @list, @required)
-    invariant every i in 0..index { not (old @list)[i].needs.holds(i) }
     invariant every i in 0..index {
       if options[i].is_required { @required.holds(i) }
     }

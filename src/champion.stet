@@ -19,7 +19,6 @@ pub proof fn champion_is_best(candidates: Candidates, format: Format, header: [C
 
   has_few_options(candidates, header)
   best_from_is_best(candidates, format, [], max_options, choice_count(), header)
-  prove [] + header == header
 }
 
 // Whether a header is legal and stands as high as another, if the other is legal.
@@ -80,10 +79,8 @@ proof fn best_from_is_best(
     header + rest,
   )
 
-  if more <= 0 or below == 0 {
-    prove header + rest == header
-  } else if rest.first() is some(first) and number_of(first) == below - 1 {
-    prove numbered(below - 1) == first, header + [first] + rest[1..] == header + rest
+  if more <= 0 or below == 0 { return }
+  if rest.first() is some(first) and number_of(first) == below - 1 {
     best_from_is_best(candidates, format, header + [first], more - 1, choice_count(), rest[1..])
   } else {
     best_from_is_best(candidates, format, header, more, below - 1, rest)

@@ -48,6 +48,7 @@ fn write_pad_n(edit bytes: [u8]) {
   claim is_ipv6_padding(bytes)
 
   for at in 0..bytes.size - 1 by longest_pad_n {
+    // The bytes so far are those that `reads_as_padding` is about.
     invariant every i, byte in bytes {
       byte == if i < at { pad_n_byte(i, bytes.size) } else { 0 }
     }

@@ -100,7 +100,6 @@ pub inline fn Frontier.pop(edit self) -> Arrangement? {
   }
 
   while @low < @high {
-    invariant is_in_place(@by_end, @low, @high), @by_end.size == old @by_end.size
     invariant every end, before in old @by_end {
       if end < @low { before.score <= @to_beat } else { @by_end[end] == before }
     }

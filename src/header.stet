@@ -144,9 +144,6 @@ pub proof fn credit_is_total_and_lacking(
   if header.last() is some(last) {
     before = header[..header.size - 1]
     credit_is_total_and_lacking(candidates, before, measure)
-    prove every i in 0..max_options {
-      has_option(header, i) == (has_option(before, i) or i == last.index)
-    }
 
     sum_differs_at(
       range_list(0, max_options),
@@ -172,7 +169,6 @@ pub proof fn credit_is_total_and_owed(
     == total(candidates.list, header, measure) + candidates.owed(open, measure)
 
   credit_is_total_and_lacking(candidates, header, measure)
-  prove lacking(candidates, header, measure) == candidates.owed(open, measure)
 }
 
 pub proof fn bytes_fit_in_end(list: [Candidate], format: Format, header: [Choice]) {

@@ -53,11 +53,6 @@ spec fn chain_from(links: [Link], number: Int) -> [Link] {
   [link] + chain_from(links, min(link.previous, number - 1))
 }
 
-proof fn chains_are_kept(links: [Link], newest: Link, number: Int) {
-  require number <= links.size
-  claim chain_from(links + [newest], number) == chain_from(links, number)
-}
-
 pub spec fn Links.all_to(self, target: Target) -> [Link] { chain_from(@links, target.last_link) }
 
 // Whether the only change is a link to the target at this position, which may be a new one.
@@ -132,11 +127,7 @@ pub fn Links.add(edit self, source: Size, option: Index, placed: OptionSet, open
   target.last_link = u32(@links.size)
   prove every number in 0..=old @links.size {
     chain_from(@links, number) == chain_from(old @links, number)
-  } by {
-    chains_are_kept(old @links, @links[@links.size - 1], number)
   }
-
-  prove @has_added(old self, @slots[at] - 1, source, option, placed, open)
 }
 
 // Returns the links to a target, from the newest back.

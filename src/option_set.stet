@@ -49,7 +49,6 @@ pub proof fn is_small(set: OptionSet, count: Int) {
   if count < max_options {
     rest = set.bits >> count
     prove rest == 0 or set.holds(count + rest.trailing_zeros())
-    prove if rest == 0 { set.bits.count_ones() <= count } by bits
   }
 }
 
@@ -76,7 +75,6 @@ pub fn OptionSet.size(self) -> Size { @bits.count_ones() }
 pub fn OptionSet.is_empty(self) -> Bool {
   claim result == every i in 0..max_options { not @holds(i) }
 
-  prove @bits == 0 or @holds(@bits.trailing_zeros())
   @bits == 0
 }
 

@@ -54,10 +54,8 @@ pub fn Plan.write<E>(self, edit out: [u8], fill: fn(Field, edit [u8]) fails E) f
   edit header = out[..@size]
   header.fill(0)
   var end: Size = 0
-  for done, field in @fields {
-    invariant end == end_of(@fields[..done]) and fill_field.calls.size == done
+  for field in @fields {
     invariant every at in end..@size { header[at] == 0 }
-    invariant has_filler_before(@fields[..done], header, @format.filler)
     invariant every fill_field(filled, bytes, _) returned _ {
       filled.offset + bytes.size <= end and appears_at(header, bytes, filled.offset)
     }
@@ -114,9 +112,8 @@ pub fn lay_out(request: Request, choices: [Choice]) -> Plan {
   format = request.format
   var fields = List<Field>(), end: Size = 0, value = 0
   fields.reserve(choices.size)
-  for done, choice in choices {
+  for choice in choices {
     invariant are_apart(fields, end), end == end_of(fields)
-    invariant is_laid_out(request, choices[..done], fields)
     invariant if has_unique_ids(request.options) { value == value_of(fields, request.options) }
 
     option = request.options[choice.index]

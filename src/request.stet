@@ -119,8 +119,6 @@ pub proof fn first_offset_is_first(format: Format, rule: Alignment, end: Int, of
 pub proof fn first_offset_grows(format: Format, rule: Alignment, end: Int, later: Int) {
   require 0 <= end <= later
   claim format.first_offset(rule, end) <= format.first_offset(rule, later)
-
-  first_offset_is_first(format, rule, end, format.first_offset(rule, later))
 }
 
 // Returns the first offset from `end` on at which an option with this rule may start.
@@ -128,7 +126,6 @@ pub inline fn Format.next_offset(self, rule: Alignment, end: Size) -> Size {
   claim result == @first_offset(rule, end)
 
   offset = end + rule.gap_from(@start + end)
-  proof first_offset_is_first(self, rule, end, offset)
   offset
 }
 

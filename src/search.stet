@@ -4,6 +4,10 @@
 //
 // Each option goes at the first offset that its alignment allows. Starting later never helps, since
 // whatever fits after a later end also fits after an earlier one.
+//
+// The proof is in three parts: proofs/search.stet shows that what's found is legal, rival.stet that
+// nothing better is missed, and states.stet that `max_states` isn't reached early. To read just the
+// code, run `stet doc src/search.stet --code`.
 
 part proofs/search, proofs/rival, proofs/states
 
@@ -165,8 +169,6 @@ fn run_passes(
   search.subsets.reserve(usual_count)
   search.larger.reserve(usual_count)
   for width in pass_widths {
-    invariant search.is_between_passes(scratch)
-
     is_complete = search.run_pass(available, width, edit scratch, rival)
 
     // If any header is legal, then so is one with just the required options, which are far fewer.
@@ -243,7 +245,11 @@ fn Search.run_pass(
       }
 
       proof target_has_one_more(self, scratch.links, target, round)
+      spec before = self
       @build_subset(target, scratch.links, edit scratch.frontier)
+
+      // Without this, the proof of the first invariant is a long search.
+      proof rivals_target_stays(self, before, scratch.links, done + 1)
       spec built = built + [target.placed]
       proof states_are_few(self, built, most_links)
       @check_states(most_links)
@@ -310,7 +316,6 @@ fn Search.link_subsets(self, edit links: Links) {
   }
 
   for source, subset in @subsets {
-    invariant @has_sound_targets(links)
     invariant if any i in 0..source { @has_shadow(@subsets[i], @depth - 1) } {
       @has_rivals_target(links, 0)
     }
@@ -400,9 +405,6 @@ fn Search.build_subset(edit self, target: Target, links: Links, edit frontier: F
       @awaits_shadow(frontier) or @has_rivals_link(_rest.remaining())
     }
 
-    invariant @may_keep_all(frontier, subset.placed, subset.last_end)
-    invariant every each in _rest.remaining() { links.all_to(target).has(each) }
-
     @offer_extensions(@subsets[link.source], link.option, subset, edit frontier)
   }
 
@@ -415,7 +417,6 @@ fn Search.build_subset(edit self, target: Target, links: Links, edit frontier: F
       }
     }
 
-    invariant subset.after - subset.first <= @limit + 1
     invariant every end: Int {
       if frontier.at(end) is not none { subset.after - subset.first <= end }
     }
@@ -452,8 +453,6 @@ fn Search.offer_extensions(
   claim if is_rivals or @awaits_shadow(old frontier) { @awaits_shadow(frontier) }
 
   for earlier in source.first..source.after {
-    invariant @may_keep_all(frontier, target.placed, target.last_end)
-    invariant if @awaits_shadow(old frontier) { @awaits_shadow(frontier) }
     invariant if is_rivals {
       @awaits_shadow(frontier)
         or any at in earlier..source.after { @is_shadow(@arrangements[at], @depth - 1) }
@@ -514,13 +513,9 @@ inline fn Search.offer_forms(
     header: proof_only(before.header + [choice_of(candidate, index, 0)]),
   }
 
-  proof smallest_form(self, before, index)
   proof extension_may_be_kept(self, source, target, next, choice_of(candidate, index, 0))
   frontier.offer(next)
   for done, value in candidate.extra_values {
-    invariant @may_keep_all(frontier, target.placed, target.last_end)
-    invariant every at: Int { frontier.score_at(at) >= (old frontier).score_at(at) }
-    invariant next.earlier == earlier, next.option == index
     invariant end
       == end_after(@candidates.list, @format, before.end, choice_of(candidate, index, done))
     invariant next.score == @score_after(before, choice_of(candidate, index, done))
@@ -534,7 +529,6 @@ inline fn Search.offer_forms(
     next.score += score(value, candidate.entry_size)
     next.end = u16(end)
     next.header = proof_only(before.header + [choice_of(candidate, index, done + 1)])
-    proof extension_may_be_kept(self, source, target, next, choice_of(candidate, index, done + 1))
     frontier.offer(next)
   }
 }
@@ -599,7 +593,6 @@ fn Search.record_choices(edit self, last: Size) {
   @best_choices.clear()
   var at = last
   while at != 0 {
-    invariant at < @arrangements.size
     invariant @arrangements[at].header + @best_choices.reversed() == @arrangements[last].header
 
     arrangement = @arrangements[at]

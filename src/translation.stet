@@ -24,7 +24,6 @@ proof fn amounts_agree(candidates: Candidates, request: Request, choice: Choice,
   claim amount(candidates.list, choice, :bytes) == field.size
   claim amount(candidates.list, choice, :value) == field_value(field, request.options)
 
-  prove candidates.list[choice.index].has_shape_of(request.options[choice.index])
   prove field_value(field, request.options)
     == request.options[choice.index].worth(field.entry_count)
 }
@@ -55,7 +54,6 @@ proof fn ends_agree(candidates: Candidates, request: Request, choices: [Choice],
   last = fields.size - 1
   if last >= 0 {
     ends_agree(candidates, request, choices[..last], fields[..last])
-    amounts_agree(candidates, request, choices[last], fields[last])
   }
 }
 
@@ -88,9 +86,6 @@ pub proof fn layout_is_legal(
   } by {
     if options.find_where(option => option.id == id) is some(other) {
       prove candidates.list[choice.index].needs.holds(other)
-      if choices[..k].find_where(each => each.index == other) is some(j) {
-        prove fields[..k][j].id == id
-      }
     }
   }
 
@@ -132,7 +127,8 @@ proof fn packing_loses_nothing(
   last = fields.size - 1
   if last >= 0 {
     packing_loses_nothing(candidates, request, choices[..last], fields[..last], fields[last].offset)
-    amounts_agree(candidates, request, choices[last], fields[last])
+
+    // The last field's own offset meets its rule, so the first such offset is no later.
     first_offset_is_first(
       request.format,
       candidates.list[choices[last].index].alignment,
@@ -147,9 +143,6 @@ proof fn chain_comes_first(request: Request, fields: [Field], chain: rules.Chain
   require chain.links(request.options, fields[at].id, id)
   decreases chain.ids.size
   claim rules.has_id(fields[..at], id)
-
-  prove rules.depends_directly(request.options, chain.ids[0], chain.ids[1])
-  prove rules.has_id(fields[..at], chain.ids[1])
 
   if chain.ids.size > 2
       and fields[..at].find_where(field => field.id == chain.ids[1]) is some(next) {
@@ -183,7 +176,6 @@ proof fn choices_are_in_order(
   }
 
   (options, list) = (request.options, candidates.list)
-  prove every i, option in options { rules.has_id(fields, option.id) == has_option(choices, i) }
   prove every k in 0..choices.size {
     every i in 0..list.size {
       if list[choices[k].index].needs.holds(i) {
@@ -199,8 +191,6 @@ proof fn choices_are_in_order(
   } by {
     prove every k in 0..fields.size {
       if rules.depends(options, fields[k].id, options[i].id) { rules.has_id(fields, options[i].id) }
-    } by {
-      dependency_comes_first(request, fields, k, options[i].id)
     }
   }
 
@@ -223,13 +213,6 @@ proof fn choices_are_in_order(
   }
 
   prove every k in 0..choices.size { not is_flawed(options[choices[k].index], options) }
-  prove every k in 0..choices.size { candidates.available.holds(choices[k].index) }
-  prove every k in 0..choices.size { is_on_offer(candidates, choices[k]) }
-  prove every k in 0..choices.size {
-    every j in 0..k { choices[j].index != choices[k].index }
-  } by {
-    prove fields[..k][j] == fields[j]
-  }
 }
 
 // Any legal header, wherever its filler is, has choices that are legal and at least as good.
@@ -247,16 +230,9 @@ proof fn choices_are_no_worse(
   claim is_legal(candidates, request.format, choices)
   claim standing(candidates.list, request.format, choices) >= rules.standing(request, fields, size)
 
-  format = request.format
   choices_are_in_order(candidates, request, choices, fields, size)
   totals_agree(candidates, request, choices, fields)
   packing_loses_nothing(candidates, request, choices, fields, size)
-  first_offset_is_first(
-    format,
-    Alignment { multiple: format.word_size },
-    end_of(candidates.list, format, choices),
-    size,
-  )
 }
 
 pub proof fn every_header_has_choices(candidates: Candidates, request: Request) {

@@ -71,10 +71,7 @@ proof fn denser_has_surplus_too(piece: Piece, denser: Piece, price: Price) {
   claim if piece.surplus(price) >= 0 { denser.surplus(price) >= 0 }
   claim if piece.surplus(price) > 0 { denser.surplus(price) > 0 }
 
-  unfold piece.surplus(price)
-  unfold denser.surplus(price)
   mul_monotonic(piece.value * denser.size, denser.value * piece.size, price.bytes)
-  prove denser.surplus(price) * piece.size >= piece.surplus(price) * denser.size
 }
 
 proof fn merging_loses_nothing(pieces: [Piece], first: Piece, second: Piece, merged: Piece) {
@@ -93,10 +90,7 @@ proof fn merging_loses_nothing(pieces: [Piece], first: Piece, second: Piece, mer
     }
   } by {
     denser_has_surplus_too(first, second, price)
-    prove merged.surplus(price) == first.surplus(price) + second.surplus(price)
-    adds_a_piece(pieces, merged, index, price)
     adds_a_piece(pieces, first, index, price)
-    adds_a_piece(pieces + [first], second, index, price)
   }
 }
 
@@ -163,15 +157,6 @@ spec fn are_in_order(pieces: [Piece]) -> Bool {
   }
 }
 
-proof fn density_is_an_order(a: Piece, b: Piece, c: Piece) {
-  claim not a.is_denser_than(c) or a.is_denser_than(b) or b.is_denser_than(c)
-
-  price = Price { value: c.value, bytes: c.size }
-  unfold a.surplus(price)
-  unfold b.surplus(price)
-  if not a.is_denser_than(b) { denser_has_surplus_too(a, b, price) }
-}
-
 proof fn can_be_sorted(pieces: [Piece]) {
   claim every a in pieces {
     every b in pieces {
@@ -179,8 +164,6 @@ proof fn can_be_sorted(pieces: [Piece]) {
         not a.is_denser_than(c) or a.is_denser_than(b) or b.is_denser_than(c)
       }
     }
-  } by {
-    density_is_an_order(a, b, c)
   }
 }
 
@@ -195,11 +178,6 @@ proof fn sorted_pieces_cover(bound: Bound, unsorted: [Piece], candidates: Candid
     }
   } by {
     peak_is_within_profit(unsorted, index, price)
-    permutation_sum(bound.pieces, unsorted, piece => if piece.owner.lowest() == index {
-      max(piece.surplus(price), 0)
-    } else {
-      0
-    })
   }
 }
 
@@ -236,13 +214,8 @@ proof fn greedy_meets_its_price(pieces: [Piece], open: OptionSet, room: Int) {
   if pieces.first() is some(first) {
     if not open.has_any(first.owner) {
       greedy_meets_its_price(pieces[1..], open, room)
-    } else if first.size > room {
-      prove every piece in pieces { piece.surplus(price) <= 0 } by { unfold piece.surplus(price) }
-      prove open_profit(pieces, open, price) == 0
-    } else {
+    } else if first.size > room {} else {
       greedy_meets_its_price(pieces[1..], open, room - first.size)
-      unfold first.surplus(price)
-      prove first.surplus(price) >= 0
       prove open_profit(pieces, open, price)
         == first.surplus(price) + open_profit(pieces[1..], open, price)
     }
@@ -289,7 +262,6 @@ proof fn surplus_is_within_profit(
     before = rest[..rest.size - 1]
     surplus_is_within_profit(bound, candidates, limit, open, before, price)
     count = last.entry_count - candidates.list[last.index].entry_count
-    unfold bound.covers(candidates, limit)
     prove fits(candidates, last.index, count, limit)
     prove surplus_of(candidates, last.index, count, price)
       == price.surplus(gain(candidates, last, :value), gain(candidates, last, :bytes))
@@ -297,13 +269,8 @@ proof fn surplus_is_within_profit(
       has_option(rest, i) == (has_option(before, i) or i == last.index)
     }
 
-    prove not has_option(before, last.index)
     prove header_profit(bound.pieces, rest, price)
       == header_profit(bound.pieces, before, price) + profit(bound.pieces, last.index, price)
-    prove gains(candidates, rest, :value)
-      == gains(candidates, before, :value) + gain(candidates, last, :value)
-    prove gains(candidates, rest, :bytes)
-      == gains(candidates, before, :bytes) + gain(candidates, last, :bytes)
   }
 }
 
@@ -331,12 +298,9 @@ pub proof fn value_is_limited(
   (value, bytes) = (gains(candidates, rest, :value), gains(candidates, rest, :bytes))
   if 0 <= bytes <= room {
     price = price_at(bound.pieces, open, room)
-    prove are_in_order(bound.pieces) by { unfold bound.covers(candidates, limit) }
     greedy_meets_its_price(bound.pieces, open, room)
     surplus_is_within_profit(bound, candidates, limit, open, rest, price)
     prove header_profit(bound.pieces, rest, price) <= open_profit(bound.pieces, open, price)
-    mul_monotonic(bytes, room, price.value)
-    prove price.bytes * value < price.bytes * (bound.value_limit(open, room) + 1)
   }
 }
 
@@ -353,6 +317,4 @@ pub proof fn payload_is_limited(
 
   price = Price { value: -1, bytes: 0 }
   surplus_is_within_profit(bound, candidates, limit, open, rest, price)
-  prove every piece in bound.pieces { piece.surplus(price) == piece.size }
-  prove header_profit(bound.pieces, rest, price) <= bound.payload_limit(open)
 }

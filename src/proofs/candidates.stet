@@ -293,8 +293,6 @@ proof fn chain_is_needed(candidates: Candidates, options: [Option], chain: Chain
   claim candidates.list[i].needs.holds(j)
 
   if chain.ids.size > 2 {
-    prove depends_directly(options, chain.ids[0], chain.ids[1])
-    prove depends_directly(options, chain.ids[1], chain.ids[2])
     if options.find_where(option => option.id == chain.ids[1]) is some(next) {
       chain_is_needed(candidates, options, Chain { ids: chain.ids[1..] }, next, j)
     }

@@ -129,13 +129,11 @@ proof fn rivals_options_fit(search: Search, subset: Subset, k: Int) {
   (candidates, format, rival, count) =
     (search.candidates, search.format, search.rival, search.depth - 1)
   rival_splits(search, subset.placed, subset.open, count)
-  prove end <= search.rival_end(count)
   prove every choice in rival[count..] { gain(candidates, choice, :bytes) >= 0 }
   prove gain(candidates, rival[count..][k - count], :bytes)
     <= gains(candidates, rival[count..], :bytes)
   ends_grow(candidates.list, format, rival[..k], count)
   ends_grow(candidates.list, format, rival, k + 1)
-  prove rival[..k][..count] == rival[..count], rival[..k + 1][..k] == rival[..k]
   first_offset_grows(format, candidate.alignment, end, search.rival_end(k))
 }
 
@@ -211,13 +209,11 @@ proof fn shadow_is_promising(search: Search, subset: Subset, shadow: Arrangement
     room - (limit - best.size) - format.word_size,
   )
   payload_is_limited(bound, candidates, limit, subset.open, rest)
-  prove (format.start + best.size) % format.word_size == 0
   whole_sizes_are_apart(
     format,
     best.size,
     format.whole_size(end_of(candidates.list, format, search.rival)),
   )
-  prove shadow.score / 65_536 >= credit(candidates, search.rival[..search.depth], :value)
 }
 
 // A shadow of the whole rival is a finished header that's as good.
@@ -236,13 +232,6 @@ proof fn whole_shadow_matches(search: Search, subset: Subset, shadow: Arrangemen
   ) >= standing(search.candidates.list, search.format, search.rival)
 
   rival_splits(search, subset.placed, subset.open, search.depth)
-  prove search.rival[..search.depth] == search.rival
-  first_offset_grows(
-    search.format,
-    Alignment { multiple: search.format.word_size },
-    shadow.end,
-    search.rival_end(search.depth),
-  )
 }
 
 // A header with only its required options.
@@ -297,14 +286,7 @@ proof fn required_part_is_legal(candidates: Candidates, format: Format, header: 
     <= format.whole_size(end_of(candidates.list, format, header))
 
   required_part_is_in_order(candidates, format, header)
-  first_offset_grows(
-    format,
-    Alignment { multiple: format.word_size },
-    end_of(candidates.list, format, part),
-    end_of(candidates.list, format, header),
-  )
   credit_is_total_and_lacking(candidates, header, :bytes)
-  prove lacking(candidates, header, :bytes) == 0
   prove every choice in header { gain(candidates, choice, :bytes) >= 0 }
   bytes_fit_in_end(candidates.list, format, header)
 }
@@ -331,10 +313,20 @@ proof fn link_keeps_rival(
         .find_where(at => links.has_added(before, at, source, index, placed, open))
       is some(at) {
     prove if is_rivals { search.is_rivals_target(links, links.targets[at]) }
-    prove every i in 0..before.targets.size {
-      if search.is_rivals_target(before, before.targets[i]) {
-        search.is_rivals_target(links, links.targets[i])
-      }
+  }
+}
+
+// Building one subset doesn't disturb the shadows of the smaller ones.
+proof fn rivals_target_stays(search: Search, before: Search, links: Links, from: Int) {
+  require search.candidates == before.candidates, search.format == before.format
+  require search.rival == before.rival, search.depth == before.depth
+  require search.subsets == before.subsets, before.arrangements.is_prefix_of(search.arrangements)
+  claim if before.has_rivals_target(links, from) { search.has_rivals_target(links, from) }
+
+  // This is the only part of it that reads the arrangements.
+  prove every i in 0..before.subsets.size {
+    if before.has_shadow(before.subsets[i], before.depth - 1) {
+      search.has_shadow(search.subsets[i], search.depth - 1)
     }
   }
 }

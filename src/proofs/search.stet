@@ -250,24 +250,6 @@ proof fn forms_are_on_offer(
   claim every count in 0..=candidate.extra_values.size {
     is_on_offer(candidates, choice_of(candidate, index, count))
   }
-
-  unfold leads_to(candidates, source, index, placed)
-}
-
-proof fn smallest_form(search: Search, before: Arrangement, index: Index) {
-  require search.candidates.is_well_formed(), index < search.candidates.list.size
-
-  spec candidate = search.candidates.list[index]
-  spec choice = choice_of(candidate, index, 0)
-  claim end_after(search.candidates.list, search.format, before.end, choice)
-    == search.format.first_offset(candidate.alignment, before.end) + candidate.size
-  claim search.score_after(before, choice)
-    == before.score
-      + if search.candidates.required.holds(index) {
-        0
-      } else {
-        candidate.value * 65_536 + candidate.size
-      }
 }
 
 // What one more entry adds, and that further ones end later still.
@@ -287,8 +269,6 @@ proof fn next_form(search: Search, before: Arrangement, index: Index, count: Int
   claim every more in count + 1..=candidate.extra_values.size {
     end_after(list, search.format, before.end, choice_of(candidate, index, more))
       >= end + candidate.entry_size
-  } by {
-    mul_monotonic(count + 1, more, candidate.entry_size)
   }
 }
 
@@ -334,9 +314,4 @@ proof fn last_choice_is_known(search: Search, at: Int) {
   }
 
   unfold is_true(search.candidates, search.format, search.arrangements[at])
-  unfold is_true(
-    search.candidates,
-    search.format,
-    search.arrangements[search.arrangements[at].earlier],
-  )
 }

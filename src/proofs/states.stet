@@ -35,9 +35,6 @@ proof fn states_are_few(search: Search, built: [OptionSet], links: Int) {
 
   prove every set in built { set.bits < 1 << count } by { is_small(set, count) }
   pigeonhole_in_range(built, set => Int(set.bits), 0, 1 << count)
-  mul_monotonic(search.subsets.size, built.size, count)
-  mul_monotonic(search.limit + 1, search.format.room + 1, built.size)
-  mul_monotonic(built.size, 1 << count, search.format.room + 1 + count)
 }
 
 proof fn links_are_few(search: Search) {
@@ -59,6 +56,5 @@ proof fn target_has_one_more(search: Search, links: Links, target: Target, size:
 
   link = links.all_to(target)[0]
   source = search.subsets[link.source]
-  unfold leads_to(search.candidates, source, link.option, target.placed)
   has_one_more(source.placed, target.placed, link.option)
 }

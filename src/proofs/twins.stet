@@ -59,11 +59,6 @@ proof fn stays_well_formed(ordered: Candidates, before: Candidates) {
   claim ordered.is_well_formed()
 
   (list, size) = (ordered.list, before.list.size)
-  prove every i in 0..size {
-    every j in 0..size {
-      if before.list[i].needs.holds(j) { not is_free(before, i) and not is_free(before, j) }
-    }
-  }
 
   prove every i in 0..size {
     every j in 0..size {
@@ -166,7 +161,6 @@ proof fn exchange_is_no_worse(
 
   prove every k in 0..header.size { is_on_offer(candidates, after[k]) }
   prove is_in_order(candidates, after)
-  prove has_option(after, greater), has_option(after, lesser) == has_option(header, greater)
   prove every i: Int {
     if i != greater and i != lesser { has_option(after, i) == has_option(header, i) }
   }
@@ -224,7 +218,6 @@ proof fn tidied_is_no_worse(
     next = exchanged(candidates.list, header, twin, header[at].index)
     exchange_is_no_worse(candidates, format, header, twin, header[at].index)
     prove every k in 0..at { next[k] == header[k] }
-    prove every i in 0..twin { not should_move_up(candidates, header, at, i) }
     prove is_tidy(candidates, next, at, twin + 1)
     tidied_is_no_worse(candidates, format, next, at, twin + 1)
   }
@@ -251,9 +244,4 @@ pub proof fn ordering_loses_nothing(
 
   tidied_is_no_worse(before, format, header, 0, 0)
   sets_change_no_standing(ordered.list, before.list, format, tidy)
-  prove every k in 0..tidy.size {
-    every i in 0..max_options { not should_move_up(before, tidy, k, i) }
-  }
-
-  prove is_in_order(ordered, tidy)
 }
