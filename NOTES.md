@@ -13,10 +13,12 @@
 5. Nothing is lost or sent twice. Each option and each entry is either in the header or returned as waiting.
 6. Every byte of the header is an option's or is filler, and nothing outside the header is touched.
 7. A remembered plan is the one that a fresh search would give.
+8. A failure names a problem that the request really has.
 
 ## Other rules
 - An option with no value is sent only if it takes the place of filler, or if another option needs it.
 - Which of two headers is chosen when they tie on value, length and filler isn't specified, but the same request always gives the same one. The order of the request's list isn't kept in the header.
+- A request that has several problems fails with any one of them.
 - A cycle of dependencies fails the call, even among options that aren't required, since they would wait forever.
 - An option that's offered with fewer entries than its minimum waits, or fails the call if it's required. The minimum is 1 unless it's given.
 - An exclusion works both ways. One that names the option itself, or an id that wasn't offered, is ignored.
