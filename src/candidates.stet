@@ -47,6 +47,9 @@ pub fn prepare(request: Request) -> Candidates fails Problem {
 
   claim if fails problem { has_problem(request.options, problem) }
 
+  // This is where the caller's lists are read, and they can have any length.
+  claim never panics
+
   options = request.options
   if options.size > max_options { fail :too_many_options(options.size) }
   check_ids(options)
