@@ -4,7 +4,7 @@ part proofs/candidates
 
 import ./option_set { Index, OptionSet, only }
 import ./problem { Problem, max_options }
-import ./request { Alignment, Id, Option, PositiveLength, Request, has_unique_ids }
+import ./request { Alignment, Id, Option, PositiveLength, Request, has_unique_ids, max_length }
 import ./rules {
   Chain, depends, depends_directly, has_problem, is_needed, is_offered, lacks_entries,
 }
@@ -99,8 +99,9 @@ fn candidate(option: Option, index: Int) -> Candidate {
       and result.dependents.holds(i) == (i == index)
   }
 
-  // An option with too few entries is ruled out later, by find_available.
-  entry_count = min(option.fewest_entries(), option.entries_offered())
+  // An option with too few entries is ruled out later, by find_available. One with max_length of
+  // them is already too large for any room, and adding up more could overflow.
+  entry_count = min(min(option.fewest_entries(), option.entries_offered()), max_length)
   Candidate {
     size: option.size_with(entry_count),
     value: option.value_with(entry_count),

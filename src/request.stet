@@ -3,8 +3,9 @@
 import ./filler { Filler, FillerBytes }
 
 // A count of bytes. No IP packet is longer than this, let alone its header.
-pub type Length = Int where 0 <= it <= 65_535
-pub type PositiveLength = Int where 1 <= it <= 65_535
+pub const max_length = 65_535
+pub type Length = Int where 0 <= it <= max_length
+pub type PositiveLength = Int where 1 <= it <= max_length
 
 // The caller's own number for an option. It's never written in the header.
 pub type Id = Int

@@ -38,6 +38,14 @@ test "options that are far too large wait, or fail if they're required" {
   }) fails :no_room
 }
 
+test "the largest minimum that fits is sent, and any larger one waits" {
+  minimum = each(65_534, 65_535, 65_536)
+  entries = Entries { size: 1, values: List.filled(70_000, u32(1)), minimum }
+  option = Option { id: 1, size: 1, entries }
+  plan = fit(Request { format: Format { room: 65_535 }, options: [option] })
+  expect plan.waiting[0].part == if minimum == 65_534 { :entries_from(65_534) } else { :whole }
+}
+
 test "the default max_states is enough for 16 such options in 60 bytes" {
   set_time_limit(120s)
   plan = fit(Request { format: Format { ..tcp, room: 60 }, options: wasteful(16) })

@@ -82,7 +82,7 @@ pub spec fn Candidate.is_in_range(self) -> Bool {
 
 pub spec fn Candidate.has_shape_of(self, option: Option) -> Bool {
   values = if option.entries is some(entries) { entries.values[..] } else { [] }
-  @entry_count == min(option.entries?.minimum else 0, values.size)
+  @entry_count == min(min(option.entries?.minimum else 0, values.size), max_length)
     and @size == option.size + @entry_count * (option.entries?.size else 0)
     and @is_in_range()
     and @value == option.worth(@entry_count)
