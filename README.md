@@ -82,11 +82,12 @@ These are proved for every request, of calls that return. The proofs are of the 
 - **A call only fails for a true reason.** `no_room` means that no header is legal. A request is always refused if it has too many options, a repeated id, a cycle, or a needed option that can't be sent, and the failure names one such problem that it has.
 - **It doesn't give up early.** It only fails with `too_many_states` if `max_states` is under 2^n × (room + 1 + n), for n options. So with the default, it never does for 16 TCP options or 10 of IPv6's.
 - **A planner** gives the same plan or failure as a fresh search.
-- **`write`** calls `fill` once for each field, in order, with that many zeros, and what `fill` leaves there ends up at the field's offset. Every other byte of the header is the format's filler, which for IPv6 means whole Pad1 and PadN options. Nothing past the header changes. That's proved for the `fill` functions in this repository, and any other is given only its own bytes too.
+- **`write`** hands each field over to be filled once, in order, with that many zeros, and what's left there ends up at the field's offset. Every other byte of the header is the format's filler, which for IPv6 means whole Pad1 and PadN options. Nothing past the header changes. That's proved for the `fill` functions in bench/ and demo/, and any other is given only its own bytes too.
 
 The proofs stop here:
 - They don't show that a call returns. Indexes and sums that aren't proved safe are checked at run time, and panic. That none does, and that the search ends, is only tested, with up to 64 options, 65,535 bytes and 70,000 entries.
 - They say nothing of time or memory, or of which request a planner forgets. That the default `max_states` is enough for 16 options in 60 bytes is more than the bound above gives, and is tested on one hard request.
+- `write` hands a field to a one-line helper, and that the helper calls `fill` is only tested.
 - That `waiting` keeps the request's order is only tested. So are the messages, and the numbers in `tcp` and `ipv6`, with examples from RFC 7323 and RFC 8200.
 
 In case a claim misreads the spec, tests also compare `fit` with three plain models that share no code with it or with the claims. They use up to 14 options in TCP's 40 bytes, 6 in IPv6's 2,046, and 5 in rooms of up to 65,535. One model tries every offset, and a failure has to name a problem that the request has.

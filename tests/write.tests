@@ -1,6 +1,6 @@
 import random
-import ../headerfit { Alignment, FillerBytes, Format, Option, Plan, Request, fit, ipv6, tcp }
-import ./samples { random_request }
+import ../headerfit { Alignment, Field, FillerBytes, Format, Option, Plan, Request, fit, ipv6, tcp }
+import ./samples { large_request, random_request }
 
 fn required(id: Int, size: Int, multiple: Int, remainder: Int) -> Option {
   Option { id, size, alignment: Alignment { multiple, remainder }, is_required: true }
@@ -73,6 +73,25 @@ test "each byte is an option's or is filler, and those after the header are kept
   })
 
   for at, byte in out { expect byte == expected_byte(plan, at) }
+}
+
+// The proof follows `write` as far as `fill_field`, and can't see that call `fill`.
+test "each field of any size is filled once, in order, and keeps its bytes" (seed: u64) {
+  var rng = random.new(seed)
+  request = large_request(edit rng, 5, Format { ..ipv6, room: 65_535 >> rng.below(10) })
+  plan = fit(request) catch _ { return }
+
+  var out = List.filled(plan.size, u8(0xee)), filled = List<Field>()
+  plan.write(edit out, (field, edit bytes) => {
+    expect bytes == List.filled(field.size, u8(0))
+    filled.push(field)
+    bytes.fill(u8(field.id + 2))
+  })
+
+  expect filled == plan.fields
+  for field in plan.fields {
+    expect out[field.offset..field.offset + field.size].all(byte => byte == field.id + 2)
+  }
 }
 
 data NoKey {}
