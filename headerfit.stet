@@ -5,7 +5,7 @@ pub module
 import lru { Lru }
 import ./src/candidates { prepare }
 import ./src/filler
-import ./src/plan { is_accounted_for, is_unsent, lay_out, value_of, waits_once }
+import ./src/plan { is_accounted_for, is_unsent, lay_out, value_of, waits_in_order, waits_once }
 import ./src/problem
 import ./src/request { enough_states }
 import ./src/rules
@@ -76,6 +76,8 @@ pub fn fit(request: Request) -> Plan fails Problem {
     waits_once(result.waiting)
       and every each in result.waiting { is_unsent(each, options, result.fields) }
   }
+
+  claim if succeeds { waits_in_order(result.waiting, options) }
 
   // A request that has a problem is refused, and a failure names a problem that it really has.
   claim if succeeds {

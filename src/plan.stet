@@ -105,6 +105,7 @@ pub fn lay_out(request: Request, choices: [Choice]) -> Plan {
   claim every option in request.options { is_accounted_for(option, result.fields, result.waiting) }
   claim every each in result.waiting { is_unsent(each, request.options, result.fields) }
   claim if has_unique_ids(request.options) { waits_once(result.waiting) }
+  claim waits_in_order(result.waiting, request.options)
   claim if has_unique_ids(request.options) {
     result.total_value == value_of(result.fields, request.options)
   }
@@ -173,6 +174,18 @@ pub spec fn waits_once(waiting: [Waiting]) -> Bool {
   }
 }
 
+// Whether whatever waits was offered after all that waits before it.
+pub spec fn waits_in_order(waiting: [Waiting], options: [Option]) -> Bool {
+  every i in 0..waiting.size {
+    every j in 0..i {
+      any later, option in options {
+        option.id == waiting[i].id
+          and any earlier in 0..later { options[earlier].id == waiting[j].id }
+      }
+    }
+  }
+}
+
 // What the fields' options are worth, with the entries that they carry.
 pub spec fn value_of(fields: [Field], options: [Option]) -> Int {
   fields.sum(field => field_value(field, options))
@@ -187,6 +200,7 @@ fn left_over(options: [Option], fields: [Field]) -> List<Waiting> {
   claim every option in options { is_accounted_for(option, fields, result) }
   claim every each in result { is_unsent(each, options, fields) }
   claim if has_unique_ids(options) { waits_once(result) }
+  claim waits_in_order(result, options)
 
   var waiting = List<Waiting>()
   for done, option in options {
