@@ -75,18 +75,19 @@ A request can have 64 options, and 65,535 bytes of room. At worst, the search's 
 `max_states` limits memory, and isn't a limit on time. Each partial header that it counts is tried with every count of an option's entries that fits, so long lists of entries in a large room are slow. Two options with 30,000 one-byte entries each, in 45,000 bytes, take a second or two, and come nowhere near it. If requests come from outside, limit their room or their entries too.
 
 ## What's proved, and what's tested
-These are proved for every request, of calls that return. The proofs are of the search itself, and nothing checks its answer as it runs. The claims are on `fit` in headerfit.stet and `write` in src/plan.stet, and src/rules.stet defines a legal header and a better one.
+These are proved for every request, of calls that return. The proofs are of the search itself, and nothing checks its answer as it runs. The main claims are on `fit` in headerfit.stet and `write` in src/plan.stet, and src/rules.stet defines a legal header and a better one.
 - **The header is legal.** It fits in the room, ends on a word boundary, has every required option and has none twice. Each option starts where its alignment allows, overlaps no other, follows those that it depends on, and is with none that it excludes. It carries at least its minimum of entries, and no more than were offered.
 - **It's the best.** No legal header is worth more, or is worth as much and shorter, or ties on both with less filler. That includes headers with more filler than they need. `total_value` is what its options and entries are worth.
 - **Nothing is lost or sent twice.** An option or an entry is listed as waiting just if it isn't in the header, and is listed once. The list keeps the request's order.
 - **A call only fails for a true reason.** `no_room` means that no header is legal. A request is always refused if it has too many options, a repeated id, a cycle, or a needed option that can't be sent, and the failure names one such problem that it has.
 - **It doesn't give up early.** It only fails with `too_many_states` if `max_states` is under 2^n × (room + 1 + n), for n options. So with the default, it never does for 16 TCP options or 10 of IPv6's.
+- **It keeps to `max_states`.** When a pass of the search ends or gives up, it has kept at most `max_states` + room + 1 partial headers. It never makes space for more than `max_states` links between them.
 - **A planner** gives the same plan or failure as a fresh search.
 - **`write`** hands each field over to be filled once, in order, with that many zeros, and what's left there ends up at the field's offset. Every other byte of the header is the format's filler, which for IPv6 means whole Pad1 and PadN options. Nothing past the header changes. That's proved for the `fill` functions in bench/ and demo/, and any other is given only its own bytes too.
 
 The proofs stop here:
 - They don't show that a call returns. Indexes and sums that aren't proved safe are checked at run time, and panic. That none does, and that the search ends, is only tested, with up to 64 options, 65,535 bytes and 70,000 entries.
-- They say nothing of time or memory, or of which request a planner forgets. That the default `max_states` is enough for 16 options in 60 bytes is more than the bound above gives, and is tested on one hard request.
+- They say nothing of time, or of memory in bytes. That a planner remembers requests, and which it forgets, is only tested. That the default `max_states` is enough for 16 options in 60 bytes is more than the bound above gives, and is tested on one hard request.
 - `write` hands a field to a one-line helper, and that the helper calls `fill` is only tested.
 - The messages are only tested. So are the numbers in `tcp` and `ipv6`, with examples from RFC 7323 and RFC 8200.
 

@@ -203,6 +203,10 @@ fn Search.run_pass(
     problem == :too_many_states(@max_states) and not @has_enough_states()
   }
 
+  // The arrangements pass `max_states` by one subset's at most, and the links never do.
+  claim @arrangements.size <= @max_states + @limit + 1
+  claim before Links.reset(_, count) { count <= old @max_states }
+
   (@rival, @depth) = (rival, proof_only(0))
   proof if is_legal(@candidates, @format, rival) { has_few_options(@candidates, rival) }
   @arrangements.clear()
