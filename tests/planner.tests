@@ -23,6 +23,18 @@ test "the request that was used longest ago is forgotten first" {
   expect planner.searches == 4
 }
 
+test "a planner remembers 64 requests by default" {
+  var planner = Planner.new()
+  for _ in 0..2 {
+    for value in u32(0)..64 { _ = planner.fit(request_for(value)) }
+  }
+
+  expect planner.searches == 64
+
+  for value in [u32(64), 0] { _ = planner.fit(request_for(value)) }
+  expect planner.searches == 66
+}
+
 test "a failure is remembered too" {
   var planner = Planner.new()
   request = Request { format: tcp, options: [Option { id: 1, size: 41, is_required: true }] }

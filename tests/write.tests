@@ -38,6 +38,14 @@ test "the IPv6 examples in appendix A of RFC 8200" {
   expect y_first == concat([[0], y_bytes, [1, 4, 0, 0, 0, 0], x_bytes])
 }
 
+// TCP's Data Offset counts up to 15 words of 4 bytes, and 20 bytes are fixed. IPv6's Hdr Ext Len
+// counts up to 255 words of 8 bytes after the first, and 2 bytes are fixed.
+test "the longest header is the longest that its length field can describe" {
+  (format, longest) = each((tcp, 15 * 4 - 20), (ipv6, 256 * 8 - 2))
+  expect fit(Request { format, options: [required(1, longest, 1, 0)] }).size == longest
+  expect fit(Request { format, options: [required(1, longest + 1, 1, 0)] }) fails :no_room
+}
+
 test "an IPv6 receiver skips exactly the gap, however long it is" {
   for gap in 0..600 {
     format = Format { room: 1000, filler: :pad_n }
