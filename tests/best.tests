@@ -1,8 +1,8 @@
 import random
 import ../headerfit { Format, Request, fit, ipv6 }
 import ./compare { expect_best }
-import ./model { best_score, best_score_by_bytes, best_score_by_subsets }
-import ./samples { large_request, random_request, tangled_request }
+import ./model { best_score, best_score_by_bytes, best_score_by_subsets, legal_score, problems_of }
+import ./samples { edge_request, large_request, random_request, tangled_request }
 
 test "the plan is legal, and no subset in any order beats it" (seed: u64) {
   var rng = random.new(seed)
@@ -42,6 +42,26 @@ test "the plan is the best in a room of up to 65,535 bytes" (seed: u64) {
   format = Format { room, start: rng.below(65_536), word_size: 1 + rng.below(room / 16) }
   request = large_request(edit rng, 5, format)
   expect_best(request, best_score_by_subsets(request))
+}
+
+test "the plan is the best when every number is at a limit" (seed: u64) {
+  var rng = random.new(seed)
+  for count in 1..=4 {
+    request = edge_request(edit rng, count)
+    expect_best(request, best_score_by_subsets(request))
+  }
+}
+
+// No model can try this many, so this looks for a panic, or a plan that isn't legal.
+test "up to 64 options with numbers at their limits get an answer" (seed: u64) {
+  var rng = random.new(seed)
+  request = Request { ..edge_request(edit rng, 1 + rng.below(64)), max_states: 2000 }
+  plan = fit(request) catch problem {
+    expect problem is :no_room | :too_many_states(2000) or problems_of(request).has(problem)
+    return
+  }
+
+  expect legal_score(request, plan) is not none
 }
 
 test "a failure names a problem that the request really has" (seed: u64) {

@@ -83,3 +83,37 @@ pub fn tangled_request(edit rng: Rng, count: Size) -> Request {
 
   request
 }
+
+// Returns a length at or beside a power of two, where a narrow integer or a table would run out.
+fn edge_length(edit rng: Rng, least: Int) -> Int {
+  ((1 << rng.below(17)) + rng.below(3) - 1).clamp(least, 65_535)
+}
+
+fn edge_value(edit rng: Rng) -> u32 {
+  u32(pick(edit rng, [0, 1, 0xffff, 0x1_0000, 0xffff_fffe, 0xffff_ffff]))
+}
+
+// Returns a request whose numbers are at the limits of their types.
+pub fn edge_request(edit rng: Rng, count: Size) -> Request {
+  var options = random_request(edit rng, count, 0).options
+  for edit option in options {
+    multiple = edge_length(edit rng, 1)
+    option.alignment = Alignment { multiple, remainder: edge_length(edit rng, 0) % multiple }
+    option.size = edge_length(edit rng, 1)
+    option.value = edge_value(edit rng)
+    option.is_required = rng.below(2 * count) == 0
+    if edit option.entries is some(entries) {
+      entries.size = edge_length(edit rng, 1)
+      entries.minimum = pick(edit rng, [0, 1, 2, 1 << 56])
+      for edit value in entries.values { value = edge_value(edit rng) }
+    }
+  }
+
+  format = Format {
+    room: if rng.chance(0.5) { 65_535 } else { edge_length(edit rng, 0) },
+    start: edge_length(edit rng, 0),
+    word_size: edge_length(edit rng, 1),
+  }
+
+  Request { format, options }
+}
