@@ -1,9 +1,11 @@
 # Notes
 
 ## Open questions about the spec
-- **Does an option need what it depends on to be in the same header?** The spec only says that it "appears after" them. We take it that it does, so an option waits if something that it depends on is left out or wasn't offered. There's no rule that only fixes the order.
+- **Does an option need what it depends on to be in the same header?** The spec only says that it "appears after" them. We take it that it does, so an option waits if something that it depends on is left out or wasn't offered. So if it waits while its dependency is sent, it can only go later if that dependency is offered again. There's no rule that only fixes the order.
 - **Which entries may an option drop?** The last ones. The caller lists them in the order in which they should go, and gives each a value. A required option has to carry only its minimum.
 - **What's the "shorter header"?** Its length after padding to a whole word, since that's what is sent. If that ties too, the header with less filler wins.
+- **Should a call's time be limited?** The spec speaks of a small set in a few dozen bytes, but we accept 65,535 bytes, where six options can take five minutes. Today nothing stops such a call. A limit on its steps, or a smaller greatest room, would refuse some requests that now get an answer.
+- **Should a search that reaches `max_states` return the best header that it has found?** Today it fails, since the spec promises the best. That can happen when everything fits and only the shortest order is in doubt, as it did for one of five random sets of 32 required IPv6 options. The alternative is a second call that says that its header may not be the best.
 
 ## Rules that must always hold
 1. Every required option is in the header, or the call fails. It doesn't fail for lack of room if some order would fit.

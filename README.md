@@ -70,9 +70,18 @@ These are for a 40-byte header, on one core of an AMD EPYC. bench/main.stet meas
 | 8, 16 or 64 random options (median) | 16 µs, 85 µs, 1.3 ms |
 | 8, 12 or 16 options that were made to be hard | 0.5 ms, 11 ms, 130 ms |
 
-A request can have 64 options, and 65,535 bytes of room. At worst, the search's work doubles with each option, so it fails when it reaches the request's `max_states`, and never settles for a worse header. The default is enough for any 16 options in 60 bytes. The hard requests that reached it took half a second and 110 MB.
+A request can have 64 options, and 65,535 bytes of room. At worst, the search's work doubles with each option, so it fails when it reaches the request's `max_states`, and never settles for a worse header. The default is enough for any 16 options in 60 bytes. The requests that reached it took up to 160 MB.
 
-`max_states` limits memory, and isn't a limit on time. Each partial header that it counts is tried with every count of an option's entries that fits, so long lists of entries in a large room are slow. Two options with 30,000 one-byte entries each, in 45,000 bytes, take a second or two, and come nowhere near it. If requests come from outside, limit their room or their entries too.
+`max_states` limits memory, and isn't a limit on time. The work for each partial header grows with the room, so a few options in a large room can take far longer, and never reach it. These were measured on a machine about half as fast as the one above.
+
+| Room | Request | Time |
+|-|-|-|
+| 60 bytes | 18 options with 60 entries each | 3 s |
+| IPv6's 2,046 | 10 or 12 options with 1,000 entries each | 7 s, 48 s |
+| 65,535 | 20 options with no entries, and multiples of 16,384 | 6 s |
+| 65,535 | 6 options with 10,000 entries each | 5 minutes |
+
+If requests come from outside, limiting their entries isn't enough. Keep the room to a few dozen bytes and lower `max_states`, or limit the time itself with `tasks.isolated(limits: tasks.Limits { cpu: :total(100ms) }, () => fit(request))`, which fails with a `tasks.StopReport`.
 
 ## What's proved, and what's tested
 These are proved for every request, of calls that return. The proofs are of the search itself, and nothing checks its answer as it runs. The main claims are on `fit` in headerfit.stet and `write` in src/plan.stet, and src/rules.stet defines a legal header and a better one.
@@ -86,8 +95,8 @@ These are proved for every request, of calls that return. The proofs are of the 
 - **`write`** hands each field over to be filled once, in order, with that many zeros, and what's left there ends up at the field's offset. Every other byte of the header is the format's filler, which for IPv6 means whole Pad1 and PadN options. Nothing past the header changes. That's proved for the `fill` functions in bench/ and demo/, and any other is given only its own bytes too.
 
 The proofs stop here:
-- They don't show that a call returns. Indexes and sums that aren't proved safe are checked at run time, and panic. That none does, and that the search ends, is only tested, with up to 64 options, 65,535 bytes and 70,000 entries.
-- They say nothing of time, or of memory in bytes. That a planner remembers requests, and which it forgets, is only tested. That the default `max_states` is enough for 16 options in 60 bytes is more than the bound above gives, and is tested on one hard request.
+- They don't show that a call returns. Checking a request is proved never to panic. After that, indexes and sums that aren't proved safe are checked at run time, and panic. That none does, and that the search ends, is only tested, with up to 64 options, 65,535 bytes and 70,000 entries. slow/huge_minimum.stet tries 2^31 entries, and needs 8 GiB.
+- They say nothing of time, or of memory in bytes. That a planner remembers requests, and which it forgets, is only tested. That the default `max_states` is enough for 16 options in 60 bytes is more than the bound above gives. It's counted by hand in src/request.stet, and tested on one hard request.
 - `write` hands a field to a one-line helper, and that the helper calls `fill` is only tested.
 - The messages are only tested. So are the numbers in `tcp` and `ipv6`, with examples from RFC 7323 and RFC 8200.
 

@@ -2,7 +2,9 @@
 // cases whose names contain it.
 
 import random { Rng }
-import ../headerfit { Alignment, Entries, Format, Option, Planner, Problem, Request, fit, tcp }
+import ../headerfit {
+  Alignment, Entries, Format, Option, Planner, Problem, Request, fit, ipv6, tcp,
+}
 
 const samples_per_case = 16
 
@@ -73,6 +75,26 @@ fn long_lists() -> Request {
     format: Format { room: 45_000 },
     options: [1, 2].map(id => Option { id, size: 1, entries }),
   }
+}
+
+// Every option leaves a gap and every entry is worth the same, so almost nothing can be dropped.
+fn level_lists(count: Size, entry_count: Size, format: Format) -> Request {
+  entries = Entries { size: 2, values: List.filled(entry_count, u32(1000)), minimum: 0 }
+  option = Option { id: 0, size: 1, value: 1000, entries, alignment: at(2, 0) }
+  Request { format, options: List.filled_by(count, id => Option { ..option, id }) }
+}
+
+// This has no entries, but a subset's ends are far apart, and each offset between them is visited.
+fn far_apart() -> Request {
+  var rng = random.new(1)
+  options = List.filled_by(20, id => Option {
+    id,
+    size: 1 + rng.below(8),
+    value: u32(100 + rng.below(10)),
+    alignment: at(16_384, rng.below(16_384)),
+  })
+
+  Request { format: Format { room: 65_535 }, options }
 }
 
 fn samples(count: Size, room: Int, make: fn(edit Rng, Int) -> Option) -> List<Request> {
@@ -157,6 +179,8 @@ fn main() {
 
   report("mixed, 16 in 2040 bytes", samples(16, 2040, mixed))
   report("30,000 entries, twice", [long_lists()])
+  report("1,000 entries, 10 in IPv6", [level_lists(10, 1000, ipv6)])
+  report("far apart, 20 in 65,535", [far_apart()])
   report("hostile, 16 in 60 bytes", samples(16, 60, hostile))
   for count in [20, 64] {
     report("hostile, {count}, to give up", samples(count, 40, hostile))

@@ -156,7 +156,8 @@ pub spec fn enough_states(option_count: Int, room: Int) -> Int {
 }
 
 // This is enough for any 16 options in 60 bytes. That's a little more than `enough_states`
-// promises, since only the subsets of one size have links at a time.
+// promises, since only the subsets of one size have links at a time. There are at most 61 × 2^16
+// arrangements and 8 × C(16, 8) links, which make 4,100,656.
 pub const default_max_states: u32 = 1 << 22
 
 pub data Request {
@@ -164,7 +165,7 @@ pub data Request {
   options: List<Option>,
 
   // Limits how many partial headers the search keeps, which can double with each further option.
-  // That limits its memory. It isn't a limit on its time, since each partial header is tried with
-  // every count of an option's entries that fits, and those tries aren't counted.
+  // That limits its memory. It isn't a limit on its time, since the work for each partial header
+  // grows with the room, even if no option has entries. A large room can take minutes.
   max_states: u32 = default_max_states,
 }
