@@ -5,6 +5,7 @@ pub module
 import lru { Lru }
 import ./src/candidates { prepare }
 import ./src/filler
+import ./src/outbox
 import ./src/plan { is_accounted_for, is_unsent, lay_out, value_of, waits_in_order, waits_once }
 import ./src/problem
 import ./src/request { enough_states }
@@ -21,10 +22,12 @@ pub type Format = request.Format
 pub type Id = request.Id
 pub type Length = request.Length
 pub type Option = request.Option
+pub type Outbox = outbox.Outbox
 pub type Part = plan.Part
 pub type Plan = plan.Plan
 pub type PositiveLength = request.PositiveLength
 pub type Problem = problem.Problem
+pub type Refusal = problem.Refusal
 pub type Request = request.Request
 pub type Waiting = plan.Waiting
 

@@ -1,4 +1,4 @@
-// Why a request has no plan.
+// Why a request has no plan, or an option can't be put in an outbox.
 
 import ./request { Id }
 
@@ -39,6 +39,25 @@ Problem is Shown {
       :conflict(id, other) => "options {id} and {other} are both needed, but can't go together"
       :no_room => "the required options and their filler don't fit in the header"
       :too_many_states(limit) => "the search needs more than max_states, which is {limit}"
+    }
+  }
+}
+
+// Why an outbox won't take an option.
+pub type Refusal =
+  // Only a packet's own options can be required. A patience of 0 is the nearest thing.
+  | required(Id)
+  | already_waiting(Id)
+
+  // The option would depend on itself, directly or through others in the outbox.
+  | dependency_cycle(Id)
+
+Refusal is Shown {
+  fn text(self) -> Text {
+    match self {
+      :required(id) => "option {id} is required, so it can't wait in an outbox"
+      :already_waiting(id) => "an option with the id {id} is already waiting"
+      :dependency_cycle(id) => "option {id} would depend on itself"
     }
   }
 }
