@@ -1,9 +1,10 @@
 // Holds options from one packet to the next, until they're sent or withdrawn.
 
-import ./plan { Waiting }
-import ./problem { Refusal }
+import ../headerfit { fit }
+import ./plan { Plan, Waiting, continued }
+import ./problem { Problem, Refusal }
 import ./queued { Queued }
-import ./request { Id, Option }
+import ./request { Id, Option, Request }
 
 pub type Outbox {
   // These are in the order in which they were put in.
@@ -29,6 +30,18 @@ pub fn Outbox.waiting(self) -> List<Waiting> { @queue.map(queued => queued.unsen
 pub fn Outbox.withdraw(edit self, id: Id) -> Waiting? {
   at = try @position(id)
   @queue.remove(at).unsent()
+}
+
+// Returns the best header for the request's options and the outbox's together. What's in it counts
+// as sent, and leaves the outbox.
+pub fn Outbox.next_packet(edit self, request: Request) -> Plan fails Problem {
+  plan = continued(fit(@added_to(request)), @waiting())
+  @queue = @queue.filter_map(queued => queued.after(plan.fields))
+  plan
+}
+
+fn Outbox.added_to(self, request: Request) -> Request {
+  Request { ..request, options: request.options + @queue.map(queued => queued.offered()) }
 }
 
 fn Outbox.position(self, id: Id) -> Int? { @queue.find_where(queued => queued.option.id == id) }

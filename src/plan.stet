@@ -4,11 +4,31 @@ import ./filler { Filler }
 import ./request { Format, Id, Option, Request, has_unique_ids }
 
 // An option's place in the header. The offset counts from the first byte of the options.
-pub data Field { id: Id, offset: Size, size: Size, entry_count: Size = 0 }
+pub data Field {
+  id: Id,
+  offset: Size,
+  size: Size,
+  entry_count: Size = 0,
+
+  // The number of the first entry that it carries. That's 0 unless an outbox has sent earlier ones.
+  first_entry: Size = 0,
+}
 
 // What has to wait for another packet: all of an option, or its entries from some index on.
 pub data Waiting { id: Id, part: Part = :whole }
 pub type Part = whole | entries_from(Size)
+
+internal fn Waiting.from_entry(id: Id, first: Size) -> Waiting {
+  Waiting { id, part: if first == 0 { :whole } else { :entries_from(first) } }
+}
+
+// The number of the first entry that waits.
+pub fn Waiting.first_entry(self) -> Size {
+  match @part {
+    :whole => 0
+    :entries_from(first) => first
+  }
+}
 
 pub type Plan {
   pub readonly format: Format,
@@ -127,6 +147,23 @@ pub fn lay_out(request: Request, choices: [Choice]) -> Plan {
 
   waiting = left_over(request.options, fields)
   Plan { format, fields, waiting, size: format.padded_size(end), total_value: value }
+}
+
+// Takes a plan for what was still waiting after earlier packets, and gives its entries the numbers
+// that they had at first.
+pub fn continued(plan: Plan, unsent: [Waiting]) -> Plan {
+  fields = plan.fields.map(field => Field { ..field, first_entry: first_unsent(unsent, field.id) })
+  waiting = plan.waiting.map(each => renumbered(each, first_unsent(unsent, each.id)))
+  Plan { format: plan.format, fields, waiting, size: plan.size, total_value: plan.total_value }
+}
+
+fn first_unsent(unsent: [Waiting], id: Id) -> Size {
+  unsent.first_where(each => each.id == id).map(each => each.first_entry()) else 0
+}
+
+fn renumbered(waiting: Waiting, sent_before: Size) -> Waiting {
+  if sent_before == 0 { return waiting }
+  Waiting { id: waiting.id, part: :entries_from(sent_before + waiting.first_entry()) }
 }
 
 // Whether each field is its choice's, and starts as early as it can.

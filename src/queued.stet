@@ -1,12 +1,31 @@
 // An option that's waiting in an outbox, and how far it has got.
 
-import ./plan { Waiting }
-import ./request { Option }
+import ./plan { Field, Waiting }
+import ./request { Entries, Option }
 
 pub data Queued {
   // This stays as it was put in, with the entries that have been sent.
   option: Option,
   patience: Size,
+
+  // The number of the first entry that's unsent.
+  first_entry: Size = 0,
+} where first_entry == 0 or first_entry < option.entries_offered()
+
+pub fn Queued.unsent(self) -> Waiting { Waiting.from_entry(@option.id, @first_entry) }
+
+// Returns the option as a packet is offered it. It can't go with none of the entries that it has
+// left, since that would be sending it again for nothing.
+pub fn Queued.offered(self) -> Option {
+  entries = @option.entries else return @option
+  values = entries.values[@first_entry..]
+  minimum = if values.is_empty() { entries.minimum } else { max(entries.minimum, 1) }
+  Option { ..@option, entries: Entries { size: entries.size, values, minimum } }
 }
 
-pub fn Queued.unsent(self) -> Waiting { Waiting { id: @option.id } }
+// Returns what still waits after a packet with these fields, or none if all of it has been sent.
+pub fn Queued.after(self, fields: [Field]) -> Queued? {
+  field = fields.first_where(field => field.id == @option.id) else return self
+  first_entry = @first_entry + field.entry_count
+  if first_entry < @option.entries_offered() { Queued { ..self, first_entry } } else { none }
+}

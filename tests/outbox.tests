@@ -1,4 +1,38 @@
-import ../headerfit { Option, Outbox, Refusal, Waiting }
+import ../headerfit {
+  Alignment, Entries, Format, Option, Outbox, Plan, Refusal, Request, Waiting, fit, tcp,
+}
+
+const at_4n_plus_2 = Alignment { multiple: 4, remainder: 2 }
+const timestamps = Option { id: 8, size: 10, alignment: at_4n_plus_2, is_required: true }
+
+// A TCP packet that has timestamps, and these options of its own.
+fn packet(others: [Option] = [], room: Int = 40) -> Request {
+  var options: List<Option> = [timestamps]
+  options.extend(others)
+  Request { format: Format { ..tcp, room }, options }
+}
+
+fn blocks(id: Int, values: [u32], minimum: Size = 1) -> Option {
+  Option { id, size: 2, alignment: at_4n_plus_2, entries: Entries { size: 8, values, minimum } }
+}
+
+// Lists the fields by id, since the order within a header is free.
+fn summary(plan: Plan) -> Text {
+  fields = plan.fields.sorted_by(field => field.id).map(field => {
+    var text = "{field.id}"
+    last = field.first_entry + field.entry_count - 1
+    if field.entry_count > 0 { text.add(" ({field.first_entry} to {last})") }
+    text
+  })
+
+  "{fields.join(", ")}: {plan.size} bytes, worth {plan.total_value}"
+}
+
+fn offset_of(plan: Plan, id: Int) -> Int {
+  plan.fields.first_where(field => field.id == id)?.offset else panic("{id} wasn't sent")
+}
+
+fn from_entry(id: Int, first: Size) -> Waiting { Waiting { id, part: :entries_from(first) } }
 
 fn outbox_with(options: [Option], patience: Size) -> Outbox {
   var outbox = Outbox.new()
@@ -17,6 +51,8 @@ test "an option is refused if it's already waiting, is required or makes a cycle
 
   outbox.put(Option { id: 2, size: 4, value: 1 }, 9)
   expect outbox.waiting() == whole([1, 2])
+  plan = outbox.next_packet(packet())
+  expect summary(plan) == "1, 2, 8: 20 bytes, worth 4" and offset_of(plan, 2) < offset_of(plan, 1)
 }
 
 test "a cycle of any length is refused, until one of its options is withdrawn" {
@@ -38,4 +74,52 @@ test "a refusal says why" {
     "an option with the id 2 is already waiting",
     "option 3 would depend on itself",
   ]
+}
+
+test "entries go in order over several packets, and keep their numbers" {
+  var outbox = outbox_with([blocks(5, [70, 60, 50, 40, 30, 20, 10])], patience: 9)
+  first = outbox.next_packet(packet())
+  expect summary(first) == "5 (0 to 2), 8: 40 bytes, worth 180"
+  expect first.waiting == [from_entry(5, 3)] and outbox.waiting() == first.waiting
+
+  second = outbox.next_packet(packet())
+  expect summary(second) == "5 (3 to 5), 8: 40 bytes, worth 90"
+  expect second.waiting == [from_entry(5, 6)] and outbox.waiting() == second.waiting
+
+  third = outbox.next_packet(packet())
+  expect summary(third) == "5 (6 to 6), 8: 24 bytes, worth 10" and third.waiting == []
+  expect summary(outbox.next_packet(packet())) == "8: 12 bytes, worth 0"
+}
+
+test "an option that has sent entries never waits whole again" {
+  var outbox = outbox_with([blocks(5, [4, 3, 2, 1])], patience: 9)
+  _ = outbox.next_packet(packet())
+  expect outbox.next_packet(packet(room: 12)).waiting == [from_entry(5, 3)]
+}
+
+test "an option goes with at least one entry, and withdrawing it tells which are unsent" {
+  entries = Entries { size: 8, values: [1, 1], minimum: 0 }
+  var outbox = outbox_with([Option { id: 1, size: 2, value: 9, entries }], patience: 9)
+  expect summary(outbox.next_packet(packet(room: 12))) == "8: 12 bytes, worth 0"
+  expect summary(outbox.next_packet(packet(room: 20))) == "1 (0 to 0), 8: 20 bytes, worth 10"
+  expect outbox.withdraw(1) == from_entry(1, 1)
+  expect outbox.withdraw(1) is none
+  expect summary(outbox.next_packet(packet())) == "8: 12 bytes, worth 0"
+}
+
+test "a packet's own options are planned as `fit` plans them, and never enter the outbox" {
+  entries = Entries { size: 8, values: [1], minimum: 0 }
+  request = packet([Option { id: 1, size: 2, value: 9, entries }, blocks(5, [1])], room: 12)
+  var outbox = Outbox.new()
+  plan = outbox.next_packet(request)
+  expect plan == fit(request) and plan.waiting == [from_entry(1, 0), Waiting { id: 5 }]
+  expect outbox.waiting() == []
+}
+
+test "a packet fails while its options and the outbox's are more than 64" {
+  options = List.filled_by(64, i => Option { id: 100 + i, size: 40 })
+  var outbox = outbox_with(options, patience: each(0, 9))
+  expect outbox.next_packet(packet()) fails :too_many_options(65)
+  _ = outbox.withdraw(100)
+  expect outbox.next_packet(packet()).waiting.size == 63
 }
