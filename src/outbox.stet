@@ -9,6 +9,9 @@ import ./request { Id, Option, Request }
 pub type Outbox {
   // These are in the order in which they were put in.
   queue: List<Queued> = [],
+
+  // The options that have been sent, but that a waiting one depends on.
+  kept: List<Option> = [],
 }
 
 pub fn Outbox.new() -> Outbox { Outbox {} }
@@ -20,28 +23,43 @@ pub fn Outbox.put(edit self, take option: Option, patience: Size) fails Refusal 
   if @position(id) is not none { fail :already_waiting(id) }
   if @with_dependencies(option.depends_on).has(id) { fail :dependency_cycle(id) }
 
+  @kept.retain(repeat => repeat.id != id)
   @queue.push(Queued { option, patience })
+  @drop_unneeded_repeats()
 }
 
 // Returns what hasn't been sent, in the order in which it was put in.
 pub fn Outbox.waiting(self) -> List<Waiting> { @queue.map(queued => queued.unsent()) }
 
+// Returns the options that have been sent and may go again, so their data is still needed.
+pub fn Outbox.repeats(self) -> List<Id> { @kept.map(repeat => repeat.id) }
+
 // Takes an option out and returns what of it was unsent, or returns none if it isn't waiting.
 pub fn Outbox.withdraw(edit self, id: Id) -> Waiting? {
   at = try @position(id)
-  @queue.remove(at).unsent()
+  withdrawn = @queue.remove(at)
+  @drop_unneeded_repeats()
+  withdrawn.unsent()
 }
 
 // Returns the best header for the request's options and the outbox's together. What's in it counts
 // as sent, and leaves the outbox.
 pub fn Outbox.next_packet(edit self, request: Request) -> Plan fails Problem {
-  plan = continued(fit(@added_to(request)), @waiting())
+  plan = continued(fit(@added_to(request)), @waiting(), @repeats())
+  @kept.append(@queue.filter_map(queued => queued.repeat_after(plan.fields)))
   @queue = @queue.filter_map(queued => queued.after(plan.fields))
+  @drop_unneeded_repeats()
   plan
 }
 
 fn Outbox.added_to(self, request: Request) -> Request {
-  Request { ..request, options: request.options + @queue.map(queued => queued.offered()) }
+  Request { ..request, options: request.options + @queue.map(queued => queued.offered()) + @kept }
+}
+
+fn Outbox.drop_unneeded_repeats(edit self) {
+  if @kept.is_empty() { return }
+  needed = @with_dependencies(@queue.flat_map(queued => copy queued.option.depends_on))
+  @kept.retain(repeat => needed.has(repeat.id))
 }
 
 fn Outbox.position(self, id: Id) -> Int? { @queue.find_where(queued => queued.option.id == id) }
@@ -57,6 +75,6 @@ fn Outbox.with_dependencies(self, take ids: List<Id>) -> Set<Id> {
 }
 
 fn Outbox.dependencies_of(self, id: Id) -> [Id] {
-  at = @position(id) else return []
-  @queue[at].option.depends_on
+  if @position(id) is some(at) { return @queue[at].option.depends_on }
+  if @kept.first_where(repeat => repeat.id == id) is some(repeat) { repeat.depends_on } else { [] }
 }

@@ -12,6 +12,9 @@ pub data Field {
 
   // The number of the first entry that it carries. That's 0 unless an outbox has sent earlier ones.
   first_entry: Size = 0,
+
+  // Whether an outbox has sent this option before, and kept it for another that depends on it.
+  is_repeat: Bool = false,
 }
 
 // What has to wait for another packet: all of an option, or its entries from some index on.
@@ -150,10 +153,18 @@ pub fn lay_out(request: Request, choices: [Choice]) -> Plan {
 }
 
 // Takes a plan for what was still waiting after earlier packets, and gives its entries the numbers
-// that they had at first.
-pub fn continued(plan: Plan, unsent: [Waiting]) -> Plan {
-  fields = plan.fields.map(field => Field { ..field, first_entry: first_unsent(unsent, field.id) })
-  waiting = plan.waiting.map(each => renumbered(each, first_unsent(unsent, each.id)))
+// that they had at first. The options that those packets sent are marked as repeats, and don't
+// wait.
+pub fn continued(plan: Plan, unsent: [Waiting], sent: [Id]) -> Plan {
+  fields = plan.fields.map(field => Field {
+    ..field,
+    first_entry: first_unsent(unsent, field.id),
+    is_repeat: sent.has(field.id),
+  })
+
+  waiting = plan.waiting
+    .filter(each => not sent.has(each.id))
+    .map(each => renumbered(each, first_unsent(unsent, each.id)))
   Plan { format: plan.format, fields, waiting, size: plan.size, total_value: plan.total_value }
 }
 

@@ -23,6 +23,13 @@ pub fn Queued.offered(self) -> Option {
   Option { ..@option, entries: Entries { size: entries.size, values, minimum } }
 }
 
+// Returns the option as it would be repeated, if a packet with these fields sends it and it has no
+// entries.
+pub fn Queued.repeat_after(self, fields: [Field]) -> Option? {
+  is_sent = fields.any(field => field.id == @option.id)
+  if is_sent and @option.entries_offered() == 0 { Option { ..@option, value: 0 } } else { none }
+}
+
 // Returns what still waits after a packet with these fields, or none if all of it has been sent.
 pub fn Queued.after(self, fields: [Field]) -> Queued? {
   field = fields.first_where(field => field.id == @option.id) else return self

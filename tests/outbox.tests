@@ -22,6 +22,7 @@ fn summary(plan: Plan) -> Text {
     var text = "{field.id}"
     last = field.first_entry + field.entry_count - 1
     if field.entry_count > 0 { text.add(" ({field.first_entry} to {last})") }
+    if field.is_repeat { text.add(" again") }
     text
   })
 
@@ -122,4 +123,78 @@ test "a packet fails while its options and the outbox's are more than 64" {
   expect outbox.next_packet(packet()) fails :too_many_options(65)
   _ = outbox.withdraw(100)
   expect outbox.next_packet(packet()).waiting.size == 63
+}
+
+test "a dependency that went ahead is repeated, until nothing needs it" {
+  var outbox = outbox_with(
+    [
+      Option { id: 1, size: 4, value: 5 },
+      Option { id: 2, size: 16, value: 9, depends_on: [1] },
+      Option { id: 3, size: 16, value: 7, depends_on: [1] },
+    ],
+    patience: 9,
+  )
+
+  first = outbox.next_packet(packet())
+  expect summary(first) == "1, 2, 8: 32 bytes, worth 14" and first.waiting == whole([3])
+  expect outbox.waiting() == whole([3]) and outbox.repeats() == [1]
+
+  second = outbox.next_packet(packet())
+  expect summary(second) == "1 again, 3, 8: 32 bytes, worth 7"
+  expect offset_of(second, 1) < offset_of(second, 3)
+  expect summary(outbox.next_packet(packet())) == "8: 12 bytes, worth 0"
+  expect outbox.repeats() == []
+}
+
+// Option 3 waits, and depends on 2, which depends on 1. Both of those have been sent.
+fn outbox_with_repeats() -> Outbox {
+  var outbox = outbox_with(
+    [
+      Option { id: 1, size: 4, value: 1 },
+      Option { id: 2, size: 4, value: 1, depends_on: [1] },
+      Option { id: 3, size: 16, value: 1, depends_on: [2] },
+    ],
+    patience: 9,
+  )
+
+  _ = outbox.next_packet(packet(room: 20))
+  outbox
+}
+
+test "a repeat is kept through others, is never waiting, and goes when its dependent is withdrawn" {
+  var outbox = outbox_with_repeats()
+  plan = outbox.next_packet(packet(room: 20))
+  expect summary(plan) == "8: 12 bytes, worth 0" and plan.waiting == whole([3])
+  expect outbox.withdraw(1) is none and outbox.repeats() == [1, 2]
+  expect outbox.withdraw(3) == Waiting { id: 3 } and outbox.repeats() == []
+}
+
+test "putting in a repeat's id replaces it, unless that's refused" {
+  var outbox = outbox_with_repeats()
+  expect outbox.put(Option { id: 1, size: 4, depends_on: [3] }, 9) fails :dependency_cycle(1)
+  expect outbox.repeats() == [1, 2]
+
+  // Only the old option 2 depended on 1.
+  outbox.put(Option { id: 2, size: 8, value: 6 }, 9)
+  expect outbox.repeats() == [] and outbox.waiting() == whole([3, 2])
+  expect summary(outbox.next_packet(packet())) == "2, 3, 8: 36 bytes, worth 7"
+}
+
+test "a packet's own option can't have a repeat's id" {
+  var outbox = outbox_with_repeats()
+  expect outbox.next_packet(packet([Option { id: 1, size: 4 }])) fails :duplicate_id(1)
+}
+
+test "an option with entries isn't kept, but one with an empty list of them is" {
+  var outbox = outbox_with(
+    [
+      blocks(1, [1]),
+      Option { ..blocks(2, [], minimum: 0), value: 1 },
+      Option { id: 3, size: 40, depends_on: [1, 2] },
+    ],
+    patience: 9,
+  )
+
+  expect summary(outbox.next_packet(packet())) == "1 (0 to 0), 2, 8: 28 bytes, worth 2"
+  expect outbox.repeats() == [2]
 }
