@@ -10,10 +10,11 @@ import ./src/plan { is_accounted_for, is_unsent, lay_out, value_of, waits_in_ord
 import ./src/problem
 import ./src/request { enough_states }
 import ./src/rules
-import ./src/search { best_choices }
+import ./src/search { find_choices }
 import ./src/translation { every_header_has_choices, layout_is_legal }
 
 pub type Alignment = request.Alignment
+pub type Blocked = outbox.Blocked
 pub type Entries = request.Entries
 pub type Field = plan.Field
 pub type Filler = filler.Filler
@@ -101,7 +102,7 @@ pub fn fit(request: Request) -> Plan fails Problem {
   candidates = prepare(request)
   spec offered = candidates
   proof every_header_has_choices(offered, request)
-  choices = best_choices(candidates, request.format, request.max_states)
+  choices = find_choices(candidates, request.format, request.max_states, :best_header)
   best = lay_out(request, choices)
   proof layout_is_legal(offered, request, choices, best.fields, best.size)
   best

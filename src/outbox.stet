@@ -1,10 +1,14 @@
 // Holds options from one packet to the next, until they're sent or withdrawn.
 
 import ../headerfit { fit }
+import ./due { obstacle }
 import ./plan { Plan, Waiting, continued }
 import ./problem { Problem, Refusal }
 import ./queued { Queued }
 import ./request { Id, Option, Request }
+
+// A waiting option that no legal header has, with the problem that requiring it would give.
+pub data Blocked { id: Id, problem: Problem }
 
 pub type Outbox {
   // These are in the order in which they were put in.
@@ -50,6 +54,21 @@ pub fn Outbox.next_packet(edit self, request: Request) -> Plan fails Problem {
   @queue = @queue.filter_map(queued => queued.after(plan.fields))
   @drop_unneeded_repeats()
   plan
+}
+
+// Returns the waiting options that can't go beside the request's required ones, in the order in
+// which they were put in. It fails if the packet would with nothing due, or a search gives up.
+pub fn Outbox.blocked(self, request: Request) -> List<Blocked> fails Problem {
+  whole = @added_to(request)
+  _ = fit(whole)
+
+  var blocked = List<Blocked>()
+  for queued in @queue {
+    id = queued.option.id
+    if obstacle(whole, [id]) is some(problem) { blocked.push(Blocked { id, problem }) }
+  }
+
+  blocked
 }
 
 fn Outbox.added_to(self, request: Request) -> Request {

@@ -94,9 +94,17 @@ type Search {
 
 type Scratch { links: Links, frontier: Frontier }
 
-// Returns the options of the best legal header, in their order.
-pub fn best_choices(take offered: Candidates, format: Format, max_states: u32) -> List<Choice>
-    fails Problem {
+// Any header is enough to show that the required options fit. That search leaves the others out,
+// so it's quick even where the best header is hard to find.
+pub type Goal = best_header | any_header
+
+// Returns the options of a legal header that meets the goal, in their order.
+pub fn find_choices(
+  take offered: Candidates,
+  format: Format,
+  max_states: u32,
+  goal: Goal,
+) -> List<Choice> fails Problem {
   proved require offered.is_well_formed()
   claim if succeeds { is_legal(offered, format, result) }
   claim if fails problem {
@@ -107,7 +115,7 @@ pub fn best_choices(take offered: Candidates, format: Format, max_states: u32) -
 
   claim every other: List<Choice> {
     if succeeds {
-      is_as_good(offered, format, result, other)
+      goal == :any_header or is_as_good(offered, format, result, other)
     } else {
       fails :too_many_states(_) or not is_legal(offered, format, other)
     }
@@ -128,7 +136,7 @@ pub fn best_choices(take offered: Candidates, format: Format, max_states: u32) -
     champion_is_best(ordered, format, with_ordered_twins(unordered, other))
   }
 
-  choices = run_passes(candidates, format, max_states, proof_only(rival))
+  choices = run_passes(candidates, format, max_states, goal, proof_only(rival))
   proof was_legal_before(ordered, unordered, format, choices)
   choices
 }
@@ -137,6 +145,7 @@ fn run_passes(
   take candidates: Candidates,
   format: Format,
   max_states: u32,
+  goal: Goal,
   rival: ProofOnly<List<Choice>>,
 ) -> List<Choice> fails Problem {
   proved require candidates.is_well_formed()
@@ -149,7 +158,8 @@ fn run_passes(
 
   claim if is_legal(candidates, format, rival) {
     if succeeds {
-      standing(candidates.list, format, result) >= standing(candidates.list, format, rival)
+      goal == :any_header
+        or standing(candidates.list, format, result) >= standing(candidates.list, format, rival)
     } else {
       fails :too_many_states(_)
     }
@@ -158,7 +168,9 @@ fn run_passes(
   spec is_rival_legal = is_legal(candidates, format, rival)
   spec least = if is_rival_legal { required_part(candidates, rival) } else { rival }
   proof if is_rival_legal { required_part_is_legal(candidates, format, rival) }
-  (available, required) = (candidates.available, candidates.required)
+  required = candidates.required
+  options = if goal == :best_header { candidates.available } else { required }
+  spec followed = if goal == :best_header { rival } else { least }
   limit = format.room - (format.start + format.room) % format.word_size
   if candidates.reserved(required) > limit { fail :no_room }
 
@@ -169,7 +181,7 @@ fn run_passes(
   search.subsets.reserve(usual_count)
   search.larger.reserve(usual_count)
   for width in pass_widths {
-    is_complete = search.run_pass(available, width, edit scratch, rival)
+    is_complete = search.run_pass(options, width, edit scratch, proof_only(followed))
 
     // If any header is legal, then so is one with just the required options, which are far fewer.
     if search.best is none {
@@ -177,7 +189,7 @@ fn run_passes(
     }
 
     if search.best is none { fail :no_room }
-    if is_complete { return search.best_choices }
+    if is_complete or goal == :any_header { return search.best_choices }
   }
 
   panic("the last pass leaves no subset out")

@@ -1,5 +1,5 @@
 import ../headerfit {
-  Alignment, Entries, Format, Option, Outbox, Plan, Refusal, Request, Waiting, fit, tcp,
+  Alignment, Blocked, Entries, Format, Option, Outbox, Plan, Refusal, Request, Waiting, fit, tcp,
 }
 
 const at_4n_plus_2 = Alignment { multiple: 4, remainder: 2 }
@@ -197,4 +197,42 @@ test "an option with entries isn't kept, but one with an empty list of them is" 
 
   expect summary(outbox.next_packet(packet())) == "1 (0 to 0), 2, 8: 28 bytes, worth 2"
   expect outbox.repeats() == [2]
+}
+
+test "each blocked option has its own problem, and stays for a packet that suits it" {
+  var outbox = outbox_with(
+    [
+      Option { id: 1, size: 32, value: 9 },
+      Option { id: 2, size: 4, value: 9, excludes: [8] },
+      Option { id: 3, size: 4, value: 9, depends_on: [99] },
+      blocks(4, [1, 1, 1, 1], minimum: 2),
+    ],
+    patience: 0,
+  )
+
+  expect summary(outbox.next_packet(packet())) == "4 (0 to 2), 8: 40 bytes, worth 3"
+  expect outbox.blocked(packet()) == [
+    Blocked { id: 1, problem: :no_room },
+    Blocked { id: 2, problem: :conflict(2, 8) },
+    Blocked { id: 3, problem: :missing_dependency(3, 99) },
+    Blocked { id: 4, problem: :too_few_entries(4) },
+  ]
+
+  plan = outbox.next_packet(Request { format: tcp, options: [] })
+  expect summary(plan) == "1, 2: 36 bytes, worth 18"
+  expect plan.waiting == [Waiting { id: 3 }, from_entry(4, 3)] and outbox.waiting() == plan.waiting
+}
+
+test "a repeat is never blocked, though what depends on it may be" {
+  expect outbox_with_repeats().blocked(packet(room: 12)) == [Blocked { id: 3, problem: :no_room }]
+}
+
+test "asking what's blocked fails if the packet would, or if a search gives up" {
+  outbox = outbox_with([Option { id: 1, size: 4, depends_on: [2] }], patience: 0)
+  expect outbox.blocked(packet(room: 8)) fails :no_room
+  expect outbox.blocked(packet([Option { id: 1, size: 4 }])) fails :duplicate_id(1)
+  expect outbox.blocked(packet([
+    Option { id: 2, size: 4, depends_on: [1] },
+  ])) fails :dependency_cycle(_)
+  expect outbox.blocked(Request { ..packet(), max_states: 0 }) fails :too_many_states(0)
 }
