@@ -1,9 +1,23 @@
-// Finds which options could be required, besides those that a request requires already.
+// Finds which options could be required, besides those that a request requires already, and plans
+// with them.
 
+import ../headerfit { fit }
 import ./candidates { prepare }
+import ./plan { Plan }
 import ./problem { Problem }
 import ./request { Id, Option, Request }
 import ./search { find_choices }
+
+// Takes each due option in turn, if some legal header has it and those already taken. Returns the
+// best header that has them all.
+pub fn fit_with_due(request: Request, due: [Id]) -> Plan fails Problem {
+  var taken = List<Id>()
+  for id in due {
+    if obstacle(request, taken + [id]) is none { taken.push(id) }
+  }
+
+  fit(requiring(request, taken))
+}
 
 // Returns the problem that requiring these options would give, or none if some legal header has
 // them. It fails for a problem that has nothing to do with what's required.

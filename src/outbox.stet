@@ -1,7 +1,7 @@
 // Holds options from one packet to the next, until they're sent or withdrawn.
 
 import ../headerfit { fit }
-import ./due { obstacle }
+import ./due { fit_with_due, obstacle }
 import ./plan { Plan, Waiting, continued }
 import ./problem { Problem, Refusal }
 import ./queued { Queued }
@@ -28,7 +28,7 @@ pub fn Outbox.put(edit self, take option: Option, patience: Size) fails Refusal 
   if @with_dependencies(option.depends_on).has(id) { fail :dependency_cycle(id) }
 
   @kept.retain(repeat => repeat.id != id)
-  @queue.push(Queued { option, patience })
+  @queue.push(Queued { option, patience, patience_left: patience })
   @drop_unneeded_repeats()
 }
 
@@ -46,10 +46,10 @@ pub fn Outbox.withdraw(edit self, id: Id) -> Waiting? {
   withdrawn.unsent()
 }
 
-// Returns the best header for the request's options and the outbox's together. What's in it counts
-// as sent, and leaves the outbox.
+// Returns the best header for the request's options and the outbox's together, with the due ones
+// that can go. What's in it counts as sent, and leaves the outbox.
 pub fn Outbox.next_packet(edit self, request: Request) -> Plan fails Problem {
-  plan = continued(fit(@added_to(request)), @waiting(), @repeats())
+  plan = continued(fit_with_due(@added_to(request), @due()), @waiting(), @repeats())
   @kept.append(@queue.filter_map(queued => queued.repeat_after(plan.fields)))
   @queue = @queue.filter_map(queued => queued.after(plan.fields))
   @drop_unneeded_repeats()
@@ -73,6 +73,10 @@ pub fn Outbox.blocked(self, request: Request) -> List<Blocked> fails Problem {
 
 fn Outbox.added_to(self, request: Request) -> Request {
   Request { ..request, options: request.options + @queue.map(queued => queued.offered()) + @kept }
+}
+
+fn Outbox.due(self) -> List<Id> {
+  @queue.filter_map(queued => if queued.is_due() { queued.option.id } else { none })
 }
 
 fn Outbox.drop_unneeded_repeats(edit self) {

@@ -8,9 +8,14 @@ pub data Queued {
   option: Option,
   patience: Size,
 
+  // How many more packets may leave it out before it's due.
+  patience_left: Size,
+
   // The number of the first entry that's unsent.
   first_entry: Size = 0,
 } where first_entry == 0 or first_entry < option.entries_offered()
+
+pub fn Queued.is_due(self) -> Bool { @patience_left == 0 }
 
 pub fn Queued.unsent(self) -> Waiting { Waiting.from_entry(@option.id, @first_entry) }
 
@@ -32,7 +37,11 @@ pub fn Queued.repeat_after(self, fields: [Field]) -> Option? {
 
 // Returns what still waits after a packet with these fields, or none if all of it has been sent.
 pub fn Queued.after(self, fields: [Field]) -> Queued? {
-  field = fields.first_where(field => field.id == @option.id) else return self
+  field = fields.first_where(field => field.id == @option.id) else {
+    return if @is_due() { self } else { Queued { ..self, patience_left: @patience_left - 1 } }
+  }
+
   first_entry = @first_entry + field.entry_count
-  if first_entry < @option.entries_offered() { Queued { ..self, first_entry } } else { none }
+  if first_entry >= @option.entries_offered() { return none }
+  Queued { ..self, patience_left: @patience, first_entry }
 }

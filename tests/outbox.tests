@@ -236,3 +236,70 @@ test "asking what's blocked fails if the packet would, or if a search gives up" 
   ])) fails :dependency_cycle(_)
   expect outbox.blocked(Request { ..packet(), max_states: 0 }) fails :too_many_states(0)
 }
+
+test "an option of low value goes once its patience has run out" {
+  var outbox = outbox_with([Option { id: 28, size: 4, value: 5 }], patience: 2)
+  busy = packet([blocks(5, [40, 20, 10])])
+  for _ in 0..2 {
+    plan = outbox.next_packet(busy)
+    expect summary(plan) == "5 (0 to 2), 8: 40 bytes, worth 70" and plan.waiting == whole([28])
+  }
+
+  third = outbox.next_packet(busy)
+  expect summary(third) == "5 (0 to 1), 8, 28: 36 bytes, worth 65"
+  expect third.waiting == [from_entry(5, 2)] and outbox.waiting() == []
+
+  fourth = outbox.next_packet(busy)
+  expect summary(fourth) == "5 (0 to 2), 8: 40 bytes, worth 70" and fourth.waiting == []
+}
+
+test "due options are taken in order, and later ones are tried after one that can't go" {
+  var outbox = outbox_with(
+    [
+      Option { id: 1, size: 20, value: 1 },
+      Option { id: 2, size: 20, value: 50 },
+      Option { id: 3, size: 8 },
+    ],
+    patience: 0,
+  )
+
+  expect outbox.blocked(packet()) == []
+  expect summary(outbox.next_packet(packet())) == "1, 3, 8: 40 bytes, worth 1"
+  expect outbox.waiting() == whole([2]) and outbox.blocked(packet()) == []
+  expect summary(outbox.next_packet(packet())) == "2, 8: 32 bytes, worth 50"
+}
+
+test "a call that fails counts as no packet" {
+  var outbox = outbox_with([Option { id: 1, size: 4 }], patience: 1)
+  expect outbox.next_packet(packet(room: 8)) fails :no_room
+  expect outbox.next_packet(packet([Option { id: 1, size: 4 }])) fails :duplicate_id(1)
+  expect summary(outbox.next_packet(packet())) == "8: 12 bytes, worth 0"
+  expect summary(outbox.next_packet(packet())) == "1, 8: 16 bytes, worth 0"
+}
+
+test "patience starts again when an option sends entries" {
+  var outbox = outbox_with([blocks(1, [0, 0])], patience: 2)
+  counts = List.filled_by(7, _ => outbox.next_packet(packet(room: 24)).fields.size)
+  expect counts == [1, 1, 2, 1, 1, 2, 1]
+}
+
+test "a search that gives up fails the packet, and changes nothing" {
+  var outbox = outbox_with([Option { id: 1, size: 4, value: 1 }], patience: each(0, 9))
+  expect outbox.next_packet(Request { ..packet(), max_states: 0 }) fails :too_many_states(0)
+  expect outbox.waiting() == whole([1])
+}
+
+// Each of the packet's own options wastes a byte, so the best are hard to find while there's room.
+test "only the search for the whole packet has to find the best header" {
+  entries = Entries { size: 2, values: [10, 10] }
+  options = List.filled_by(62, id => {
+    Option { id, size: 1, value: u32(10 + id), entries, alignment: Alignment { multiple: 2 } }
+  })
+
+  request = Request { format: tcp, options, max_states: 10_000 }
+  var outbox = outbox_with([Option { id: 100, size: 2 }], patience: 0)
+  expect outbox.next_packet(request) fails :too_many_states(10_000)
+
+  outbox.put(Option { id: 101, size: 38 }, 0)
+  expect summary(outbox.next_packet(request)) == "100, 101: 40 bytes, worth 0"
+}
