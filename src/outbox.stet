@@ -1,5 +1,6 @@
 // Holds options from one packet to the next, until they're sent or withdrawn.
 
+import lru { Lru }
 import ../headerfit { fit }
 import ./due { fit_with_due, obstacle }
 import ./plan { Plan, Waiting, continued }
@@ -10,15 +11,34 @@ import ./request { Id, Option, Request }
 // A waiting option that no legal header has, with the problem that requiring it would give.
 pub data Blocked { id: Id, problem: Problem }
 
+// All that a packet's search depends on. The request has the outbox's options too.
+data Offer { request: Request, due: List<Id> }
+
+type Outcome = planned(Frozen<Plan>) | failed(Problem)
+
+fn outcome_of(offer: Offer) -> Outcome {
+  plan = fit_with_due(offer.request, offer.due) catch problem { return :failed(problem) }
+  :planned(Frozen.of(plan))
+}
+
 pub type Outbox {
   // These are in the order in which they were put in.
   queue: List<Queued> = [],
 
   // The options that have been sent, but that a waiting one depends on.
   kept: List<Option> = [],
+  outcomes: Lru<Offer, Outcome>,
+
+  // How many packets it had to search for.
+  pub readonly searches: Size = 0,
 }
 
-pub fn Outbox.new() -> Outbox { Outbox {} }
+// The capacity is how many different packets it remembers.
+pub fn Outbox.new(capacity: Size = 64) -> Outbox {
+  require capacity >= 1
+
+  Outbox { outcomes: Lru.new(max_entries: capacity, max_weight: 0) }
+}
 
 // Adds an option. Its patience is how many packets may leave it out before it's due.
 pub fn Outbox.put(edit self, take option: Option, patience: Size) fails Refusal {
@@ -49,7 +69,11 @@ pub fn Outbox.withdraw(edit self, id: Id) -> Waiting? {
 // Returns the best header for the request's options and the outbox's together, with the due ones
 // that can go. What's in it counts as sent, and leaves the outbox.
 pub fn Outbox.next_packet(edit self, request: Request) -> Plan fails Problem {
-  plan = continued(fit_with_due(@added_to(request), @due()), @waiting(), @repeats())
+  plan = match @outcome(Offer { request: @added_to(request), due: @due() }) {
+    :planned(best) => continued(best, @waiting(), @repeats())
+    :failed(problem) => fail problem
+  }
+
   @kept.append(@queue.filter_map(queued => queued.repeat_after(plan.fields)))
   @queue = @queue.filter_map(queued => queued.after(plan.fields))
   @drop_unneeded_repeats()
@@ -69,6 +93,15 @@ pub fn Outbox.blocked(self, request: Request) -> List<Blocked> fails Problem {
   }
 
   blocked
+}
+
+fn Outbox.outcome(edit self, offer: Offer) -> Outcome {
+  if @outcomes.find_index(offer) is some(at) { return @outcomes.value(at) }
+
+  outcome = outcome_of(offer)
+  @searches += 1
+  _ = @outcomes.put(offer, outcome, weight: 0)
+  outcome
 }
 
 fn Outbox.added_to(self, request: Request) -> Request {
