@@ -173,7 +173,7 @@ fn find(request: Request, id: Int) -> Option? {
 }
 
 // Returns these ids, with all that their options depend on, directly or through others.
-fn with_dependencies(request: Request, ids: [Int]) -> Set<Int> {
+pub fn with_dependencies(request: Request, ids: [Int]) -> Set<Int> {
   var all = Set.of(ids)
   for _ in request.options {
     for option in request.options {

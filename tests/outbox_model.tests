@@ -1,0 +1,133 @@
+// An outbox's rules, written as plainly as they can be. This shares no code with the package. Since
+// headers may tie, it's shown each plan to judge, and then follows it.
+
+import ../headerfit { Option, Plan, Problem, Refusal, Request, Waiting, tcp }
+import ./model { best_score_by_subsets, legal_score, problems_of, with_dependencies }
+
+// An option's entries are removed as they go. One that has been sent is here as a repeat.
+data Held {
+  option: Option,
+  patience: Int,
+  times_left_out: Int = 0,
+  entries_sent: Int = 0,
+  is_repeat: Bool = false,
+}
+
+pub data Model { held: List<Held> = [] }
+
+fn entries_of(option: Option) -> Int { option.entries?.values.size else 0 }
+
+fn as_request(held: [Held]) -> Request {
+  Request { format: tcp, options: held.map(each => each.option) }
+}
+
+pub fn Model.waiting(self) -> List<Waiting> {
+  @held.filter(each => not each.is_repeat).map(each => Waiting {
+    id: each.option.id,
+    part: if each.entries_sent == 0 { :whole } else { :entries_from(each.entries_sent) },
+  })
+}
+
+pub fn Model.repeats(self) -> List<Int> {
+  @held.filter(each => each.is_repeat).map(each => each.option.id).sorted()
+}
+
+fn Model.tidy(edit self) {
+  needed = with_dependencies(as_request(@held), @waiting().map(each => each.id))
+  @held.retain(each => needed.has(each.option.id))
+}
+
+// Returns every reason to refuse the option, and puts it in if there's none.
+pub fn Model.put(edit self, option: Option, patience: Int) -> List<Refusal> {
+  id = option.id
+  var held = @held.filter(each => each.option.id != id), reasons = List<Refusal>()
+  held.push(Held { option, patience })
+  if option.is_required { reasons.push(:required(id)) }
+  if @waiting().any(each => each.id == id) { reasons.push(:already_waiting(id)) }
+  if problems_of(as_request(held)).has(:dependency_cycle(id)) {
+    reasons.push(:dependency_cycle(id))
+  }
+
+  if reasons == [] { @held = held }
+  @tidy()
+  reasons
+}
+
+pub fn Model.withdraw(edit self, id: Int) -> Waiting? {
+  unsent = @waiting().filter(each => each.id == id).first()
+  @held.retain(each => each.is_repeat or each.option.id != id)
+  @tidy()
+  unsent
+}
+
+// Returns the request with the outbox's options, of which these are required.
+pub fn Model.joined(self, request: Request, required: [Int]) -> Request {
+  var whole = request
+  for each in @held {
+    var option = Option { ..each.option, is_required: required.has(each.option.id) }
+    if each.is_repeat { option.value = 0 }
+    if edit option.entries is some(entries) and entries.values.size > 0 and entries.minimum == 0 {
+      entries.minimum = 1
+    }
+
+    whole.options.push(option)
+  }
+
+  whole
+}
+
+// Returns the problems that a request may fail with, which are none if it has a legal header.
+pub fn failures_of(request: Request) -> List<Problem> {
+  problems = problems_of(request)
+  if problems == [] and best_score_by_subsets(request) is none { [:no_room] } else { problems }
+}
+
+fn Model.taken(self, request: Request) -> List<Int> {
+  var taken = List<Int>()
+  for each in @held {
+    if each.is_repeat or each.times_left_out < each.patience { continue }
+    if failures_of(@joined(request, taken + [each.option.id])) == [] { taken.push(each.option.id) }
+  }
+
+  taken
+}
+
+pub fn Model.expect_packet(edit self, request: Request, plan: Plan) {
+  whole = @joined(request, @taken(request))
+  expect failures_of(whole) == [] and legal_score(whole, plan) == best_score_by_subsets(whole)
+
+  var own_waiting = List<Waiting>()
+  for option in request.options {
+    field = plan.fields.first_where(field => field.id == option.id) else {
+      own_waiting.push(Waiting { id: option.id })
+      continue
+    }
+
+    expect field.first_entry == 0 and not field.is_repeat
+    if field.entry_count < entries_of(option) {
+      own_waiting.push(Waiting { id: option.id, part: :entries_from(field.entry_count) })
+    }
+  }
+
+  var finished = List<Int>()
+  for edit each in @held {
+    field = plan.fields.first_where(field => field.id == each.option.id) else {
+      each.times_left_out += 1
+      continue
+    }
+
+    expect field.first_entry == each.entries_sent and field.is_repeat == each.is_repeat
+    each.is_repeat = entries_of(each.option) == 0
+    each.times_left_out = 0
+    each.entries_sent += field.entry_count
+    if edit each.option.entries is some(entries) {
+      entries.values.remove_range(0, field.entry_count)
+    }
+
+    if not each.is_repeat and entries_of(each.option) == 0 { finished.push(field.id) }
+  }
+
+  @held.retain(each => not finished.has(each.option.id))
+  @tidy()
+  expect plan.waiting == own_waiting + @waiting()
+}

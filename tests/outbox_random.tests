@@ -1,0 +1,131 @@
+import random { Rng }
+import ../headerfit { Field, Format, Option, Outbox, Request, Waiting }
+import ./outbox_model { Model, failures_of }
+import ./samples { random_request }
+
+const id_count = 7
+
+// Its links are to any of the ids, so they may make a cycle, or be to a packet's own options.
+fn random_option(edit rng: Rng) -> Option {
+  var option = random_request(edit rng, 1, 0).options[0]
+  option.id = rng.below(id_count)
+  option.is_required = rng.chance(0.05)
+  option.depends_on = List.filled_by(rng.below(5) / 2, _ => rng.below(id_count))
+  option.excludes = List.filled_by(rng.below(5) / 4, _ => rng.below(id_count + 2))
+  option
+}
+
+// Its options' ids are mostly above those that are put in.
+fn random_packet(edit rng: Rng) -> Request {
+  var request = random_request(edit rng, rng.below(3), 24)
+  for edit option in request.options {
+    option.id = if rng.chance(0.1) { rng.below(id_count) } else { option.id + id_count }
+    option.is_required = rng.chance(0.4)
+    option.depends_on = List.filled_by(rng.below(8) / 7, _ => rng.below(id_count))
+  }
+
+  request
+}
+
+fn put_in_both(edit outbox: Outbox, edit model: Model, option: Option, patience: Size) {
+  reasons = model.put(option, patience)
+  outbox.put(option, patience) catch refusal {
+    expect reasons.has(refusal)
+    return
+  }
+
+  expect reasons == []
+}
+
+fn send_from_both(edit outbox: Outbox, edit model: Model, request: Request) {
+  plan = outbox.next_packet(request) catch problem {
+    expect failures_of(model.joined(request, [])).has(problem)
+    return
+  }
+
+  model.expect_packet(request, plan)
+}
+
+fn ask_both(outbox: Outbox, model: Model, request: Request) {
+  failures = failures_of(model.joined(request, []))
+  blocked = outbox.blocked(request) catch problem {
+    expect failures.has(problem)
+    return
+  }
+
+  ids = model.waiting().map(each => each.id)
+  expect failures == []
+  expect blocked.map(each => each.id)
+    == ids.filter(id => failures_of(model.joined(request, [id])) != [])
+  expect blocked.all(each => failures_of(model.joined(request, [each.id])).has(each.problem))
+}
+
+test "an outbox agrees with a plain model" (seed: u64) {
+  set_time_limit(120s)
+  var rng = random.new(seed), outbox = Outbox.new(capacity: 3), model = Model {}
+  requests = List.filled_by(4, _ => random_packet(edit rng))
+  for _ in 0..80 {
+    (request, id) = (requests[rng.below(requests.size)], rng.below(id_count))
+    match rng.below(10) {
+      0..=4 => put_in_both(edit outbox, edit model, random_option(edit rng), rng.below(4))
+      5 => expect outbox.withdraw(id) == model.withdraw(id)
+      6 => ask_both(outbox, model, request)
+      else => send_from_both(edit outbox, edit model, request)
+    }
+
+    expect outbox.waiting() == model.waiting() and outbox.repeats().sorted() == model.repeats()
+  }
+}
+
+// This and the next test look only for the harm, and know nothing of how options are chosen.
+test "nothing starves, though more valuable options keep coming" (seed: u64) {
+  var rng = random.new(seed), outbox = Outbox.new()
+  request = random_packet(edit rng)
+  for _ in 0..10 {
+    outbox.put(random_option(edit rng), rng.below(4)) catch _ {}
+  }
+
+  // An option needs at most 4 packets, and sits out at most 3 before each.
+  for round in 0..id_count * 4 * 4 {
+    size = 1 + rng.below(max(request.format.room, 1))
+    _ = outbox.withdraw(100 + round - 5)
+    outbox.put(Option { id: 100 + round, size, value: u32.max_value() }, rng.below(2))
+    _ = outbox.next_packet(request) catch _ { return }
+  }
+
+  blocked = outbox.blocked(request) catch _ { return }
+  expect outbox.waiting().all(each => each.id >= 100 or blocked.any(other => other.id == each.id))
+}
+
+test "each option and entry is sent once, is withdrawn, or still waits" (seed: u64) {
+  var rng = random.new(seed), outbox = Outbox.new()
+  options =
+    random_request(edit rng, 10, 0).options.map(each => Option { ..each, is_required: false })
+  var fields = List<Field>(), withdrawn = List<Waiting>()
+  for option in options {
+    outbox.put(option, rng.below(3))
+    if rng.chance(0.2) and outbox.withdraw(rng.below(10)) is some(unsent) { withdrawn.push(unsent) }
+    for _ in 0..rng.below(3) {
+      format = Format { room: rng.below(24) }
+      fields.extend(outbox.next_packet(Request { format, options: [] }).fields)
+    }
+  }
+
+  for option in options {
+    sent = fields.filter(field => field.id == option.id)
+    unsent = (withdrawn + outbox.waiting()).filter(each => each.id == option.id)
+    count = option.entries?.values.size else 0
+    if count == 0 {
+      expect sent.count(field => not field.is_repeat) + unsent.size == 1
+      expect sent.first().map(field => field.is_repeat) != true
+      continue
+    }
+
+    expect sent.all(field => field.entry_count > 0 and not field.is_repeat)
+    numbers = sent.flat_map(field => numbers_from(field.first_entry, field.entry_count))
+      + unsent.flat_map(each => numbers_from(each.first_entry(), count - each.first_entry()))
+    expect numbers == numbers_from(0, count)
+  }
+}
+
+fn numbers_from(first: Int, count: Size) -> List<Int> { List.filled_by(count, i => first + i) }
