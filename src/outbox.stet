@@ -7,12 +7,16 @@ import ./plan { Plan, Waiting, continued }
 import ./problem { Problem, Refusal }
 import ./queued { Queued }
 import ./request { Id, Option, Request }
+import ./rules {
+  Header, can_send, has_legal_header, has_problem, is_offered, is_true_failure, with_required,
+}
 
 // A waiting option that no legal header has, with the problem that requiring it would give.
 pub data Blocked { id: Id, problem: Problem }
 
 // All that a packet's search depends on. The request has the outbox's options too.
-data Offer { request: Request, due: List<Id> }
+type Offer { request: Request, due: List<Id> }
+  claim every id in @due { is_offered(@request.options, id) }
 
 type Outcome = planned(Frozen<Plan>) | failed(Problem)
 
@@ -83,11 +87,36 @@ pub fn Outbox.next_packet(edit self, request: Request) -> Plan fails Problem {
 // Returns the waiting options that can't go beside the request's required ones, in the order in
 // which they were put in. It fails if the packet would with nothing due, or a search gives up.
 pub fn Outbox.blocked(self, request: Request) -> List<Blocked> fails Problem {
+  spec offered = @added_to(request)
+
+  // It lists just the waiting options that no legal header has, each with a problem that it has.
+  claim if succeeds {
+    result.map(each => each.id)
+      == @queue.map(queued => queued.option.id).filter(id => not can_send(offered, [id]))
+  }
+
+  claim if succeeds {
+    every each in result {
+      each.problem == :no_room
+        or has_problem(with_required(offered.options, [each.id]), each.problem)
+    }
+  }
+
+  claim if succeeds {
+    can_send(offered, []) and every problem: Problem { not has_problem(offered.options, problem) }
+  }
+
+  claim if fails problem { is_true_failure(offered, problem) }
+
   whole = @added_to(request)
-  _ = fit(whole)
+  best = fit(whole)
+  prove has_legal_header(whole, Header { fields: best.fields, size: best.size })
 
   var blocked = List<Blocked>()
-  for queued in @queue {
+  for done, queued in @queue {
+    invariant blocked.map(each => each.id)
+      == @queue[..done].map(each => each.option.id).filter(id => not can_send(whole, [id]))
+
     id = queued.option.id
     if obstacle(whole, [id]) is some(problem) { blocked.push(Blocked { id, problem }) }
   }

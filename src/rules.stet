@@ -2,7 +2,7 @@
 
 import ./plan { Field, are_apart, is_place_for, value_of }
 import ./problem { Problem }
-import ./request { Id, Option, Request }
+import ./request { Id, Option, Request, enough_states }
 
 // Any header at all, whether or not the package would make it.
 pub data Header { fields: List<Field>, size: Size }
@@ -120,4 +120,49 @@ pub spec fn has_problem(options: [Option], problem: Problem) -> Bool {
 
 pub spec fn lacks_entries(option: Option) -> Bool {
   option.entries is some(entries) and entries.values.size < entries.minimum
+}
+
+// Whether a call may fail with this problem, because the request really has it.
+pub spec fn is_true_failure(request: Request, problem: Problem) -> Bool {
+  match problem {
+    :no_room => not can_send(request, [])
+    :too_many_states(limit) => limit == request.max_states
+      and limit < enough_states(request.options.size, request.format.room)
+    else => has_problem(request.options, problem)
+  }
+}
+
+pub spec fn has_ids(fields: [Field], ids: [Id]) -> Bool {
+  every id in ids { has_id(fields, id) }
+}
+
+pub spec fn has_legal_header(request: Request, header: Header) -> Bool {
+  is_legal(request, header.fields, header.size)
+}
+
+// Whether some legal header has all of these options.
+pub spec fn can_send(request: Request, ids: [Id]) -> Bool {
+  any header: Header {
+    is_legal(request, header.fields, header.size) and has_ids(header.fields, ids)
+  }
+}
+
+// Whether a header is legal and has these options, and no such header is better.
+pub spec fn is_best_with(request: Request, ids: [Id], fields: [Field], size: Int) -> Bool {
+  is_legal(request, fields, size) and has_ids(fields, ids) and every header: Header {
+    if is_legal(request, header.fields, header.size) and has_ids(header.fields, ids) {
+      standing(request, fields, size) >= standing(request, header.fields, header.size)
+    }
+  }
+}
+
+// The due options that count as required. Each does if it can go with the earlier ones that do.
+pub spec fn taken(request: Request, due: [Id]) -> [Id] {
+  last = due.last() else return []
+  earlier = taken(request, due[..due.size - 1])
+  if can_send(request, earlier + [last]) { earlier + [last] } else { earlier }
+}
+
+pub spec fn with_required(options: [Option], ids: [Id]) -> [Option] {
+  options.map(option => Option { ..option, is_required: option.is_required or ids.has(option.id) })
 }

@@ -150,7 +150,7 @@ proof fn chain_comes_first(request: Request, fields: [Field], chain: rules.Chain
   }
 }
 
-proof fn dependency_comes_first(request: Request, fields: [Field], at: Int, id: Id) {
+pub proof fn dependency_comes_first(request: Request, fields: [Field], at: Int, id: Id) {
   require rules.keeps_links(fields, request), 0 <= at < fields.size
   claim if rules.depends(request.options, fields[at].id, id) { rules.has_id(fields[..at], id) }
 
