@@ -1,14 +1,17 @@
 // Holds options from one packet to the next, until they're sent or withdrawn.
 
+part proofs/outbox
+
 import lru { Lru }
 import ../headerfit { fit }
 import ./due { fit_with_due, obstacle }
-import ./plan { Plan, Waiting, continued }
+import ./plan { Field, Plan, Waiting, continued, first_unsent, have_same_places, value_of }
 import ./problem { Problem, Refusal }
 import ./queued { Queued }
-import ./request { Id, Option, Request }
+import ./request { Id, Option, Request, has_unique_ids }
 import ./rules {
-  Header, can_send, has_legal_header, has_problem, is_offered, is_true_failure, with_required,
+  Header, can_send, has_id, has_legal_header, is_best_with, is_legal, taken, has_problem,
+  is_offered, is_true_failure, with_required,
 }
 
 // A waiting option that no legal header has, with the problem that requiring it would give.
@@ -21,6 +24,8 @@ type Offer { request: Request, due: List<Id> }
 type Outcome = planned(Frozen<Plan>) | failed(Problem)
 
 fn outcome_of(offer: Offer) -> Outcome {
+  claim result.is_right_for(offer)
+
   plan = fit_with_due(offer.request, offer.due) catch problem { return :failed(problem) }
   :planned(Frozen.of(plan))
 }
@@ -36,6 +41,13 @@ pub type Outbox {
   // How many packets it had to search for.
   pub readonly searches: Size = 0,
 }
+  claim every queued in @queue { not queued.option.is_required }
+  claim every repeat in @kept {
+    not repeat.is_required and repeat.value == 0 and repeat.entries_offered() == 0
+  }
+  claim lru.is_well_formed(@outcomes)
+  claim every entry in @outcomes.entries { entry.value == outcome_of(entry.key) }
+  claim every entry in @outcomes.entries { entry.value.is_right_for(entry.key) }
 
 // The capacity is how many different packets it remembers.
 pub fn Outbox.new(capacity: Size = 64) -> Outbox {
@@ -73,11 +85,24 @@ pub fn Outbox.withdraw(edit self, id: Id) -> Waiting? {
 // Returns the best header for the request's options and the outbox's together, with the due ones
 // that can go. What's in it counts as sent, and leaves the outbox.
 pub fn Outbox.next_packet(edit self, request: Request) -> Plan fails Problem {
-  plan = match @outcome(Offer { request: @added_to(request), due: @due() }) {
-    :planned(best) => continued(best, @waiting(), @repeats())
+  spec offered = (old self).added_to(request)
+  spec due = (old self).due()
+
+  claim if succeeds { is_answer(offered, due, result) }
+
+  // Nothing in `offered` is required for being due, so that's never the reason.
+  claim if fails problem {
+    is_true_failure(offered, problem) and @queue == old @queue and @kept == old @kept
+  }
+
+  offer = Offer { request: @added_to(request), due: @due() }
+  best = match @outcome(offer) {
+    :planned(plan) => plan
     :failed(problem) => fail problem
   }
 
+  plan = continued(best, @waiting(), @repeats())
+  proof marks_change_nothing(offer.request, best.fields, plan.fields, plan.size)
   @kept.append(@queue.filter_map(queued => queued.repeat_after(plan.fields)))
   @queue = @queue.filter_map(queued => queued.after(plan.fields))
   @drop_unneeded_repeats()
@@ -125,6 +150,9 @@ pub fn Outbox.blocked(self, request: Request) -> List<Blocked> fails Problem {
 }
 
 fn Outbox.outcome(edit self, offer: Offer) -> Outcome {
+  claim result == outcome_of(offer), result.is_right_for(offer)
+  claim @queue == old @queue, @kept == old @kept
+
   if @outcomes.find_index(offer) is some(at) { return @outcomes.value(at) }
 
   outcome = outcome_of(offer)

@@ -156,6 +156,12 @@ pub fn lay_out(request: Request, choices: [Choice]) -> Plan {
 // that they had at first. The options that those packets sent are marked as repeats, and don't
 // wait.
 pub fn continued(plan: Plan, unsent: [Waiting], sent: [Id]) -> Plan {
+  claim result.format == plan.format and result.size == plan.size
+  claim result.total_value == plan.total_value and have_same_places(result.fields, plan.fields)
+  claim every field in result.fields {
+    field.first_entry == first_unsent(unsent, field.id) and field.is_repeat == sent.has(field.id)
+  }
+
   fields = plan.fields.map(field => Field {
     ..field,
     first_entry: first_unsent(unsent, field.id),
@@ -168,7 +174,17 @@ pub fn continued(plan: Plan, unsent: [Waiting], sent: [Id]) -> Plan {
   Plan { format: plan.format, fields, waiting, size: plan.size, total_value: plan.total_value }
 }
 
-fn first_unsent(unsent: [Waiting], id: Id) -> Size {
+// Whether two headers differ at most in how they number their entries and mark their repeats.
+pub spec fn have_same_places(fields: [Field], others: [Field]) -> Bool {
+  fields.size == others.size and every i, field in fields {
+    field.id == others[i].id
+      and field.offset == others[i].offset
+      and field.size == others[i].size
+      and field.entry_count == others[i].entry_count
+  }
+}
+
+internal fn first_unsent(unsent: [Waiting], id: Id) -> Size {
   unsent.first_where(each => each.id == id).map(each => each.first_entry()) else 0
 }
 

@@ -22,6 +22,15 @@ pub fn Queued.unsent(self) -> Waiting { Waiting.from_entry(@option.id, @first_en
 // Returns the option as a packet is offered it. It can't go with none of the entries that it has
 // left, since that would be sending it again for nothing.
 pub fn Queued.offered(self) -> Option {
+  claim Option { ..result, entries: @option.entries } == @option
+  claim match @option.entries {
+    none => result.entries is none
+    some(all) => result.entries is some(left)
+      and left.size == all.size
+      and left.values == all.values[@first_entry..]
+      and left.minimum == max(all.minimum, min(left.values.size, 1))
+  }
+
   entries = @option.entries else return @option
   values = entries.values[@first_entry..]
   minimum = if values.is_empty() { entries.minimum } else { max(entries.minimum, 1) }
