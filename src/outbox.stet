@@ -41,6 +41,7 @@ pub type Outbox {
   // How many packets it had to search for.
   pub readonly searches: Size = 0,
 }
+  claim are_different(@queue)
   claim every queued in @queue { not queued.option.is_required }
   claim every repeat in @kept {
     not repeat.is_required and repeat.value == 0 and repeat.entries_offered() == 0
@@ -58,6 +59,14 @@ pub fn Outbox.new(capacity: Size = 64) -> Outbox {
 
 // Adds an option. Its patience is how many packets may leave it out before it's due.
 pub fn Outbox.put(edit self, take option: Option, patience: Size) fails Refusal {
+  claim if succeeds {
+    @queue == old @queue + [Queued { option, patience, patience_left: patience, first_entry: 0 }]
+      and not (old self).is_waiting(option.id)
+      and every repeat in @kept { (old @kept).has(repeat) and repeat.id != option.id }
+  }
+
+  claim if fails { @queue == old @queue and @kept == old @kept }
+
   id = option.id
   if option.is_required { fail :required(id) }
   if @position(id) is not none { fail :already_waiting(id) }
@@ -76,6 +85,15 @@ pub fn Outbox.repeats(self) -> List<Id> { @kept.map(repeat => repeat.id) }
 
 // Takes an option out and returns what of it was unsent, or returns none if it isn't waiting.
 pub fn Outbox.withdraw(edit self, id: Id) -> Waiting? {
+  claim @queue == (old @queue).filter(queued => queued.option.id != id)
+  claim every repeat in @kept { (old @kept).has(repeat) }
+  claim match result {
+    some(unsent) => unsent.id == id and any queued in old @queue {
+      queued.option.id == id and queued.first_entry == unsent.first_entry()
+    }
+    none => not (old self).is_waiting(id)
+  }
+
   at = try @position(id)
   withdrawn = @queue.remove(at)
   @drop_unneeded_repeats()
@@ -90,6 +108,39 @@ pub fn Outbox.next_packet(edit self, request: Request) -> Plan fails Problem {
 
   claim if succeeds { is_answer(offered, due, result) }
 
+  // What's sent goes on from where it had got to, and the rest still waits, in the same order.
+  claim if succeeds {
+    every queued in old @queue {
+      every field in result.fields {
+        if field.id == queued.option.id { queued.is_continued_by(field) }
+      }
+    }
+  }
+
+  claim if succeeds {
+    @queue == (old @queue).filter_map(queued => queued.after(result.fields))
+  }
+
+  claim if succeeds {
+    every field in result.fields { field.is_repeat == is_offered(old @kept, field.id) }
+  }
+
+  claim if succeeds {
+    every repeat in @kept {
+      (old @kept).has(repeat)
+        or (old self).is_waiting(repeat.id) and has_id(result.fields, repeat.id)
+    }
+  }
+
+  // A due option that isn't blocked only ever gives way to one that was put in before it.
+  claim if succeeds {
+    every i, queued in old @queue {
+      if queued.patience_left == 0 and can_send(offered, [queued.option.id]) {
+        any j in 0..=i { has_id(result.fields, (old @queue)[j].option.id) }
+      }
+    }
+  }
+
   // Nothing in `offered` is required for being due, so that's never the reason.
   claim if fails problem {
     is_true_failure(offered, problem) and @queue == old @queue and @kept == old @kept
@@ -103,6 +154,8 @@ pub fn Outbox.next_packet(edit self, request: Request) -> Plan fails Problem {
 
   plan = continued(best, @waiting(), @repeats())
   proof marks_change_nothing(offer.request, best.fields, plan.fields, plan.size)
+  proof fields_continue(self, request, offer.request, plan.fields, plan.size)
+  proof first_due_is_taken(@queue, offer.request)
   @kept.append(@queue.filter_map(queued => queued.repeat_after(plan.fields)))
   @queue = @queue.filter_map(queued => queued.after(plan.fields))
   @drop_unneeded_repeats()
@@ -162,14 +215,20 @@ fn Outbox.outcome(edit self, offer: Offer) -> Outcome {
 }
 
 fn Outbox.added_to(self, request: Request) -> Request {
+  claim @is_added(request, result)
+
   Request { ..request, options: request.options + @queue.map(queued => queued.offered()) + @kept }
 }
 
 fn Outbox.due(self) -> List<Id> {
+  claim result == due_ids(@queue)
+
   @queue.filter_map(queued => if queued.is_due() { queued.option.id } else { none })
 }
 
 fn Outbox.drop_unneeded_repeats(edit self) {
+  claim @queue == old @queue, every repeat in @kept { (old @kept).has(repeat) }
+
   if @kept.is_empty() { return }
   needed = @with_dependencies(@queue.flat_map(queued => copy queued.option.depends_on))
   @kept.retain(repeat => needed.has(repeat.id))

@@ -2,6 +2,7 @@
 
 import ./plan { Field, Waiting }
 import ./request { Entries, Option }
+import ./rules { has_id, has_no_repeats }
 
 pub data Queued {
   // This stays as it was put in, with the entries that have been sent.
@@ -22,19 +23,31 @@ pub fn Queued.unsent(self) -> Waiting { Waiting.from_entry(@option.id, @first_en
 // Returns the option as a packet is offered it. It can't go with none of the entries that it has
 // left, since that would be sending it again for nothing.
 pub fn Queued.offered(self) -> Option {
-  claim Option { ..result, entries: @option.entries } == @option
-  claim match @option.entries {
-    none => result.entries is none
-    some(all) => result.entries is some(left)
-      and left.size == all.size
-      and left.values == all.values[@first_entry..]
-      and left.minimum == max(all.minimum, min(left.values.size, 1))
-  }
+  claim @is_offered_as(result)
 
   entries = @option.entries else return @option
   values = entries.values[@first_entry..]
   minimum = if values.is_empty() { entries.minimum } else { max(entries.minimum, 1) }
   Option { ..@option, entries: Entries { size: entries.size, values, minimum } }
+}
+
+pub spec fn Queued.is_offered_as(self, offer: Option) -> Bool {
+  Option { ..offer, entries: @option.entries } == @option and match @option.entries {
+    none => offer.entries is none
+    some(all) => offer.entries is some(left)
+      and left.size == all.size
+      and left.values == all.values[@first_entry..]
+      and left.minimum == max(all.minimum, min(left.values.size, 1))
+  }
+}
+
+// Whether a field goes on from where the option had got to. It carries at least one entry if there
+// are any, so the option can't be sent forever.
+pub spec fn Queued.is_continued_by(self, field: Field) -> Bool {
+  left = @option.entries_offered() - @first_entry
+  not field.is_repeat
+    and field.first_entry == @first_entry
+    and min(left, 1) <= field.entry_count <= left
 }
 
 // Returns the option as it would be repeated, if a packet with these fields sends it and it has no
@@ -46,6 +59,24 @@ pub fn Queued.repeat_after(self, fields: [Field]) -> Option? {
 
 // Returns what still waits after a packet with these fields, or none if all of it has been sent.
 pub fn Queued.after(self, fields: [Field]) -> Queued? {
+  claim if result is some(later) { later.option == @option and later.patience == @patience }
+  claim if not has_id(fields, @option.id) {
+    result is some(later)
+      and later.first_entry == @first_entry
+      and later.patience_left == max(@patience_left - 1, 0)
+  }
+
+  claim every field in fields {
+    if field.id == @option.id and has_no_repeats(fields) {
+      match result {
+        some(later) => later.first_entry == @first_entry + field.entry_count
+          and later.first_entry < @option.entries_offered()
+          and later.patience_left == @patience
+        none => @first_entry + field.entry_count >= @option.entries_offered()
+      }
+    }
+  }
+
   field = fields.first_where(field => field.id == @option.id) else {
     return if @is_due() { self } else { Queued { ..self, patience_left: @patience_left - 1 } }
   }
