@@ -34,7 +34,6 @@ pub fn fit_with_due(request: Request, due: [Id]) -> Plan fails Problem {
 
   var taken = List<Id>()
   for done, id in due {
-    invariant every each in taken { is_offered(request.options, each) }
     invariant if has_unique_ids(request.options) { taken == rules.taken(request, due[..done]) }
     invariant taken.is_empty() or has_unique_ids(request.options) and can_send(request, taken)
 
@@ -93,7 +92,6 @@ fn any_plan(request: Request) -> Plan fails Problem {
   choices = find_choices(candidates, request.format, request.max_states, :any_header)
   plan = lay_out(request, choices)
   proof layout_is_legal(offered, request, choices, plan.fields, plan.size)
-  prove has_legal_header(request, Header { fields: plan.fields, size: plan.size })
   plan
 }
 

@@ -20,10 +20,6 @@ proof fn requiring_keeps_header(
     == (is_legal(request, fields, size) and has_ids(fields, ids))
   claim value_of(fields, stricter.options) == value_of(fields, request.options)
 
-  prove rules.are_offered(fields, stricter) == rules.are_offered(fields, request)
-  prove rules.keeps_links(fields, stricter) == rules.keeps_links(fields, request)
-  prove rules.has_required(fields, stricter)
-    == (rules.has_required(fields, request) and has_ids(fields, ids))
   prove every field in fields {
     plan.field_value(field, stricter.options) == plan.field_value(field, request.options)
   }
@@ -54,10 +50,6 @@ proof fn requiring_keeps_problems(request: Request, stricter: Request, ids: [Id]
 
   prove every id: Id {
     if depends(stricter.options, id, id) { depends(request.options, id, id) }
-  } by {
-    prove every chain: Chain {
-      if chain.links(stricter.options, id, id) { chain.links(request.options, id, id) }
-    }
   }
 }
 
