@@ -335,3 +335,13 @@ test "an outbox remembers 64 packets, or as many as it's told to" {
   for extra in [capacity, 0] { _ = outbox.next_packet(packet(room: 12 + extra)) }
   expect outbox.searches == capacity + 2
 }
+
+test "70,000 entries go through the largest room, with the least or the most patience" {
+  entries = Entries { size: 1, values: List.filled(70_000, u32.max_value()) }
+  var outbox = outbox_with([Option { id: 1, size: 1, entries }], patience: each(0, 1 << 56))
+  request = Request { format: Format { room: 65_535 }, options: [] }
+  expect outbox.next_packet(request).waiting == [from_entry(1, 65_534)]
+  expect outbox.next_packet(request).fields.map(field => (field.first_entry, field.entry_count))
+    == [(65_534, 4466)]
+  expect outbox.waiting() == []
+}
