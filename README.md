@@ -37,7 +37,7 @@ The user timeout is worth more than a third SACK block, so this prints:
 option 5 waits: entries_from(2)
 ```
 
-demo/main.stet goes further, and carries what waits into the next packet. Build it with `stet build demo/main.stet -o tmp/demo`.
+An [outbox](#an-outbox) carries what waits into later packets for you. demo/main.stet uses one, and writes real TCP options. Build it with `stet build demo/main.stet -o tmp/demo`.
 
 ## Requests
 A `Request` has a `format` and a list of `options`. Use the format `tcp` (IPv4's is the same) or `ipv6`, or write your own `Format`, with its room, its word size and its filler. For less room, write `Format { ..tcp, room: 24 }`.
@@ -58,7 +58,53 @@ A `Request` has a `format` and a list of `options`. Use the format `tcp` (IPv4's
 | `planner.fit(request)` | Does the same, but remembers the answers to its last 64 different requests, or as many as you give `Planner.new`. |
 | `plan.write(edit out, fill)` | Writes the filler, and gives `fill` each option's own bytes, zeroed. It panics if `out` is shorter than `plan.size`. |
 
-An option that can never be sent, such as one that's larger than the room, waits every time. So if you send packets until nothing waits, stop when one takes nothing from your queue.
+An option that can never be sent, such as one that's larger than the room, waits every time. So if you send packets until nothing waits, stop when one takes nothing from your queue. With an outbox, stop when all that waits is blocked.
+
+## An outbox
+Keep an `Outbox` from one packet to the next, and put in the options that needn't go in any one packet. Each has a *patience*, which is how many packets may leave it out before it's *due*.
+
+```stet
+import net/headerfit { Entries, Option, Outbox, Request, tcp }
+
+fn main() {
+  var outbox = Outbox.new()
+  blocks = Entries { size: 8, values: [70, 60, 50, 40, 30, 20, 10] }
+  outbox.put(Option { id: 5, size: 4, entries: blocks }, patience: 9)
+  outbox.put(Option { id: 28, size: 4, value: 5 }, patience: 1)
+
+  request = Request { format: tcp, options: [Option { id: 8, size: 12, is_required: true }] }
+  for packet in 1..=3 {
+    plan = outbox.next_packet(request)  // Write it with plan.write, as above.
+    for field in plan.fields.filter(field => field.id != 8).sorted_by(field => field.id) {
+      entries = "{field.entry_count} entries from {field.first_entry}"
+      Console.print("packet {packet} has option {field.id}, with {entries}")
+    }
+  }
+}
+```
+
+Option 28 is worth less than any block, but it's due in the second packet:
+
+```text
+packet 1 has option 5, with 3 entries from 0
+packet 2 has option 5, with 2 entries from 3
+packet 2 has option 28, with 0 entries from 0
+packet 3 has option 5, with 2 entries from 5
+```
+
+| Call | What it does |
+|-|-|
+| `outbox.put(option, patience)` | Adds an option. It fails with a `Refusal` if the option is required, its id is still waiting, or it makes a cycle. |
+| `outbox.next_packet(request)` | Returns the best `Plan` for the request's options and the outbox's together, or fails as `fit` does and changes nothing. What's in the plan counts as sent. The request's own options never enter the outbox. It remembers its last 64 different packets, or as many as you give `Outbox.new`. |
+| `outbox.waiting()` | Lists what's unsent, in the order in which it was put in. Each has an `id`, and `first_entry()` is its first unsent entry. |
+| `outbox.withdraw(id)` | Takes an option out and tells the same of it, or returns none if it isn't waiting. |
+| `outbox.blocked(request)` | Lists the waiting options that no legal header has beside the request's required ones, each with its `problem`. They stay in the outbox. It fails if the packet would with nothing due, or if a search gives up. |
+| `outbox.repeats()` | Lists the ids of the options that were sent and may go again. Keep their data. |
+
+- **Entries** keep the numbers that they were put in with. A field carries `entry_count` of them from `first_entry` on, and always at least one if any are left. Sending some starts the option's patience again.
+- **Due options** are taken in the order in which they were put in. Each counts as required if it can go with the required options and those already taken, and otherwise stays due.
+- **Repeats.** A sent option that has no entries is kept while a waiting one depends on it, directly or through others in the outbox. It's offered again with no value, and its field has `is_repeat`. Putting in its id replaces it.
+- **Ids and limits are shared.** A packet fails if one of its own options has the id of a waiting option or a repeat, or if all those together are more than 64.
 
 ## Speed and limits
 These are for a 40-byte header, on one core of an AMD EPYC. bench/main.stet measures them.
@@ -69,6 +115,8 @@ These are for a 40-byte header, on one core of an AMD EPYC. bench/main.stet meas
 | The same, searched for | 0.7 to 2 µs |
 | 8, 16 or 64 random options (median) | 16 µs, 85 µs, 1.3 ms |
 | 8, 12 or 16 options that were made to be hard | 0.5 ms, 11 ms, 130 ms |
+
+An outbox's packet takes one such search, and a smaller one for each due option, unless it's remembered. It also copies every option and entry that's waiting. Asking what's blocked takes one such search, and a smaller one for each waiting option. Any of these searches can reach `max_states`. Since a failed packet changes nothing, it then fails again until you change the request or what's waiting.
 
 A request can have 64 options, and 65,535 bytes of room. At worst, the search's work doubles with each option, so it fails when it reaches the request's `max_states`, and never settles for a worse header. The default is enough for any 16 options in 60 bytes. The requests that reached it took up to 160 MB.
 
@@ -94,10 +142,19 @@ These are proved for every request, of calls that return. The proofs are of the 
 - **A planner** gives the same plan or failure as a fresh search.
 - **`write`** hands each field over to be filled once, in order, with that many zeros, and what's left there ends up at the field's offset. Every other byte of the header is the format's filler, which for IPv6 means whole Pad1 and PadN options. Nothing past the header changes. That's proved for the `fill` functions in bench/ and demo/, and any other is given only its own bytes too.
 
+These are proved of an outbox, in src/outbox.stet. A packet is offered its own options, what's left of the waiting ones, and the repeats, which have no value and no entries.
+- **Its header is legal, and has the due options that can go,** taken in order. No legal header that has those is better. That's so of a remembered packet too.
+- **Being due never causes a lack of room or a conflict.** A packet fails only for a problem that it has with nothing due, or at `max_states`. A call that fails or is refused leaves the waiting options, their patience and the repeats as they were.
+- **Nothing is lost or sent twice.** An option that's put in goes last in the order, and withdrawing removes just the one that's named. A packet carries an option's entries from the first unsent one on, and at least one if it has any. The rest still wait, in the same order. A field is marked as a repeat just if its option was being kept, and only an option that has been sent is kept.
+- **Every packet makes progress.** An option that's left out loses one of its patience, down to 0. If a due option isn't blocked, then the packet has it or a waiting option that was put in before it.
+- **`blocked`** lists just the waiting options that no legal header has, in order. Each one's problem is `no_room`, or one that the request would have if it were required.
+
 The proofs stop here:
+- That nothing starves follows from the progress above, since only so many options and entries are ahead of any one. That last step is argued by hand, and tested.
+- These parts of an outbox are only tested: when `put` refuses and for which reason, how long a repeat is kept and that it keeps its size and rules, the lists that a plan's `waiting`, `waiting()` and `repeats()` give, that a blocked option gets `no_room` only if it has no other problem, and which packets are remembered.
 - They don't show that a call returns. Checking a request is proved never to panic. After that, indexes and sums that aren't proved safe are checked at run time, and panic. That none does, and that the search ends, is only tested, with up to 64 options, 65,535 bytes and 70,000 entries. slow/huge_minimum.stet tries 2^31 entries, and needs 8 GiB.
 - They say nothing of time, or of memory in bytes. That a planner remembers requests, and which it forgets, is only tested. That the default `max_states` is enough for 16 options in 60 bytes is more than the bound above gives. It's counted by hand in src/request.stet, and tested on one hard request.
 - `write` hands a field to a one-line helper, and that the helper calls `fill` is only tested.
 - The messages are only tested. So are the numbers in `tcp` and `ipv6`, with examples from RFC 7323 and RFC 8200.
 
-In case a claim misreads the spec, tests also compare `fit` with three plain models that share no code with it or with the claims. They use up to 14 options in TCP's 40 bytes, 6 in IPv6's 2,046, and 5 in rooms of up to 65,535. One model tries every offset, and a failure has to name a problem that the request has.
+In case a claim misreads the spec, tests also compare `fit` with three plain models that share no code with it or with the claims. They use up to 14 options in TCP's 40 bytes, 6 in IPv6's 2,046, and 5 in rooms of up to 65,535. One model tries every offset, and a failure has to name a problem that the request has. An outbox is compared with a model of its own, over random runs of 80 calls.
