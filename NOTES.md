@@ -1,9 +1,7 @@
 # Notes
 
 ## Open questions about the spec
-- **Should a packet's own option be allowed the id of a repeat?** A repeat is offered with the packet's options, so today the call fails for the repeated id, as it does for a waiting one. The alternative is for the packet's option to stand in for the repeat.
-- **Does a chain of dependencies keep a repeat if it passes through an option that isn't in the outbox?** That's a packet's own option, or one that has sent its last entry. Today it doesn't, since the outbox keeps neither.
-- **Should an outbox refuse its 65th option?** That isn't among the reasons for a refusal, so it's accepted. But a packet fails while its own options, the waiting ones and the repeats are more than 64, and only withdrawing makes the outbox smaller then.
+- **May an option that keeps getting entries lose its turn among the due ones?** The ticket says that putting in entries changes nothing else about an option. But due options are taken in the order in which they were put in, so one that never runs out could keep a later one out forever, against rule 11. Today rule 11 wins. Once a packet has left out a due option, entries that are put in after that wait their turn behind it. The option that got them is still listed where it was, is still due, and keeps its turn for its older entries. The alternative is to weaken rule 11.
 
 ## Rules that must always hold
 1. Every required option is in the header, or the call fails. It doesn't fail for lack of room if some order would fit.
@@ -17,10 +15,11 @@
 
 With an outbox, those rules are about the packet's own options and the outbox's together. The due options that were taken count as required, and a repeat that's left out isn't returned as waiting. These hold too:
 
-9. Every option and entry that's put in is sent exactly once, is withdrawn, or is still waiting. Entries go in order, and only a marked repeat goes again.
+9. Every option and entry, whenever it was put in, is sent exactly once, is withdrawn, or is still waiting. Entries keep their numbers and go in that order, and only a marked repeat goes again.
 10. No header that has the due options taken is better. Being due never makes a call fail for lack of room or for a conflict.
-11. Nothing starves. If the same request keeps succeeding, every waiting option is in time sent or blocked, whatever is put in after it.
-12. A call that fails or is refused changes nothing, and counts as no packet. Nor does asking what's blocked change anything.
+11. Nothing starves. If the same request keeps succeeding, every waiting option and entry is in time sent or blocked, whatever options or entries are put in after it.
+12. A call that fails or is refused changes nothing, and counts as no packet. Nor does asking what's blocked change anything. Putting in entries counts as no packet.
+13. An outbox never holds more than 64 options, waiting ones and repeats together.
 
 ## Other rules
 - An option needs all that it depends on to be in the same header, so it waits if one of those is left out or wasn't offered. There's no rule that only fixes the order.
@@ -38,10 +37,14 @@ With an outbox, those rules are about the packet's own options and the outbox's 
 ## Other rules of an outbox
 - A plan lists the packet's own options that wait first, and then the outbox's, in the order in which they were put in. One that has sent entries keeps its place in that order, and is never listed as waiting whole.
 - An option's own value counts in each packet that carries some of its entries, and its minimum applies to each. So it's blocked once fewer than its minimum are left.
-- An option whose list of entries is empty counts as having no entries.
+- An option whose list of entries is empty counts as having no entries, until it's given some. If it's sent before that, it's no longer waiting and can't be given any.
+- Putting in no values is refused whenever putting in some would be.
+- An option only loses its turn to a later one that's due, and was first left out while due before the option's first unsent entry was put in. That counts even if the later one was blocked. It's then tried just after the last such option, so also after any between them. One that has sent nothing yet never loses its turn.
+- An outbox forgets entries once they're sent, so a packet's cost doesn't grow with how many have gone.
 - A repeat keeps its dependencies and exclusions. Like any option with no value, it may be sent just to take the place of filler.
 - A repeat can't be withdrawn, since it isn't waiting. It's dropped as soon as nothing waiting depends on it, and an option that's put in after that doesn't bring it back.
-- An option that replaces a repeat is a new one, and goes last in the order. A cycle through a repeat is refused like any other.
+- A chain of dependencies doesn't keep a repeat if it passes through a packet's own option, or one that has sent its last entry.
+- An option that replaces a repeat is a new one, and goes last in the order. A full outbox accepts it, since it then holds no more than before. A cycle through a repeat is refused like any other.
 - An option that could be refused for several reasons is refused for any one of them.
 - A packet fails if a search gives up while it's deciding whether a due option can go.
 - An outbox remembers a packet by its request, what the outbox offered and which options were due. Asking what's blocked always searches, and isn't remembered.
