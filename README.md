@@ -94,7 +94,7 @@ packet 3 has option 5, with 2 entries from 5
 
 | Call | What it does |
 |-|-|
-| `outbox.put(option, patience)` | Adds an option. It fails with a `Refusal` if the option is required, its id is still waiting, or it makes a cycle. |
+| `outbox.put(option, patience)` | Adds an option. It fails with a `Refusal` if the option is required, its id is still waiting, it makes a cycle, or the outbox would hold more than 64, waiting options and repeats together. |
 | `outbox.next_packet(request)` | Returns the best `Plan` for the request's options and the outbox's together, or fails as `fit` does and changes nothing. What's in the plan counts as sent. The request's own options never enter the outbox. It remembers its last 64 different packets, or as many as you give `Outbox.new`. |
 | `outbox.waiting()` | Lists what's unsent, in the order in which it was put in. Each has an `id`, and `first_entry()` is its first unsent entry. |
 | `outbox.withdraw(id)` | Takes an option out and tells the same of it, or returns none if it isn't waiting. |

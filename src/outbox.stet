@@ -6,7 +6,7 @@ import lru { Lru }
 import ../headerfit { fit }
 import ./due { fit_with_due, obstacle }
 import ./plan { Field, Plan, Waiting, continued, first_unsent, have_same_places, value_of }
-import ./problem { Problem, Refusal }
+import ./problem { Problem, Refusal, max_options }
 import ./queued { Queued }
 import ./request { Id, Option, Request, has_unique_ids }
 import ./rules {
@@ -41,6 +41,7 @@ pub type Outbox {
   // How many packets it had to search for.
   pub readonly searches: Size = 0,
 }
+  claim @queue.size + @kept.size <= 64
   claim are_different(@queue)
   claim every queued in @queue { not queued.option.is_required }
   claim every repeat in @kept {
@@ -65,12 +66,16 @@ pub fn Outbox.put(edit self, take option: Option, patience: Size) fails Refusal 
       and every repeat in @kept { (old @kept).has(repeat) and repeat.id != option.id }
   }
 
-  claim if fails { @queue == old @queue and @kept == old @kept }
+  claim if fails { identical(self, old self) }
+  claim if fails :full(_) {
+    @queue.size + @kept.size == 64 and not is_offered(@kept, option.id)
+  }
 
   id = option.id
   if option.is_required { fail :required(id) }
   if @position(id) is not none { fail :already_waiting(id) }
   if @with_dependencies(option.depends_on).has(id) { fail :dependency_cycle(id) }
+  if @queue.size + @kept.count(repeat => repeat.id != id) >= max_options { fail :full(id) }
 
   @kept.retain(repeat => repeat.id != id)
   @queue.push(Queued { option, patience, patience_left: patience })

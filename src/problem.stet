@@ -52,12 +52,16 @@ pub type Refusal =
   // The option would depend on itself, directly or through others in the outbox.
   | dependency_cycle(Id)
 
+  // The outbox would hold more than `max_options`, counting its repeats.
+  | full(Id)
+
 Refusal is Shown {
   fn text(self) -> Text {
     match self {
       :required(id) => "option {id} is required, so it can't wait in an outbox"
       :already_waiting(id) => "an option with the id {id} is already waiting"
       :dependency_cycle(id) => "option {id} would depend on itself"
+      :full(id) => "option {id} can't be put in, since the outbox already holds {max_options}"
     }
   }
 }

@@ -70,10 +70,12 @@ test "a cycle of any length is refused, until one of its options is withdrawn" {
 }
 
 test "a refusal says why" {
-  expect [Refusal.required(1), :already_waiting(2), :dependency_cycle(3)].map(each => "{each}") == [
+  refusals = [Refusal.required(1), :already_waiting(2), :dependency_cycle(3), :full(4)]
+  expect refusals.map(each => "{each}") == [
     "option 1 is required, so it can't wait in an outbox",
     "an option with the id 2 is already waiting",
     "option 3 would depend on itself",
+    "option 4 can't be put in, since the outbox already holds 64",
   ]
 }
 
@@ -178,6 +180,21 @@ test "putting in a repeat's id replaces it, unless that's refused" {
   outbox.put(Option { id: 2, size: 8, value: 6 }, 9)
   expect outbox.repeats() == [] and outbox.waiting() == whole([3, 2])
   expect summary(outbox.next_packet(packet())) == "2, 3, 8: 36 bytes, worth 7"
+}
+
+test "an outbox is full at 64 with its repeats, but one of those can still be replaced" {
+  var outbox = outbox_with_repeats()
+  for id in 100..161 { outbox.put(Option { id, size: 4 }, 9) }
+  before = outbox.waiting()
+  expect outbox.put(Option { id: 161, size: 4 }, 9) fails :full(161)
+  expect outbox.waiting() == before and outbox.repeats() == [1, 2]
+
+  outbox.put(Option { id: 1, size: 4 }, 9)
+  expect outbox.put(Option { id: 161, size: 4 }, 9) fails :full(161)
+
+  _ = outbox.withdraw(100)
+  outbox.put(Option { id: 161, size: 4 }, 9)
+  expect outbox.waiting().size == 63 and outbox.repeats() == [2]
 }
 
 test "a packet's own option can't have a repeat's id" {

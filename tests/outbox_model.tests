@@ -44,6 +44,7 @@ pub fn Model.put(edit self, option: Option, patience: Int) -> List<Refusal> {
   held.push(Held { option, patience })
   if option.is_required { reasons.push(:required(id)) }
   if @waiting().any(each => each.id == id) { reasons.push(:already_waiting(id)) }
+  if held.size > 64 { reasons.push(:full(id)) }
   if problems_of(as_request(held)).has(:dependency_cycle(id)) {
     reasons.push(:dependency_cycle(id))
   }
