@@ -5,7 +5,7 @@ import ./request { Entries, Option }
 import ./rules { has_id, has_no_repeats }
 
 pub data Queued {
-  // This stays as it was put in, with the entries that have been sent.
+  // This has only the entries that are unsent.
   option: Option,
   patience: Size,
 
@@ -14,7 +14,7 @@ pub data Queued {
 
   // The number of the first entry that's unsent.
   first_entry: Size = 0,
-} where first_entry == 0 or first_entry < option.entries_offered()
+} where first_entry == 0 or option.entries_offered() > 0
 
 pub fn Queued.is_due(self) -> Bool { @patience_left == 0 }
 
@@ -26,9 +26,8 @@ pub fn Queued.offered(self) -> Option {
   claim @is_offered_as(result)
 
   entries = @option.entries else return @option
-  values = entries.values[@first_entry..]
-  minimum = if values.is_empty() { entries.minimum } else { max(entries.minimum, 1) }
-  Option { ..@option, entries: Entries { size: entries.size, values, minimum } }
+  minimum = if entries.values.is_empty() { entries.minimum } else { max(entries.minimum, 1) }
+  Option { ..@option, entries: Entries { ..entries, minimum } }
 }
 
 pub spec fn Queued.is_offered_as(self, offer: Option) -> Bool {
@@ -36,7 +35,7 @@ pub spec fn Queued.is_offered_as(self, offer: Option) -> Bool {
     none => offer.entries is none
     some(all) => offer.entries is some(left)
       and left.size == all.size
-      and left.values == all.values[@first_entry..]
+      and left.values == all.values
       and left.minimum == max(all.minimum, min(left.values.size, 1))
   }
 }
@@ -44,7 +43,7 @@ pub spec fn Queued.is_offered_as(self, offer: Option) -> Bool {
 // Whether a field goes on from where the option had got to. It carries at least one entry if there
 // are any, so the option can't be sent forever.
 pub spec fn Queued.is_continued_by(self, field: Field) -> Bool {
-  left = @option.entries_offered() - @first_entry
+  left = @option.entries_offered()
   not field.is_repeat
     and field.first_entry == @first_entry
     and min(left, 1) <= field.entry_count <= left
@@ -59,9 +58,13 @@ pub fn Queued.repeat_after(self, fields: [Field]) -> Option? {
 
 // Returns what still waits after a packet with these fields, or none if all of it has been sent.
 pub fn Queued.after(self, fields: [Field]) -> Queued? {
-  claim if result is some(later) { later.option == @option and later.patience == @patience }
+  claim if result is some(later) {
+    Option { ..later.option, entries: @option.entries } == @option and later.patience == @patience
+  }
+
   claim if not has_id(fields, @option.id) {
     result is some(later)
+      and later.option == @option
       and later.first_entry == @first_entry
       and later.patience_left == max(@patience_left - 1, 0)
   }
@@ -70,9 +73,10 @@ pub fn Queued.after(self, fields: [Field]) -> Queued? {
     if field.id == @option.id and has_no_repeats(fields) {
       match result {
         some(later) => later.first_entry == @first_entry + field.entry_count
-          and later.first_entry < @option.entries_offered()
+          and has_values(later.option, @option, values_of(@option)[field.entry_count..])
+          and later.option.entries_offered() > 0
           and later.patience_left == @patience
-        none => @first_entry + field.entry_count >= @option.entries_offered()
+        none => field.entry_count >= @option.entries_offered()
       }
     }
   }
@@ -81,7 +85,27 @@ pub fn Queued.after(self, fields: [Field]) -> Queued? {
     return if @is_due() { self } else { Queued { ..self, patience_left: @patience_left - 1 } }
   }
 
-  first_entry = @first_entry + field.entry_count
-  if first_entry >= @option.entries_offered() { return none }
-  Queued { ..self, patience_left: @patience, first_entry }
+  entries = try @option.entries
+  if field.entry_count >= entries.values.size { return none }
+  unsent = Entries { ..entries, values: entries.values[field.entry_count..] }
+  Queued {
+    option: Option { ..@option, entries: unsent },
+    patience: @patience,
+    patience_left: @patience,
+    first_entry: @first_entry + field.entry_count,
+  }
+}
+
+spec fn values_of(option: Option) -> [u32] {
+  if option.entries is some(entries) { entries.values } else { [] }
+}
+
+// Whether an option is as it was, apart from having entries with these values.
+spec fn has_values(option: Option, was: Option, values: [u32]) -> Bool {
+  Option { ..option, entries: was.entries } == was
+    and option.entries is some(entries)
+    and was.entries is some(earlier)
+    and entries.size == earlier.size
+    and entries.minimum == earlier.minimum
+    and entries.values == values
 }

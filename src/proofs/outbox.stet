@@ -68,7 +68,7 @@ proof fn fields_continue(
   claim every queued in outbox.queue { not is_offered(outbox.kept, queued.option.id) }
   claim every i, queued in outbox.queue {
     every field in fields {
-      left = queued.option.entries_offered() - queued.first_entry
+      left = queued.option.entries_offered()
       if field.id == queued.option.id { min(left, 1) <= field.entry_count <= left }
     }
   } by {
