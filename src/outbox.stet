@@ -82,6 +82,27 @@ pub fn Outbox.put(edit self, take option: Option, patience: Size) fails Refusal 
   @drop_unneeded_repeats()
 }
 
+// Gives a waiting option more entries, after its last one. Returns the number of the first of them,
+// or with no values, the number that would be next.
+pub fn Outbox.put_entries(edit self, id: Id, values: [u32]) -> Size fails Refusal {
+  claim @queue.size == old @queue.size and @kept == old @kept
+  claim every i, was in old @queue {
+    if was.option.id != id {
+      @queue[i] == was
+    } else if was.option.entries is none {
+      fails :no_entry_size(id)
+    } else {
+      succeeds and @queue[i].is_extended(was, values) and result == was.next_entry()
+    }
+  }
+
+  claim if not (old self).is_waiting(id) { fails :not_waiting(id) }
+  claim if fails or values.is_empty() { identical(self, old self) }
+
+  at = @position(id) else fail :not_waiting(id)
+  @queue[at].add_entries(values)
+}
+
 // Returns what hasn't been sent, in the order in which it was put in.
 pub fn Outbox.waiting(self) -> List<Waiting> { @queue.map(queued => queued.unsent()) }
 

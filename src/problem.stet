@@ -1,4 +1,4 @@
-// Why a request has no plan, or an option can't be put in an outbox.
+// Why a request has no plan, or something can't be put in an outbox.
 
 import ./request { Id }
 
@@ -43,7 +43,7 @@ Problem is Shown {
   }
 }
 
-// Why an outbox won't take an option.
+// Why an outbox won't take an option, or more entries for one.
 pub type Refusal =
   // Only a packet's own options can be required. A patience of 0 is the nearest thing.
   | required(Id)
@@ -55,6 +55,10 @@ pub type Refusal =
   // The outbox would hold more than `max_options`, counting its repeats.
   | full(Id)
 
+  // These two refuse entries. A repeat isn't waiting.
+  | not_waiting(Id)
+  | no_entry_size(Id)
+
 Refusal is Shown {
   fn text(self) -> Text {
     match self {
@@ -62,6 +66,8 @@ Refusal is Shown {
       :already_waiting(id) => "an option with the id {id} is already waiting"
       :dependency_cycle(id) => "option {id} would depend on itself"
       :full(id) => "option {id} can't be put in, since the outbox already holds {max_options}"
+      :not_waiting(id) => "option {id} isn't waiting, so it can't be given entries"
+      :no_entry_size(id) => "option {id} has no entry size, so it can't be given entries"
     }
   }
 }

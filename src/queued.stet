@@ -1,6 +1,7 @@
 // An option that's waiting in an outbox, and how far it has got.
 
 import ./plan { Field, Waiting }
+import ./problem { Refusal }
 import ./request { Entries, Option }
 import ./rules { has_id, has_no_repeats }
 
@@ -19,6 +20,24 @@ pub data Queued {
 pub fn Queued.is_due(self) -> Bool { @patience_left == 0 }
 
 pub fn Queued.unsent(self) -> Waiting { Waiting.from_entry(@option.id, @first_entry) }
+
+// Adds entries after the last one, and returns the number of the first of them.
+pub fn Queued.add_entries(edit self, values: [u32]) -> Size fails Refusal {
+  first = @first_entry + @option.entries_offered()
+  edit entries = @option.entries else fail :no_entry_size(@option.id)
+  entries.values.extend(values)
+  first
+}
+
+pub spec fn Queued.next_entry(self) -> Int { @first_entry + values_of(@option).size }
+
+// Whether these entries follow the ones that it had, and nothing else has changed.
+pub spec fn Queued.is_extended(self, was: Queued, values: [u32]) -> Bool {
+  has_values(@option, was.option, values_of(was.option) + values)
+    and @first_entry == was.first_entry
+    and @patience == was.patience
+    and @patience_left == was.patience_left
+}
 
 // Returns the option as a packet is offered it. It can't go with none of the entries that it has
 // left, since that would be sending it again for nothing.

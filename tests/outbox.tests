@@ -70,12 +70,21 @@ test "a cycle of any length is refused, until one of its options is withdrawn" {
 }
 
 test "a refusal says why" {
-  refusals = [Refusal.required(1), :already_waiting(2), :dependency_cycle(3), :full(4)]
+  refusals = [
+    Refusal.required(1),
+    :already_waiting(2),
+    :dependency_cycle(3),
+    :full(4),
+    :not_waiting(5),
+    :no_entry_size(6),
+  ]
   expect refusals.map(each => "{each}") == [
     "option 1 is required, so it can't wait in an outbox",
     "an option with the id 2 is already waiting",
     "option 3 would depend on itself",
     "option 4 can't be put in, since the outbox already holds 64",
+    "option 5 isn't waiting, so it can't be given entries",
+    "option 6 has no entry size, so it can't be given entries",
   ]
 }
 
@@ -361,4 +370,105 @@ test "70,000 entries go through the largest room, with the least or the most pat
   expect outbox.next_packet(request).fields.map(field => (field.first_entry, field.entry_count))
     == [(65_534, 4466)]
   expect outbox.waiting() == []
+}
+
+test "more entries take the next numbers, until their option has gone" {
+  var outbox = outbox_with([blocks(5, [70, 60, 50, 40])], patience: 9)
+  expect summary(outbox.next_packet(packet())) == "5 (0 to 2), 8: 40 bytes, worth 180"
+  expect outbox.put_entries(5, [30, 20, 10]) == 4
+
+  second = outbox.next_packet(packet())
+  expect summary(second) == "5 (3 to 5), 8: 40 bytes, worth 90"
+  expect second.waiting == [from_entry(5, 6)] and outbox.waiting() == second.waiting
+  expect summary(outbox.next_packet(packet())) == "5 (6 to 6), 8: 24 bytes, worth 10"
+  expect outbox.put_entries(5, [1]) fails :not_waiting(5)
+}
+
+test "more entries don't start an option's patience again, or use it up" {
+  var outbox = outbox_with([blocks(30, [1])], patience: 2)
+  busy = packet([blocks(5, [40, 20, 10])])
+  for number in 1..=2 {
+    expect summary(outbox.next_packet(busy)) == "5 (0 to 2), 8: 40 bytes, worth 70"
+    expect outbox.put_entries(30, [1]) == number
+  }
+
+  third = outbox.next_packet(busy)
+  expect summary(third) == "5 (0 to 0), 8, 30 (0 to 0): 36 bytes, worth 41"
+  expect third.waiting == [from_entry(5, 1), from_entry(30, 1)]
+}
+
+test "an option that's blocked for too few entries goes once it has enough" {
+  var outbox = outbox_with([blocks(4, [1, 1, 1, 1], minimum: 2)], patience: 9)
+  expect summary(outbox.next_packet(packet())) == "4 (0 to 2), 8: 40 bytes, worth 3"
+  expect outbox.blocked(packet()) == [Blocked { id: 4, problem: :too_few_entries(4) }]
+  expect outbox.put_entries(4, [5]) == 4 and outbox.blocked(packet()) == []
+
+  plan = outbox.next_packet(packet())
+  expect summary(plan) == "4 (3 to 4), 8: 32 bytes, worth 6"
+  expect plan.waiting == [] and outbox.waiting() == []
+}
+
+test "entries are refused for an option with no entry size, an unknown one or a repeat" {
+  values = each<List<u32>>([1], [])
+  var outbox = outbox_with(
+    [
+      Option { id: 1, size: 4, value: 5 },
+      Option { id: 2, size: 16, value: 9, depends_on: [1] },
+      Option { id: 3, size: 16, value: 7, depends_on: [1] },
+    ],
+    patience: 9,
+  )
+
+  expect outbox.put_entries(2, values) fails :no_entry_size(2)
+  expect outbox.put_entries(99, values) fails :not_waiting(99)
+  expect summary(outbox.next_packet(packet())) == "1, 2, 8: 32 bytes, worth 14"
+  expect outbox.put_entries(1, values) fails :not_waiting(1)
+  expect summary(outbox.next_packet(packet())) == "1 again, 3, 8: 32 bytes, worth 7"
+}
+
+test "an option with an empty list of entries can be given some, and is listed where it was" {
+  var outbox = outbox_with([blocks(5, []), Option { id: 28, size: 4, value: 5 }], patience: 9)
+  expect outbox.put_entries(5, []) == 0
+  expect outbox.blocked(packet()) == [Blocked { id: 5, problem: :too_few_entries(5) }]
+  expect outbox.put_entries(5, [40, 20]) == 0
+  expect outbox.waiting() == whole([5, 28]) and outbox.blocked(packet()) == []
+  expect summary(outbox.next_packet(packet())) == "5 (0 to 1), 8, 28: 36 bytes, worth 65"
+}
+
+test "once an empty list has been given entries, its option goes with one and isn't kept" {
+  var outbox = outbox_with(
+    [Option { ..blocks(1, [], minimum: 0), value: 1 }, Option { id: 2, size: 40, depends_on: [1] }],
+    patience: 9,
+  )
+
+  expect outbox.put_entries(1, [1]) == 0
+  expect summary(outbox.next_packet(packet(room: 16))) == "8: 12 bytes, worth 0"
+  expect summary(outbox.next_packet(packet())) == "1 (0 to 0), 8: 24 bytes, worth 2"
+  expect outbox.repeats() == []
+}
+
+test "withdrawing takes the later entries too, and an option that's put in anew starts from 0" {
+  var outbox = outbox_with([blocks(5, [9, 9, 9, 9])], patience: 9)
+  expect summary(outbox.next_packet(packet())) == "5 (0 to 2), 8: 40 bytes, worth 27"
+  expect outbox.put_entries(5, [9, 9]) == 4
+  expect outbox.withdraw(5) == from_entry(5, 3)
+  expect outbox.put_entries(5, [9]) fails :not_waiting(5)
+
+  outbox.put(blocks(5, [7]), 9)
+  expect outbox.put_entries(5, [3]) == 1
+  expect summary(outbox.next_packet(packet())) == "5 (0 to 1), 8: 32 bytes, worth 10"
+}
+
+test "a full outbox refuses an option, but takes entries" {
+  var outbox = outbox_with([blocks(5, [40])], patience: 9)
+  for id in 101..=163 { outbox.put(Option { id, size: 1, value: 1 }, 9) }
+  last = Option { id: 164, size: 1, value: 1 }
+  expect outbox.put(last, 9) fails :full(164)
+  expect outbox.put_entries(5, [20]) == 1
+
+  plan = outbox.next_packet(Request { format: tcp, options: [] })
+  expect plan.fields.first_where(field => field.id == 5)?.entry_count == 2
+  expect (plan.fields.size, plan.size, plan.total_value) == (23, 40, 82)
+  expect outbox.waiting().size == 41
+  outbox.put(last, 9)
 }

@@ -54,6 +54,18 @@ pub fn Model.put(edit self, option: Option, patience: Int) -> List<Refusal> {
   reasons
 }
 
+// Returns the number of the first new entry.
+pub fn Model.put_entries(edit self, id: Int, values: [u32]) -> Int fails Refusal {
+  for edit each in @held {
+    if each.option.id != id or each.is_repeat { continue }
+    edit entries = each.option.entries else fail :no_entry_size(id)
+    for value in values { entries.values.push(value) }
+    return each.entries_sent + entries.values.size - values.size
+  }
+
+  fail :not_waiting(id)
+}
+
 pub fn Model.withdraw(edit self, id: Int) -> Waiting? {
   unsent = @waiting().filter(each => each.id == id).first()
   @held.retain(each => each.is_repeat or each.option.id != id)

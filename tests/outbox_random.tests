@@ -37,6 +37,19 @@ fn put_in_both(edit outbox: Outbox, edit model: Model, option: Option, patience:
   expect reasons == []
 }
 
+fn random_values(edit rng: Rng) -> List<u32> {
+  List.filled_by(rng.below(5), _ => u32(rng.below(20)))
+}
+
+fn put_entries_in_both(edit outbox: Outbox, edit model: Model, id: Int, values: [u32]) {
+  first = model.put_entries(id, values) catch refusal {
+    expect outbox.put_entries(id, values) fails refusal
+    return
+  }
+
+  expect outbox.put_entries(id, values) == first
+}
+
 fn send_from_both(edit outbox: Outbox, edit model: Model, request: Request) {
   plan = outbox.next_packet(request) catch problem {
     expect failures_of(model.joined(request, [])).has(problem)
@@ -64,12 +77,13 @@ test "an outbox agrees with a plain model" (seed: u64) {
   set_time_limit(120s)
   var rng = random.new(seed), outbox = Outbox.new(capacity: 3), model = Model {}
   requests = List.filled_by(4, _ => random_packet(edit rng))
-  for _ in 0..80 {
+  for _ in 0..120 {
     (request, id) = (requests[rng.below(requests.size)], rng.below(id_count))
-    match rng.below(10) {
+    match rng.below(15) {
       0..=4 => put_in_both(edit outbox, edit model, random_option(edit rng), rng.below(4))
       5 => expect outbox.withdraw(id) == model.withdraw(id)
       6 => ask_both(outbox, model, request)
+      7..=11 => put_entries_in_both(edit outbox, edit model, id, random_values(edit rng))
       else => send_from_both(edit outbox, edit model, request)
     }
 
@@ -102,8 +116,16 @@ test "each option and entry is sent once, is withdrawn, or still waits" (seed: u
   options =
     random_request(edit rng, 10, 0).options.map(each => Option { ..each, is_required: false })
   var fields = List<Field>(), withdrawn = List<Waiting>()
+  var counts = Map.of(options, option => (option.id, option.entries?.values.size else 0))
   for option in options {
     outbox.put(option, rng.below(3))
+    for _ in 0..3 {
+      (id, values) = (rng.below(10), random_values(edit rng))
+      first = outbox.put_entries(id, values) catch _ { continue }
+      expect first == counts.get(id)
+      counts[id] = first + values.size
+    }
+
     if rng.chance(0.2) and outbox.withdraw(rng.below(10)) is some(unsent) { withdrawn.push(unsent) }
     for _ in 0..rng.below(3) {
       format = Format { room: rng.below(24) }
@@ -114,7 +136,7 @@ test "each option and entry is sent once, is withdrawn, or still waits" (seed: u
   for option in options {
     sent = fields.filter(field => field.id == option.id)
     unsent = (withdrawn + outbox.waiting()).filter(each => each.id == option.id)
-    count = option.entries?.values.size else 0
+    count = counts.get(option.id) else panic("every option was counted")
     if count == 0 {
       expect sent.count(field => not field.is_repeat) + unsent.size == 1
       expect sent.first().map(field => field.is_repeat) != true
