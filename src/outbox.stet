@@ -7,12 +7,13 @@ import ../headerfit { fit }
 import ./due { fit_with_due, obstacle }
 import ./plan { Field, Plan, Waiting, continued, first_unsent, have_same_places, value_of }
 import ./problem { Problem, Refusal, max_options }
-import ./queued { Queued }
+import ./queued { Queued, Time }
 import ./request { Id, Option, Request, has_unique_ids }
 import ./rules {
   Header, can_send, has_id, has_legal_header, is_best_with, is_legal, taken, has_problem,
   is_offered, is_true_failure, with_required,
 }
+import ./turns { turns }
 
 // A waiting option that no legal header has, with the problem that requiring it would give.
 pub data Blocked { id: Id, problem: Problem }
@@ -36,6 +37,7 @@ pub type Outbox {
 
   // The options that have been sent, but that a waiting one depends on.
   kept: List<Option> = [],
+  now: Time = 0,
   outcomes: Lru<Offer, Outcome>,
 
   // How many packets it had to search for.
@@ -61,7 +63,7 @@ pub fn Outbox.new(capacity: Size = 64) -> Outbox {
 // Adds an option. Its patience is how many packets may leave it out before it's due.
 pub fn Outbox.put(edit self, take option: Option, patience: Size) fails Refusal {
   claim if succeeds {
-    @queue == old @queue + [Queued { option, patience, patience_left: patience, first_entry: 0 }]
+    @queue == old @queue + [Queued { option, patience, patience_left: patience, put_at: @now }]
       and not (old self).is_waiting(option.id)
       and every repeat in @kept { (old @kept).has(repeat) and repeat.id != option.id }
   }
@@ -78,7 +80,7 @@ pub fn Outbox.put(edit self, take option: Option, patience: Size) fails Refusal 
   if @queue.size + @kept.count(repeat => repeat.id != id) >= max_options { fail :full(id) }
 
   @kept.retain(repeat => repeat.id != id)
-  @queue.push(Queued { option, patience, patience_left: patience })
+  @queue.push(Queued { option, patience, patience_left: patience, put_at: @now })
   @drop_unneeded_repeats()
 }
 
@@ -92,7 +94,7 @@ pub fn Outbox.put_entries(edit self, id: Id, values: [u32]) -> Size fails Refusa
     } else if was.option.entries is none {
       fails :no_entry_size(id)
     } else {
-      succeeds and @queue[i].is_extended(was, values) and result == was.next_entry()
+      succeeds and @queue[i].is_extended(was, values, @now) and result == was.next_entry()
     }
   }
 
@@ -100,7 +102,7 @@ pub fn Outbox.put_entries(edit self, id: Id, values: [u32]) -> Size fails Refusa
   claim if fails or values.is_empty() { identical(self, old self) }
 
   at = @position(id) else fail :not_waiting(id)
-  @queue[at].add_entries(values)
+  @queue[at].add_entries(values, @now)
 }
 
 // Returns what hasn't been sent, in the order in which it was put in.
@@ -144,7 +146,7 @@ pub fn Outbox.next_packet(edit self, request: Request) -> Plan fails Problem {
   }
 
   claim if succeeds {
-    @queue == (old @queue).filter_map(queued => queued.after(result.fields))
+    @queue == (old @queue).filter_map(queued => queued.after(result.fields, old @now))
   }
 
   claim if succeeds {
@@ -158,11 +160,25 @@ pub fn Outbox.next_packet(edit self, request: Request) -> Plan fails Problem {
     }
   }
 
-  // A due option that isn't blocked only ever gives way to one that was put in before it.
+  // A due option that isn't blocked only ever gives way to one that was put in before it, unless
+  // all its unsent entries were put in later than it was.
   claim if succeeds {
     every i, queued in old @queue {
-      if queued.patience_left == 0 and can_send(offered, [queued.option.id]) {
+      if queued.patience_left == 0
+          and can_send(offered, [queued.option.id])
+          and queued.waiting_since() == queued.put_at {
         any j in 0..=i { has_id(result.fields, (old @queue)[j].option.id) }
+      }
+    }
+  }
+
+  // Once it has been passed over, nothing that's put in afterward keeps it waiting.
+  claim if succeeds {
+    every queued in old @queue {
+      if queued.passed_over_at is some(time) and can_send(offered, [queued.option.id]) {
+        any sent in old @queue {
+          has_id(result.fields, sent.option.id) and sent.waiting_since() <= time
+        }
       }
     }
   }
@@ -183,7 +199,8 @@ pub fn Outbox.next_packet(edit self, request: Request) -> Plan fails Problem {
   proof fields_continue(self, request, offer.request, plan.fields, plan.size)
   proof first_due_is_taken(@queue, offer.request)
   @kept.append(@queue.filter_map(queued => queued.repeat_after(plan.fields)))
-  @queue = @queue.filter_map(queued => queued.after(plan.fields))
+  @queue = @queue.filter_map(queued => queued.after(plan.fields, @now))
+  @now += 1
   @drop_unneeded_repeats()
   plan
 }
@@ -246,11 +263,7 @@ fn Outbox.added_to(self, request: Request) -> Request {
   Request { ..request, options: request.options + @queue.map(queued => queued.offered()) + @kept }
 }
 
-fn Outbox.due(self) -> List<Id> {
-  claim result == due_ids(@queue)
-
-  @queue.filter_map(queued => if queued.is_due() { queued.option.id } else { none })
-}
+fn Outbox.due(self) -> List<Id> { turns(@queue).map(at => @queue[at].option.id) }
 
 fn Outbox.drop_unneeded_repeats(edit self) {
   claim @queue == old @queue, every repeat in @kept { (old @kept).has(repeat) }

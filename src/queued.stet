@@ -5,6 +5,9 @@ import ./problem { Refusal }
 import ./request { Entries, Option }
 import ./rules { has_id, has_no_repeats }
 
+// An outbox tells the time by how many packets it has planned.
+pub type Time = Size
+
 pub data Queued {
   // This has only the entries that are unsent.
   option: Option,
@@ -15,28 +18,50 @@ pub data Queued {
 
   // The number of the first entry that's unsent.
   first_entry: Size = 0,
+  put_at: Time,
+
+  // When each of its last entries was put in. Any before those came with the option.
+  added_at: List<Time> = [],
+
+  // When a packet first left it out though it was due, since it last sent anything.
+  passed_over_at: Time? = none,
 } where first_entry == 0 or option.entries_offered() > 0
 
 pub fn Queued.is_due(self) -> Bool { @patience_left == 0 }
 
+// When its first unsent entry was put in, or when the option was, if it has sent nothing.
+pub fn Queued.waiting_since(self) -> Time {
+  is_on_added_entries = @first_entry > 0 and @added_at.size == @option.entries_offered()
+  if is_on_added_entries { @added_at[0] } else { @put_at }
+}
+
+// Whether the other option had been passed over before what this one would send next was put in.
+pub fn Queued.gives_way_to(self, other: Queued) -> Bool {
+  other.passed_over_at is some(time) and time < @waiting_since()
+}
+
 pub fn Queued.unsent(self) -> Waiting { Waiting.from_entry(@option.id, @first_entry) }
 
 // Adds entries after the last one, and returns the number of the first of them.
-pub fn Queued.add_entries(edit self, values: [u32]) -> Size fails Refusal {
+pub fn Queued.add_entries(edit self, values: [u32], now: Time) -> Size fails Refusal {
   first = @first_entry + @option.entries_offered()
   edit entries = @option.entries else fail :no_entry_size(@option.id)
   entries.values.extend(values)
+  @added_at.grow_by(values.size, now)
   first
 }
 
 pub spec fn Queued.next_entry(self) -> Int { @first_entry + values_of(@option).size }
 
 // Whether these entries follow the ones that it had, and nothing else has changed.
-pub spec fn Queued.is_extended(self, was: Queued, values: [u32]) -> Bool {
+pub spec fn Queued.is_extended(self, was: Queued, values: [u32], now: Int) -> Bool {
   has_values(@option, was.option, values_of(was.option) + values)
     and @first_entry == was.first_entry
     and @patience == was.patience
     and @patience_left == was.patience_left
+    and @put_at == was.put_at
+    and @passed_over_at == was.passed_over_at
+    and @added_at == was.added_at + values.map(_ => now)
 }
 
 // Returns the option as a packet is offered it. It can't go with none of the entries that it has
@@ -76,7 +101,7 @@ pub fn Queued.repeat_after(self, fields: [Field]) -> Option? {
 }
 
 // Returns what still waits after a packet with these fields, or none if all of it has been sent.
-pub fn Queued.after(self, fields: [Field]) -> Queued? {
+pub fn Queued.after(self, fields: [Field], now: Time) -> Queued? {
   claim if result is some(later) {
     Option { ..later.option, entries: @option.entries } == @option and later.patience == @patience
   }
@@ -101,7 +126,11 @@ pub fn Queued.after(self, fields: [Field]) -> Queued? {
   }
 
   field = fields.first_where(field => field.id == @option.id) else {
-    return if @is_due() { self } else { Queued { ..self, patience_left: @patience_left - 1 } }
+    if @is_due() {
+      return Queued { ..self, passed_over_at: @passed_over_at else now }
+    }
+
+    return Queued { ..self, patience_left: @patience_left - 1 }
   }
 
   entries = try @option.entries
@@ -112,6 +141,8 @@ pub fn Queued.after(self, fields: [Field]) -> Queued? {
     patience: @patience,
     patience_left: @patience,
     first_entry: @first_entry + field.entry_count,
+    put_at: @put_at,
+    added_at: @added_at.last_items(unsent.values.size),
   }
 }
 

@@ -472,3 +472,55 @@ test "a full outbox refuses an option, but takes entries" {
   expect outbox.waiting().size == 41
   outbox.put(last, 9)
 }
+
+// There's room for the last option in these tests only if the others are left out.
+const large = Option { id: 9, size: 24 }
+
+// Lists what each packet has from the outbox, and gives these options three entries after each.
+fn packets_while_fed(edit outbox: Outbox, ids: [Int], count: Size) -> List<List<Int>> {
+  List.filled_by(count, _ => {
+    plan = outbox.next_packet(packet())
+    for id in ids { _ = outbox.put_entries(id, [9, 9, 9]) }
+    plan.fields.map(field => field.id).filter(id => id != timestamps.id).sorted()
+  })
+}
+
+test "entries that come after a due option was left out wait their turn behind it" {
+  var outbox = outbox_with([blocks(5, [9, 9, 9, 9]), large], patience: 0)
+  expect packets_while_fed(edit outbox, [5], 2) == [[5], [5]]
+  expect outbox.waiting() == [from_entry(5, 6), Waiting { id: 9 }]
+  expect packets_while_fed(edit outbox, [5], 2) == [[9], [5]]
+}
+
+test "two options that are due by turns can't keep a third out" {
+  var outbox = Outbox.new()
+  for id in 1..=2 {
+    outbox.put(Option { ..blocks(id, [9, 9, 9, 9]), excludes: [1, 2] }, 1)
+  }
+
+  outbox.put(large, 1)
+  expect packets_while_fed(edit outbox, [1, 2], 8).has([9])
+}
+
+test "entries that come before a due option is left out keep their option's turn" {
+  var outbox = outbox_with([blocks(5, [9, 9, 9, 9])], patience: 0)
+  outbox.put(large, 1)
+  expect packets_while_fed(edit outbox, [5], 1) == [[5]]
+  expect packets_while_fed(edit outbox, [], 3) == [[5], [5], [9]]
+}
+
+test "an option that has sent nothing keeps its turn, though its first entries come late" {
+  var outbox = outbox_with([blocks(5, []), large], patience: 0)
+  _ = outbox.next_packet(packet(room: 12))
+  _ = outbox.put_entries(5, [9, 9, 9, 9])
+  expect packets_while_fed(edit outbox, [], 3) == [[5], [9], [5]]
+}
+
+test "an option that waits its turn is still due" {
+  var outbox = outbox_with([blocks(5, [0, 0]), Option { id: 9, size: 40 }], patience: 0)
+  for number in 0..4 {
+    plan = outbox.next_packet(packet(room: 24))
+    expect summary(plan) == "5 ({number} to {number}), 8: 24 bytes, worth 0"
+    _ = outbox.put_entries(5, [0])
+  }
+}

@@ -8,12 +8,18 @@ import ./model { best_score_by_subsets, legal_score, problems_of, with_dependenc
 data Held {
   option: Option,
   patience: Int,
+
+  // It gets a new number whenever it's put in or sends anything.
+  turn: Int,
   times_left_out: Int = 0,
   entries_sent: Int = 0,
   is_repeat: Bool = false,
+
+  // For the number of each entry that was put in later, the turns that had been missed by then.
+  missed_before: Map<Int, List<Int>> = Map(),
 }
 
-pub data Model { held: List<Held> = [] }
+pub data Model { held: List<Held> = [], turns: Int = 0 }
 
 fn entries_of(option: Option) -> Int { option.entries?.values.size else 0 }
 
@@ -41,7 +47,8 @@ fn Model.tidy(edit self) {
 pub fn Model.put(edit self, option: Option, patience: Int) -> List<Refusal> {
   id = option.id
   var held = @held.filter(each => each.option.id != id), reasons = List<Refusal>()
-  held.push(Held { option, patience })
+  @turns += 1
+  held.push(Held { option, patience, turn: @turns })
   if option.is_required { reasons.push(:required(id)) }
   if @waiting().any(each => each.id == id) { reasons.push(:already_waiting(id)) }
   if held.size > 64 { reasons.push(:full(id)) }
@@ -56,10 +63,15 @@ pub fn Model.put(edit self, option: Option, patience: Int) -> List<Refusal> {
 
 // Returns the number of the first new entry.
 pub fn Model.put_entries(edit self, id: Int, values: [u32]) -> Int fails Refusal {
+  missed = @held.filter(each => each.times_left_out > each.patience).map(each => each.turn)
   for edit each in @held {
     if each.option.id != id or each.is_repeat { continue }
     edit entries = each.option.entries else fail :no_entry_size(id)
-    for value in values { entries.values.push(value) }
+    for value in values {
+      each.missed_before[each.entries_sent + entries.values.size] = missed
+      entries.values.push(value)
+    }
+
     return each.entries_sent + entries.values.size - values.size
   }
 
@@ -95,10 +107,25 @@ pub fn failures_of(request: Request) -> List<Problem> {
   if problems == [] and best_score_by_subsets(request) is none { [:no_room] } else { problems }
 }
 
+fn Held.gives_way_to(self, other: Held) -> Bool {
+  @entries_sent > 0 and @missed_before.get(@entries_sent) is some(missed) and missed.has(other.turn)
+}
+
+// Each turn goes to the first option that gives way to none of those that are left.
+fn Model.due_in_turn(self) -> List<Held> {
+  var left = @held.filter(each => not each.is_repeat and each.times_left_out >= each.patience)
+  var order = List<Held>()
+  while left.find_where(each => not left.any(other => each.gives_way_to(other))) is some(at) {
+    order.push(left.remove(at))
+  }
+
+  expect left.is_empty()
+  order
+}
+
 fn Model.taken(self, request: Request) -> List<Int> {
   var taken = List<Int>()
-  for each in @held {
-    if each.is_repeat or each.times_left_out < each.patience { continue }
+  for each in @due_in_turn() {
     if failures_of(@joined(request, taken + [each.option.id])) == [] { taken.push(each.option.id) }
   }
 
@@ -132,6 +159,8 @@ pub fn Model.expect_packet(edit self, request: Request, plan: Plan) {
     expect field.first_entry == each.entries_sent and field.is_repeat == each.is_repeat
     each.is_repeat = entries_of(each.option) == 0
     each.times_left_out = 0
+    @turns += 1
+    each.turn = @turns
     each.entries_sent += field.entry_count
     if edit each.option.entries is some(entries) {
       entries.values.remove_range(0, field.entry_count)

@@ -1,5 +1,5 @@
 import random { Rng }
-import ../headerfit { Field, Format, Option, Outbox, Request, Waiting }
+import ../headerfit { Entries, Field, Format, Option, Outbox, Request, Waiting }
 import ./outbox_model { Model, failures_of }
 import ./samples { random_request }
 
@@ -91,7 +91,7 @@ test "an outbox agrees with a plain model" (seed: u64) {
   }
 }
 
-// This and the next test look only for the harm, and know nothing of how options are chosen.
+// This and the next two tests look only for the harm, and know nothing of how options are chosen.
 test "nothing starves, though more valuable options keep coming" (seed: u64) {
   var rng = random.new(seed), outbox = Outbox.new()
   request = random_packet(edit rng)
@@ -109,6 +109,50 @@ test "nothing starves, though more valuable options keep coming" (seed: u64) {
 
   blocked = outbox.blocked(request) catch _ { return }
   expect outbox.waiting().all(each => each.id >= 100 or blocked.any(other => other.id == each.id))
+}
+
+test "nothing starves, though every option keeps getting more valuable entries" (seed: u64) {
+  var rng = random.new(seed), outbox = Outbox.new()
+  request = Request { format: Format { room: 8 + rng.below(8) }, options: [] }
+  for id in 0..id_count {
+    entries = Entries {
+      size: 1 + rng.below(4),
+      values: random_values(edit rng),
+      minimum: rng.below(3),
+    }
+
+    option = Option {
+      id,
+      size: 1 + rng.below(10),
+      entries: if rng.chance(0.7) { entries } else { none },
+    }
+
+    outbox.put(option, rng.below(4))
+  }
+
+  // At the start of each round, this notes where each option has got to. None may stay there.
+  for _ in 0..3 {
+    var stuck = outbox.waiting()
+    for _ in 0..200 {
+      for id in 0..id_count {
+        _ = outbox.put_entries(
+          id,
+          List.filled(max(12 - unsent_count(edit outbox, id), 0), u32.max_value()),
+        ) catch _ {}
+      }
+
+      waiting = outbox.next_packet(request).waiting
+      stuck.retain(each => waiting.has(each))
+    }
+
+    blocked = outbox.blocked(request)
+    expect stuck.all(each => blocked.any(other => other.id == each.id))
+  }
+}
+
+fn unsent_count(edit outbox: Outbox, id: Int) -> Int {
+  unsent = outbox.waiting().first_where(each => each.id == id) else return 0
+  outbox.put_entries(id, []) - unsent.first_entry()
 }
 
 test "each option and entry is sent once, is withdrawn, or still waits" (seed: u64) {
