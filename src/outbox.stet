@@ -13,7 +13,7 @@ import ./rules {
   Header, can_send, has_id, has_legal_header, is_best_with, is_legal, taken, has_problem,
   is_offered, is_true_failure, with_required,
 }
-import ./turns { turns }
+import ./turns { are_turns, turns }
 
 // A waiting option that no legal header has, with the problem that requiring it would give.
 pub data Blocked { id: Id, problem: Problem }
@@ -44,7 +44,8 @@ pub type Outbox {
   pub readonly searches: Size = 0,
 }
   claim @queue.size + @kept.size <= 64
-  claim are_different(@queue)
+  claim are_different(@queue), are_in_order(@queue)
+  claim every queued in @queue { queued.is_dated_by(@now) }
   claim every queued in @queue { not queued.option.is_required }
   claim every repeat in @kept {
     not repeat.is_required and repeat.value == 0 and repeat.entries_offered() == 0
@@ -87,7 +88,7 @@ pub fn Outbox.put(edit self, take option: Option, patience: Size) fails Refusal 
 // Gives a waiting option more entries, after its last one. Returns the number of the first of them,
 // or with no values, the number that would be next.
 pub fn Outbox.put_entries(edit self, id: Id, values: [u32]) -> Size fails Refusal {
-  claim @queue.size == old @queue.size and @kept == old @kept
+  claim @queue.size == old @queue.size and @kept == old @kept and @now == old @now
   claim every i, was in old @queue {
     if was.option.id != id {
       @queue[i] == was
@@ -149,6 +150,8 @@ pub fn Outbox.next_packet(edit self, request: Request) -> Plan fails Problem {
     @queue == (old @queue).filter_map(queued => queued.after(result.fields, old @now))
   }
 
+  claim @now == old @now + if succeeds { 1 } else { 0 }
+
   claim if succeeds {
     every field in result.fields { field.is_repeat == is_offered(old @kept, field.id) }
   }
@@ -197,11 +200,9 @@ pub fn Outbox.next_packet(edit self, request: Request) -> Plan fails Problem {
   plan = continued(best, @waiting(), @repeats())
   proof marks_change_nothing(offer.request, best.fields, plan.fields, plan.size)
   proof fields_continue(self, request, offer.request, plan.fields, plan.size)
-  proof first_due_is_taken(@queue, offer.request)
-  @kept.append(@queue.filter_map(queued => queued.repeat_after(plan.fields)))
-  @queue = @queue.filter_map(queued => queued.after(plan.fields, @now))
-  @now += 1
-  @drop_unneeded_repeats()
+  proof first_due_is_taken(offer.due, offer.request)
+  proof turns_are_fair(self, turns(@queue), offer.due, offer.request, plan.fields)
+  @record_packet(plan.fields)
   plan
 }
 
@@ -247,7 +248,7 @@ pub fn Outbox.blocked(self, request: Request) -> List<Blocked> fails Problem {
 
 fn Outbox.outcome(edit self, offer: Offer) -> Outcome {
   claim result == outcome_of(offer), result.is_right_for(offer)
-  claim @queue == old @queue, @kept == old @kept
+  claim @queue == old @queue, @kept == old @kept, @now == old @now
 
   if @outcomes.find_index(offer) is some(at) { return @outcomes.value(at) }
 
@@ -257,16 +258,34 @@ fn Outbox.outcome(edit self, offer: Offer) -> Outcome {
   outcome
 }
 
+fn Outbox.record_packet(edit self, fields: [Field]) {
+  claim @queue == (old @queue).filter_map(queued => queued.after(fields, old @now)),
+    @now == old @now + 1
+  claim every repeat in @kept {
+    (old @kept).has(repeat) or (old self).is_waiting(repeat.id) and has_id(fields, repeat.id)
+  }
+
+  proof none_is_held_twice(@queue, fields, @now)
+  @kept.append(@queue.filter_map(queued => queued.repeat_after(fields)))
+  @queue = @queue.filter_map(queued => queued.after(fields, @now))
+  @now += 1
+  @drop_unneeded_repeats()
+}
+
 fn Outbox.added_to(self, request: Request) -> Request {
   claim @is_added(request, result)
 
   Request { ..request, options: request.options + @queue.map(queued => queued.offered()) + @kept }
 }
 
-fn Outbox.due(self) -> List<Id> { turns(@queue).map(at => @queue[at].option.id) }
+fn Outbox.due(self) -> List<Id> {
+  claim are_ids_at(result, @queue, turns(@queue))
+
+  turns(@queue).map(at => @queue[at].option.id)
+}
 
 fn Outbox.drop_unneeded_repeats(edit self) {
-  claim @queue == old @queue, every repeat in @kept { (old @kept).has(repeat) }
+  claim @queue == old @queue, @now == old @now, every repeat in @kept { (old @kept).has(repeat) }
 
   if @kept.is_empty() { return }
   needed = @with_dependencies(@queue.flat_map(queued => copy queued.option.depends_on))

@@ -40,6 +40,16 @@ pub fn Queued.gives_way_to(self, other: Queued) -> Bool {
   other.passed_over_at is some(time) and time < @waiting_since()
 }
 
+// Whether its times make sense, and none is in the future.
+pub spec fn Queued.is_dated_by(self, now: Int) -> Bool {
+  @put_at <= now
+    and @added_at.size <= @option.entries_offered()
+    and (every time in @added_at { time <= now })
+    and if @passed_over_at is some(time) {
+      @patience_left == 0 and @put_at <= time and @waiting_since() <= time and time < now
+    }
+}
+
 pub fn Queued.unsent(self) -> Waiting { Waiting.from_entry(@option.id, @first_entry) }
 
 // Adds entries after the last one, and returns the number of the first of them.
@@ -103,14 +113,20 @@ pub fn Queued.repeat_after(self, fields: [Field]) -> Option? {
 // Returns what still waits after a packet with these fields, or none if all of it has been sent.
 pub fn Queued.after(self, fields: [Field], now: Time) -> Queued? {
   claim if result is some(later) {
-    Option { ..later.option, entries: @option.entries } == @option and later.patience == @patience
+    Option { ..later.option, entries: @option.entries } == @option
+      and later.patience == @patience
+      and later.put_at == @put_at
   }
+
+  claim if result is some(later) and @is_dated_by(now) { later.is_dated_by(now + 1) }
 
   claim if not has_id(fields, @option.id) {
     result is some(later)
       and later.option == @option
       and later.first_entry == @first_entry
       and later.patience_left == max(@patience_left - 1, 0)
+      and later.added_at == @added_at
+      and if @patience_left == 0 { later.passed_over_at == (@passed_over_at else now) }
   }
 
   claim every field in fields {
@@ -120,6 +136,8 @@ pub fn Queued.after(self, fields: [Field], now: Time) -> Queued? {
           and has_values(later.option, @option, values_of(@option)[field.entry_count..])
           and later.option.entries_offered() > 0
           and later.patience_left == @patience
+          and later.added_at == @added_at.last_items(later.option.entries_offered())
+          and later.passed_over_at is none
         none => field.entry_count >= @option.entries_offered()
       }
     }

@@ -8,6 +8,12 @@ spec fn are_different(queue: [Queued]) -> Bool {
   }
 }
 
+spec fn are_in_order(queue: [Queued]) -> Bool {
+  every i in 0..queue.size {
+    every j in 0..i { queue[j].put_at <= queue[i].put_at }
+  }
+}
+
 spec fn Outbox.is_waiting(self, id: Id) -> Bool {
   any queued in @queue { queued.option.id == id }
 }
@@ -24,10 +30,9 @@ spec fn Outbox.is_added(self, request: Request, whole: Request) -> Bool {
     and whole.options[own + @queue.size..] == @kept
 }
 
-spec fn due_ids(queue: [Queued]) -> [Id] {
-  last = queue.last() else return []
-  earlier = due_ids(queue[..queue.size - 1])
-  if last.patience_left == 0 { earlier + [last.option.id] } else { earlier }
+spec fn are_ids_at(ids: [Id], queue: [Queued], positions: [Size]) -> Bool {
+  ids.size == positions.size
+    and every i, at in positions { at < queue.size and ids[i] == queue[at].option.id }
 }
 
 // Whether a plan is the best legal header that has the due options that can go.
@@ -77,14 +82,58 @@ proof fn fields_continue(
 }
 
 // No option is taken until a due one can go, so the first of those is.
-proof fn first_due_is_taken(queue: [Queued], request: Request) {
-  spec ids = taken(request, due_ids(queue))
-  claim ids.is_empty() or any queued in queue { queued.option.id == ids[0] }
-  claim every i, queued in queue {
-    if queued.patience_left == 0 and can_send(request, [queued.option.id]) {
-      not ids.is_empty() and any j in 0..=i { queue[j].option.id == ids[0] }
+proof fn first_due_is_taken(due: [Id], request: Request) {
+  spec ids = taken(request, due)
+  claim ids.is_empty() or due.has(ids[0])
+  claim every i, id in due {
+    if can_send(request, [id]) {
+      not ids.is_empty() and any j in 0..=i { due[j] == ids[0] }
     }
   }
 
-  if not queue.is_empty() { first_due_is_taken(queue[..queue.size - 1], request) }
+  if not due.is_empty() { first_due_is_taken(due[..due.size - 1], request) }
+}
+
+// If a packet has each due option that can go or one whose turn is earlier, then it has something
+// that was there before that option was passed over.
+proof fn turns_are_fair(
+  outbox: Outbox,
+  order: [Size],
+  due: [Id],
+  request: Request,
+  fields: [Field],
+) {
+  spec queue = outbox.queue
+
+  require are_turns(order, queue, 0), are_ids_at(due, queue, order)
+  require every i, id in due {
+    if can_send(request, [id]) {
+      any j in 0..=i { has_id(fields, due[j]) }
+    }
+  }
+
+  claim every i, queued in queue {
+    if queued.patience_left == 0
+        and can_send(request, [queued.option.id])
+        and queued.waiting_since() == queued.put_at {
+      any j in 0..=i { has_id(fields, queue[j].option.id) }
+    }
+  }
+
+  claim every queued in queue {
+    if queued.passed_over_at is some(time) and can_send(request, [queued.option.id]) {
+      any sent in queue {
+        has_id(fields, sent.option.id) and sent.waiting_since() <= time
+      }
+    }
+  }
+}
+
+// An option that becomes a repeat stops waiting, so a packet never makes an outbox larger.
+proof fn none_is_held_twice(queue: [Queued], fields: [Field], now: Time) {
+  claim queue.filter_map(queued => queued.repeat_after(fields)).size
+      + queue.filter_map(queued => queued.after(fields, now)).size
+    <= queue.size
+
+  if not queue.is_empty() { none_is_held_twice(queue[..queue.size - 1], fields, now) }
 }
