@@ -7,6 +7,12 @@ import ./queued { Queued }
 // keep a later one out forever.
 pub fn turns(queue: [Queued]) -> List<Size> {
   proved require every queued in queue { not queued.gives_way_to(queued) }
+  proved require every at, queued in queue {
+    if queued.added_at.is_empty() {
+      every later in at..queue.size { not queued.gives_way_to(queue[later]) }
+    }
+  }
+
   claim are_turns(result, queue, 0)
 
   var order = List<Size>()
@@ -14,8 +20,15 @@ pub fn turns(queue: [Queued]) -> List<Size> {
     invariant are_turns(order, queue, at)
 
     if not queued.is_due() { continue }
-    last_ahead = order.find_last_where(other => queued.gives_way_to(queue[other])) else -1
-    order.insert(last_ahead + 1, at)
+
+    // Only an option that has been given entries can give way to a later one.
+    last_ahead = if queued.added_at.is_empty() {
+      none
+    } else {
+      order.find_last_where(other => queued.gives_way_to(queue[other]))
+    }
+
+    order.insert((last_ahead else -1) + 1, at)
   }
 
   order
