@@ -524,3 +524,34 @@ test "an option that waits its turn is still due" {
     _ = outbox.put_entries(5, [0])
   }
 }
+
+test "an option that gives way is tried just after the last one that it waits for" {
+  var outbox = outbox_with([blocks(5, [9, 9, 9, 9])], patience: 0)
+  outbox.put(Option { ..large, id: 6 }, 2)
+  outbox.put(large, 0)
+  outbox.put(Option { ..large, id: 10 }, 2)
+  _ = outbox.next_packet(packet(room: 24))
+  _ = outbox.put_entries(5, [9])
+  expect packets_while_fed(edit outbox, [], 5) == [[5], [6], [9], [5], [10]]
+}
+
+// If each packet copied the entries that had gone, this would run out of time.
+test "an option can be given entries for as long as the caller likes" {
+  var outbox = outbox_with([blocks(5, [1])], patience: 0)
+  (request, values) = (Request { format: tcp, options: [] }, [u32(1); 4])
+  for round in 0..200_000 {
+    expect outbox.put_entries(5, values) == 4 * round + 1
+    expect outbox.next_packet(request).waiting == [from_entry(5, 4 * round + 4)]
+  }
+
+  expect outbox.searches == 1
+}
+
+test "70,000 entries can be put in one at a time, and go through the largest room" {
+  option = Option { id: 1, size: 1, entries: Entries { size: 1, values: [] } }
+  var outbox = outbox_with([option], patience: 0)
+  for number in 0..70_000 { expect outbox.put_entries(1, [u32.max_value()]) == number }
+  request = Request { format: Format { room: 65_535 }, options: [] }
+  expect outbox.next_packet(request).waiting == [from_entry(1, 65_534)]
+  expect outbox.next_packet(request).fields[0].entry_count == 4466 and outbox.waiting() == []
+}

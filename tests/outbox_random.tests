@@ -91,6 +91,22 @@ test "an outbox agrees with a plain model" (seed: u64) {
   }
 }
 
+// Few of these fit at once, and they keep getting entries, so they often have to give way.
+test "due options take the same turns as in the model" (seed: u64) {
+  var rng = random.new(seed), outbox = Outbox.new(), model = Model {}
+  for _ in 0..40 {
+    entries = Entries { size: 3, values: random_values(edit rng), minimum: rng.below(3) }
+    option = Option { id: rng.below(5), size: 1 + rng.below(7), entries }
+    put_in_both(edit outbox, edit model, option, rng.below(3))
+    for _ in 0..2 {
+      put_entries_in_both(edit outbox, edit model, rng.below(5), random_values(edit rng))
+    }
+
+    request = Request { format: Format { room: 6 + rng.below(10) }, options: [] }
+    send_from_both(edit outbox, edit model, request)
+  }
+}
+
 // This and the next two tests look only for the harm, and know nothing of how options are chosen.
 test "nothing starves, though more valuable options keep coming" (seed: u64) {
   var rng = random.new(seed), outbox = Outbox.new()
