@@ -31,6 +31,12 @@ pub fn Queued.is_due(self) -> Bool { @patience_left == 0 }
 
 // When its first unsent entry was put in, or when the option was, if it has sent nothing.
 pub fn Queued.waiting_since(self) -> Time {
+  claim if @first_entry == 0 or @added_at.size < @option.entries_offered() { result == @put_at }
+  claim every i, time in @added_at {
+    entries_before = @option.entries_offered() - (@added_at.size - i)
+    if @first_entry > 0 and i == 0 and entries_before == 0 { result == time }
+  }
+
   is_on_added_entries = @first_entry > 0 and @added_at.size == @option.entries_offered()
   if is_on_added_entries { @added_at[0] } else { @put_at }
 }
