@@ -40,11 +40,10 @@ With an outbox, those rules are about the packet's own options and the outbox's 
 - An option whose list of entries is empty counts as having no entries, until it's given some. If it's sent before that, it's no longer waiting and can't be given any.
 - Putting in no values is refused whenever putting in some would be.
 - An option only loses its turn to a later one that's due, and was first left out while due before the option's first unsent entry was put in. That counts even if the later one was blocked. It's then tried just after the last such option, so also after any between them. One that has sent nothing yet never loses its turn.
-- An outbox forgets entries once they're sent, so a packet's cost doesn't grow with how many have gone.
 - A repeat keeps its dependencies and exclusions. Like any option with no value, it may be sent just to take the place of filler.
 - A repeat can't be withdrawn, since it isn't waiting. It's dropped as soon as nothing waiting depends on it, and an option that's put in after that doesn't bring it back.
 - A chain of dependencies doesn't keep a repeat if it passes through a packet's own option, or one that has sent its last entry.
 - An option that replaces a repeat is a new one, and goes last in the order. A full outbox accepts it, since it then holds no more than before. A cycle through a repeat is refused like any other.
 - An option that could be refused for several reasons is refused for any one of them.
 - A packet fails if a search gives up while it's deciding whether a due option can go.
-- An outbox remembers a packet by its request, what the outbox offered and which options were due. Asking what's blocked always searches, and isn't remembered.
+- An outbox remembers a packet by its request, what the outbox offered, and which options were due in what order. Asking what's blocked always searches, and isn't remembered.

@@ -95,6 +95,7 @@ packet 3 has option 5, with 2 entries from 5
 | Call | What it does |
 |-|-|
 | `outbox.put(option, patience)` | Adds an option. It fails with a `Refusal` if the option is required, its id is still waiting, it makes a cycle, or the outbox would hold more than 64, waiting options and repeats together. |
+| `outbox.put_entries(id, values)` | Gives a waiting option [more entries](#more-entries), and returns the number of the first. It fails with a `Refusal` if the id isn't waiting (a repeat isn't), or the option was put in with no `entries`, and so has no entry size. |
 | `outbox.next_packet(request)` | Returns the best `Plan` for the request's options and the outbox's together, or fails as `fit` does and changes nothing. What's in the plan counts as sent. The request's own options never enter the outbox. It remembers its last 64 different packets, or as many as you give `Outbox.new`. |
 | `outbox.waiting()` | Lists what's unsent, in the order in which it was put in. Each has an `id`, and `first_entry()` is its first unsent entry. |
 | `outbox.withdraw(id)` | Takes an option out and tells the same of it, or returns none if it isn't waiting. |
@@ -102,9 +103,41 @@ packet 3 has option 5, with 2 entries from 5
 | `outbox.repeats()` | Lists the ids of the options that were sent and may go again. Keep their data. |
 
 - **Entries** keep the numbers that they were put in with. A field carries `entry_count` of them from `first_entry` on, and always at least one if any are left. Sending some starts the option's patience again.
-- **Due options** are taken in the order in which they were put in. Each counts as required if it can go with the required options and those already taken, and otherwise stays due.
+- **Due options** are taken in the order in which they were put in, with [one exception](#more-entries). Each counts as required if it can go with the required options and those already taken, and otherwise stays due.
 - **Repeats.** A sent option that has no entries is kept while a waiting one depends on it, directly or through others in the outbox. It's offered again with no value, and its field has `is_repeat`. Putting in its id replaces it.
 - **Ids and limits are shared.** A packet fails if one of its own options has the id of a waiting option or a repeat, or if all those together are more than 64.
+
+### More entries
+While an option waits, you can give it more entries as often as you like. They go after its last one, and take the next numbers.
+
+```stet
+import net/headerfit { Entries, Option, Outbox, Request, tcp }
+
+fn main() {
+  var outbox = Outbox.new()
+  blocks = Entries { size: 8, values: [70, 60, 50, 40] }
+  outbox.put(Option { id: 5, size: 4, entries: blocks }, patience: 9)
+
+  request = Request { format: tcp, options: [Option { id: 8, size: 12, is_required: true }] }
+  _ = outbox.next_packet(request)  // This takes entries 0 to 2.
+
+  first = outbox.put_entries(5, [30, 20, 10])
+  Console.print("the new blocks start at entry {first}")
+
+  for field in outbox.next_packet(request).fields.filter(field => field.id == 5) {
+    Console.print("the next packet has {field.entry_count} entries from {field.first_entry}")
+  }
+}
+```
+
+```text
+the new blocks start at entry 4
+the next packet has 3 entries from 3
+```
+
+- The option is listed where it was, and its patience doesn't start again. With no values, the call changes nothing and returns the number that would be next.
+- An option leaves the outbox with its last entry. If the call then fails with `not_waiting`, `put` the option in again, and its numbers start from 0.
+- **New entries can't starve other options.** Once a packet has left out a due option, entries that are put in after that wait their turn behind it. So when an option has sent all its older entries, it's tried after that one, though it's still due.
 
 ## Speed and limits
 These are for a 40-byte header, on one core of an AMD EPYC. bench/main.stet measures them.
@@ -116,7 +149,7 @@ These are for a 40-byte header, on one core of an AMD EPYC. bench/main.stet meas
 | 8, 16 or 64 random options (median) | 16 µs, 85 µs, 1.3 ms |
 | 8, 12 or 16 options that were made to be hard | 0.5 ms, 11 ms, 130 ms |
 
-An outbox's packet takes one such search, and a smaller one for each due option, unless it's remembered. It also copies every option and entry that's waiting. Asking what's blocked takes one such search, and a smaller one for each waiting option. Any of these searches can reach `max_states`. Since a failed packet changes nothing, it then fails again until you change the request or what's waiting.
+An outbox's packet takes one such search, and a smaller one for each due option, unless it's remembered. It also copies every option and entry that's waiting, but none that has been sent. Putting in entries copies only the new ones, on average. Asking what's blocked takes one such search, and a smaller one for each waiting option. Any of these searches can reach `max_states`. Since a failed packet changes nothing, it then fails again until you change the request or what's waiting.
 
 A request can have 64 options, and 65,535 bytes of room. At worst, the search's work doubles with each option, so it fails when it reaches the request's `max_states`, and never settles for a worse header. The default is enough for any 16 options in 60 bytes. The requests that reached it took up to 160 MB.
 
@@ -143,18 +176,21 @@ These are proved for every request, of calls that return. The proofs are of the 
 - **`write`** hands each field over to be filled once, in order, with that many zeros, and what's left there ends up at the field's offset. Every other byte of the header is the format's filler, which for IPv6 means whole Pad1 and PadN options. Nothing past the header changes. That's proved for the `fill` functions in bench/ and demo/, and any other is given only its own bytes too.
 
 These are proved of an outbox, in src/outbox.stet. A packet is offered its own options, what's left of the waiting ones, and the repeats, which have no value and no entries.
-- **Its header is legal, and has the due options that can go,** taken in order. No legal header that has those is better. That's so of a remembered packet too.
+- **Its header is legal, and has the due options that can go,** taken in turn. No legal header that has those is better. That's so of a remembered packet too.
 - **Being due never causes a lack of room or a conflict.** A packet fails only for a problem that it has with nothing due, or at `max_states`. A call that fails or is refused leaves the waiting options, their patience and the repeats as they were.
-- **Nothing is lost or sent twice.** An option that's put in goes last in the order, and withdrawing removes just the one that's named. A packet carries an option's entries from the first unsent one on, and at least one if it has any. The rest still wait, in the same order. A field is marked as a repeat just if its option was being kept, and only an option that has been sent is kept.
-- **Every packet makes progress.** An option that's left out loses one of its patience, down to 0. If a due option isn't blocked, then the packet has it or a waiting option that was put in before it.
+- **Nothing is lost or sent twice.** An option that's put in goes last in the order, and withdrawing removes just the one that's named. A packet carries an option's entries from the first unsent one on, and at least one if it has any. The rest still wait, in the same order and with the same numbers. A field is marked as a repeat just if its option was being kept, and only an option that has been sent is kept.
+- **`put_entries`** puts the values after the option's last entry, and returns the next number. It changes no other option, and nobody's patience or place in the list. It's refused just if the id isn't waiting or has no entry size, and says which.
+- **It never holds more than 64 options,** with its repeats. `put` only says that it's full if it has 64, and the option replaces none of them.
+- **Every packet makes progress.** An option that's left out loses one of its patience, down to 0. If a due option isn't blocked, and isn't down to entries that were added later, then the packet has it or a waiting option that was put in before it.
+- **Later entries don't hold up that progress.** Once an option has been left out while due, each packet that it isn't blocked for sends some option or entry that was already waiting then, until its own turn comes.
 - **`blocked`** lists just the waiting options that no legal header has, in order. Each one's problem is `no_room`, or one that the request would have if it were required.
 
 The proofs stop here:
-- That nothing starves follows from the progress above, since only so many options and entries are ahead of any one. That last step is argued by hand, and tested.
-- These parts of an outbox are only tested: when `put` refuses and for which reason, how long a repeat is kept and that it keeps its size and rules, the lists that a plan's `waiting`, `waiting()` and `repeats()` give, that a blocked option gets `no_room` only if it has no other problem, and which packets are remembered.
+- That nothing starves follows from the two points on progress above, since only so many options and entries are waiting at any time. That last step is argued by hand, and tested.
+- These parts of an outbox are only tested: when `put` refuses for its other reasons, how long a repeat is kept and that it keeps its size and rules, the lists that a plan's `waiting`, `waiting()` and `repeats()` give, that a blocked option gets `no_room` only if it has no other problem, and which packets are remembered.
 - They don't show that a call returns. Checking a request is proved never to panic. After that, indexes and sums that aren't proved safe are checked at run time, and panic. That none does, and that the search ends, is only tested, with up to 64 options, 65,535 bytes and 70,000 entries. slow/huge_minimum.stet tries 2^31 entries, and needs 8 GiB.
 - They say nothing of time, or of memory in bytes. That a planner remembers requests, and which it forgets, is only tested. That the default `max_states` is enough for 16 options in 60 bytes is more than the bound above gives. It's counted by hand in src/request.stet, and tested on one hard request.
 - `write` hands a field to a one-line helper, and that the helper calls `fill` is only tested.
 - The messages are only tested. So are the numbers in `tcp` and `ipv6`, with examples from RFC 7323 and RFC 8200.
 
-In case a claim misreads the spec, tests also compare `fit` with three plain models that share no code with it or with the claims. They use up to 14 options in TCP's 40 bytes, 6 in IPv6's 2,046, and 5 in rooms of up to 65,535. One model tries every offset, and a failure has to name a problem that the request has. An outbox is compared with a model of its own, over random runs of 80 calls.
+In case a claim misreads the spec, tests also compare `fit` with three plain models that share no code with it or with the claims. They use up to 14 options in TCP's 40 bytes, 6 in IPv6's 2,046, and 5 in rooms of up to 65,535. One model tries every offset, and a failure has to name a problem that the request has. An outbox is compared with a model of its own, over random runs of 120 or 160 calls.
