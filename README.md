@@ -137,7 +137,7 @@ the next packet has 3 entries from 3
 
 - The option is listed where it was, and its patience doesn't start again. With no values, the call changes nothing and returns the number that would be next.
 - An option leaves the outbox with its last entry. If the call then fails with `not_waiting`, `put` the option in again, and its numbers start from 0.
-- **New entries can't starve other options.** Once a packet has left out a due option, entries that are put in after that wait their turn behind it. So when an option has sent all its older entries, it's tried after that one, though it's still due.
+- **New entries can't starve other options.** Say that a packet leaves out a due option, and you then give entries to an earlier one. When the earlier one has sent all its older entries, it's tried after the one that was left out, though it's still due. New entries can still go sooner, in a packet with older ones, or if their option has sent nothing yet.
 
 ## Speed and limits
 These are for a 40-byte header, on one core of an AMD EPYC. bench/main.stet measures them.
@@ -170,25 +170,33 @@ These are proved for every request, of calls that return. The proofs are of the 
 - **It's the best.** No legal header is worth more, or is worth as much and shorter, or ties on both with less filler. That includes headers with more filler than they need. `total_value` is what its options and entries are worth.
 - **Nothing is lost or sent twice.** An option or an entry is listed as waiting just if it isn't in the header, and is listed once. The list keeps the request's order.
 - **A call only fails for a true reason.** `no_room` means that no header is legal. A request is always refused if it has too many options, a repeated id, a cycle, or a needed option that can't be sent, and the failure names one such problem that it has.
-- **It doesn't give up early.** It only fails with `too_many_states` if `max_states` is under 2^n × (room + 1 + n), for n options. So with the default, it never does for 16 TCP options or 10 of IPv6's.
-- **It keeps to `max_states`.** When a pass of the search ends or gives up, it has kept at most `max_states` + room + 1 partial headers. It never makes space for more than `max_states` links between them.
+- **It doesn't give up early.** It only fails with `too_many_states` if `max_states` is under 2^n × (room + 1 + n), for n options. So with the default, it never does for 16 TCP options or 10 of IPv6's. With more it may, and some requests of 22 options do.
+- **It keeps to `max_states`.** The search makes a few passes. Each ends with at most `max_states` + room + 1 partial headers, even if it gives up, and makes space for at most `max_states` links between them.
 - **A planner** gives the same plan or failure as a fresh search.
 - **`write`** hands each field over to be filled once, in order, with that many zeros, and what's left there ends up at the field's offset. Every other byte of the header is the format's filler, which for IPv6 means whole Pad1 and PadN options. Nothing past the header changes. That's proved for the `fill` functions in bench/ and demo/, and any other is given only its own bytes too.
 
 These are proved of an outbox, in src/outbox.stet. A packet is offered its own options, what's left of the waiting ones, and the repeats, which have no value and no entries.
 - **Its header is legal, and has the due options that can go,** taken in turn. No legal header that has those is better. That's so of a remembered packet too.
-- **Being due never causes a lack of room or a conflict.** A packet fails only for a problem that it has with nothing due, or at `max_states`. A call that fails or is refused leaves the waiting options, their patience and the repeats as they were.
-- **Nothing is lost or sent twice.** An option that's put in goes last in the order, and withdrawing removes just the one that's named. A packet carries an option's entries from the first unsent one on, and at least one if it has any. The rest still wait, in the same order and with the same numbers. A field is marked as a repeat just if its option was being kept, and only an option that has been sent is kept.
-- **`put_entries`** puts the values after the option's last entry, and returns the next number. It changes no other option, and nobody's patience or place in the list. It's refused just if the id isn't waiting or has no entry size, and says which.
+- **Being due never causes a lack of room or a conflict.** A packet fails only for a problem that it has with nothing due, or with `too_many_states`. Being due can make it give up in that way, but not within the limits above, counting the packet's own options, the waiting ones and the repeats together.
+- **A call that fails or is refused** leaves the waiting options, their patience and the repeats as they were.
+- **Nothing that's put in is lost or sent twice.** A new option goes last in the order, and withdrawing removes just the one that's named. When a packet has an option with entries, it carries at least one, starting at the first that's unsent. The rest still wait, in the same order and with the same numbers.
+- **Only an option that has been sent is kept as a repeat,** and its field is always marked as one. No other field is.
+- **`put_entries`** puts the values after the option's last entry, and returns the number of the first new one. It changes no other option, and nobody's patience or place in the list. It's refused just if the id isn't waiting or has no entry size, and says which.
 - **It never holds more than 64 options,** with its repeats. `put` only says that it's full if it has 64, and the option replaces none of them.
-- **Every packet makes progress.** An option that's left out loses one of its patience, down to 0. If a due option isn't blocked, and isn't down to entries that were added later, then the packet has it or a waiting option that was put in before it.
-- **Later entries don't hold up that progress.** Once an option has been left out while due, each packet that it isn't blocked for sends some option or entry that was already waiting then, until its own turn comes.
+- **Patience runs out.** Each packet that leaves an option out takes one from its patience, down to 0.
+- **A due option only gives way to earlier ones.** Unless it's blocked, the packet has it or a waiting option that was put in before it. The exception is an option that has sent some entries, and has only those from `put_entries` left.
+- **What comes later can't keep a due option out.** Say that a packet leaves it out while it's due. Until it goes, each packet that it isn't blocked for sends some option or entry that was already waiting then.
 - **`blocked`** lists just the waiting options that no legal header has, in order. Each one's problem is `no_room`, or one that the request would have if it were required.
 
 The proofs stop here:
-- That nothing starves follows from the two points on progress above, since only so many options and entries are waiting at any time. That last step is argued by hand, and tested.
-- These parts of an outbox are only tested: when `put` refuses for its other reasons, how long a repeat is kept and that it keeps its size and rules, the lists that a plan's `waiting`, `waiting()` and `repeats()` give, that a blocked option gets `no_room` only if it has no other problem, and which packets are remembered.
-- They don't show that a call returns. Checking a request is proved never to panic. After that, indexes and sums that aren't proved safe are checked at run time, and panic. That none does, and that the search ends, is only tested, with up to 64 options, 65,535 bytes and 70,000 entries. slow/huge_minimum.stet tries 2^31 entries, and needs 8 GiB.
+- That nothing starves isn't proved in full. It follows from the points on patience and due options, since only so many options and entries are waiting at any time, but that last step is argued by hand, and tested. It also needs packets to keep succeeding, and one that fails with `too_many_states` fails again until you change something.
+- These parts of an outbox are only tested:
+  - The lists that `plan.waiting`, `outbox.waiting()` and `outbox.repeats()` give. So it's only tested that you're told which of a packet's own options and entries were left out.
+  - When `put` refuses for a reason other than being full.
+  - How long a repeat is kept, and that it keeps its size and rules.
+  - That a blocked option gets `no_room` only if it has no other problem.
+  - Which packets are remembered.
+- The proofs don't show that a call returns. Checking a request is proved never to panic. After that, indexes and sums that aren't proved safe are checked at run time, and panic. That none does, and that the search ends, is only tested, with up to 64 options, 65,535 bytes and 70,000 entries. slow/huge_minimum.stet tries 2^31 entries, and needs 8 GiB.
 - They say nothing of time, or of memory in bytes. That a planner remembers requests, and which it forgets, is only tested. That the default `max_states` is enough for 16 options in 60 bytes is more than the bound above gives. It's counted by hand in src/request.stet, and tested on one hard request.
 - `write` hands a field to a one-line helper, and that the helper calls `fill` is only tested.
 - The messages are only tested. So are the numbers in `tcp` and `ipv6`, with examples from RFC 7323 and RFC 8200.
