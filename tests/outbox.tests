@@ -1,5 +1,6 @@
 import ../headerfit {
-  Alignment, Blocked, Entries, Format, Option, Outbox, Plan, Refusal, Request, Waiting, fit, tcp,
+  Alignment, Blocked, Entries, Format, Option, Outbox, Plan, Refusal, Request, Waiting, fit, ipv6,
+  tcp,
 }
 
 const at_4n_plus_2 = Alignment { multiple: 4, remainder: 2 }
@@ -554,4 +555,17 @@ test "70,000 entries can be put in one at a time, and go through the largest roo
   request = Request { format: Format { room: 65_535 }, options: [] }
   expect outbox.next_packet(request).waiting == [from_entry(1, 65_534)]
   expect outbox.next_packet(request).fields[0].entry_count == 4466 and outbox.waiting() == []
+}
+
+const bare_ipv6 = Request { format: ipv6, options: [] }
+
+test "entries that would overflow an IPv6 option's length byte wait for the next packet" {
+  values = List.filled(20, u32(1))
+  var outbox = outbox_with([blocks(5, values)], patience: 9)
+  _ = outbox.put_entries(5, values)
+
+  first = outbox.next_packet(bare_ipv6)
+  expect summary(first) == "5 (0 to 30): 254 bytes, worth 31" and first.fields[0].size == 250
+  expect first.waiting == [from_entry(5, 31)]
+  expect summary(outbox.next_packet(bare_ipv6)) == "5 (31 to 39): 78 bytes, worth 9"
 }
