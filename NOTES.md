@@ -5,7 +5,7 @@
 
 ## Rules that must always hold
 1. Every required option is in the header, or the call fails. It doesn't fail for lack of room if some order would fit.
-2. Every option starts where its alignment rule says, and no option overlaps another or runs past the room.
+2. Every option starts where its alignment rule says, and no option overlaps another, runs past the room or is larger than its format allows, entries included.
 3. An option comes after all those it depends on, and never shares a header with one that it excludes.
 4. No legal header is worth more, and none that's worth as much is shorter.
 5. Nothing is lost or sent twice. Each option and each entry is either in the header or returned as waiting.
@@ -30,6 +30,7 @@ With an outbox, those rules are about the packet's own options and the outbox's 
 - A request that has several problems fails with any one of them.
 - A cycle of dependencies fails the call, even among options that aren't required, since they would wait forever.
 - An option that's offered with fewer entries than its minimum waits, or fails the call if it's required. The minimum is 1 unless it's given.
+- An option that's over its format's limit even with its fewest entries is treated like one that's larger than the room. Filler isn't limited.
 - An exclusion works both ways. One that names the option itself, or an id that wasn't offered, is ignored.
 - A header with no options is still padded to a whole word, and the call fails if there's no room for that.
 - A planner forgets the request that was used longest ago. Two requests are the same only if all their fields are equal, including the order of the options.

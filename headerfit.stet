@@ -43,8 +43,15 @@ pub const tcp: Format = Format {
   filler: :bytes(FillerBytes { before_option: 1, at_end: 0 }),
 }
 
-// The options of an IPv6 Hop-by-Hop or Destination Options header, after its first two bytes.
-pub const ipv6: Format = Format { room: 2046, start: 2, word_size: 8, filler: :pad_n }
+// The options of an IPv6 Hop-by-Hop or Destination Options header, after its first two bytes. An
+// option has a type, a length byte, and up to 255 bytes of data.
+pub const ipv6: Format = Format {
+  room: 2046,
+  start: 2,
+  word_size: 8,
+  filler: :pad_n,
+  max_option_size: 257,
+}
 
 // With the default `max_states`, `fit` never gives up on 16 TCP options, or on 10 of IPv6's.
 claim default_max_states >= enough_states(16, tcp.room)

@@ -99,6 +99,9 @@ pub data Format {
   // The header is padded until its size, with those bytes, is a multiple of this.
   word_size: PositiveLength = 1,
   filler: Filler = :bytes(FillerBytes {}),
+
+  // The most bytes that one option may take, with its entries. By default there's no limit.
+  max_option_size: Size = 1 << 56,
 }
 
 // The first offset from `end` on at which an option with this rule may start.

@@ -13,6 +13,7 @@ pub spec fn is_legal(request: Request, fields: [Field], size: Int) -> Bool {
   0 <= size <= request.format.room
     and (request.format.start + size) % request.format.word_size == 0
     and are_apart(fields, size)
+    and (every field in fields { field.size <= request.format.max_option_size })
     and are_offered(fields, request)
     and has_no_repeats(fields)
     and has_required(fields, request)

@@ -34,6 +34,17 @@ test "the plan is the best in IPv6's 2,046 bytes" (seed: u64) {
   var rng = random.new(seed)
   request = large_request(edit rng, 6, ipv6)
   expect_best(request, best_score_by_bytes(request))
+
+  unlimited = Request { ..request, format: Format { ..ipv6, max_option_size: ipv6.room } }
+  expect_best(unlimited, best_score_by_bytes(unlimited))
+}
+
+test "the plan is the best that keeps any limit on an option's size" (seed: u64) {
+  var rng = random.new(seed), request = random_request(edit rng, 6, 40)
+  for limit in 0..=20 {
+    request.format.max_option_size = limit
+    expect_best(request, best_score_by_subsets(request))
+  }
 }
 
 test "the plan is the best in a room of up to 65,535 bytes" (seed: u64) {

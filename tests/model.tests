@@ -22,6 +22,10 @@ fn forms(option: Option, offset: Int) -> List<Placed> {
   all.filter(each => each.entry_count >= entries.minimum)
 }
 
+fn allowed_forms(option: Option, offset: Int, format: Format) -> List<Placed> {
+  forms(option, offset).filter(form => form.size <= format.max_option_size)
+}
+
 fn is_aligned(option: Option, offset: Int, format: Format) -> Bool {
   (format.start + offset) % option.alignment.multiple == option.alignment.remainder
 }
@@ -60,7 +64,7 @@ pub fn legal_score(request: Request, plan: Plan) -> Score? {
     if not may_follow(header, option) { return none }
     if field.offset < end_of(header) { return none }
     if not is_aligned(option, field.offset, request.format) { return none }
-    allowed = forms(option, field.offset)
+    allowed = allowed_forms(option, field.offset, request.format)
     placed = try allowed.first_where(form => form.entry_count == field.entry_count)
     if placed.size != field.size { return none }
     header.push(placed)
@@ -94,7 +98,8 @@ fn next_options(header: [Placed], request: Request) -> List<Placed> {
     if not may_follow(header, option) { continue }
     var offset = end_of(header)
     while not is_aligned(option, offset, request.format) { offset += 1 }
-    all.append(forms(option, offset).filter(form => offset + form.size <= request.format.room))
+    allowed = allowed_forms(option, offset, request.format)
+    all.append(allowed.filter(form => offset + form.size <= request.format.room))
   }
 
   all
@@ -127,7 +132,7 @@ pub fn best_score_by_subsets(request: Request) -> Score? {
 // there. A subset is numbered by its bits, and has the best value and payload for each offset.
 pub fn best_score_by_bytes(request: Request) -> Score? {
   (options, format) = (request.options, request.format)
-  all_forms = options.map(option => forms(option, 0))
+  all_forms = options.map(option => allowed_forms(option, 0, format))
   var scores = List<Score>(), rows = List.filled(1 << options.size, List<(Int, Int)?>())
   improve(edit rows[0], 0, (0, 0), format)
   for subset in 0..rows.size {

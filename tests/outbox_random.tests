@@ -18,6 +18,7 @@ fn random_option(edit rng: Rng) -> Option {
 // Its options' ids are mostly above those that are put in.
 fn random_packet(edit rng: Rng) -> Request {
   var request = random_request(edit rng, rng.below(3), 24)
+  if rng.chance(0.3) { request.format.max_option_size = rng.below(16) }
   for edit option in request.options {
     option.id = if rng.chance(0.1) { rng.below(id_count) } else { option.id + id_count }
     option.is_required = rng.chance(0.4)
