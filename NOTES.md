@@ -30,7 +30,6 @@ With an outbox, those rules are about the packet's own options and the outbox's 
 - A request that has several problems fails with any one of them.
 - A cycle of dependencies fails the call, even among options that aren't required, since they would wait forever.
 - An option that's offered with fewer entries than its minimum waits, or fails the call if it's required. The minimum is 1 unless it's given.
-- An option that's over its format's limit even with its fewest entries is treated like one that's larger than the room. Filler isn't limited.
 - An exclusion works both ways. One that names the option itself, or an id that wasn't offered, is ignored.
 - A header with no options is still padded to a whole word, and the call fails if there's no room for that.
 - A planner forgets the request that was used longest ago. Two requests are the same only if all their fields are equal, including the order of the options.

@@ -42,6 +42,8 @@ An [outbox](#an-outbox) carries what waits into later packets for you. demo/main
 ## Requests
 A `Request` has a `format` and a list of `options`. Use the format `tcp` (IPv4's is the same) or `ipv6`, or write your own `Format`, with its room, its word size and its filler. For less room, write `Format { ..tcp, room: 24 }`.
 
+A format's `max_option_size` limits the size of one option, entries included, and further entries wait. It's 257 bytes in `ipv6`, and other formats have no limit unless you give one. An option that's over it even with its fewest entries is treated like one that's larger than the room. Filler isn't limited.
+
 | An option's field | What it says |
 |-|-|
 | `id` | Your own number for it, which has to be unique in the request. |
@@ -158,7 +160,7 @@ A request can have 64 options, and 65,535 bytes of room. At worst, the search's 
 | Room | Request | Time |
 |-|-|-|
 | 60 bytes | 18 options with 60 entries each | 3 s |
-| IPv6's 2,046 | 10 or 12 options with 1,000 entries each | 7 s, 48 s |
+| 2,046, with no limit on one option | 10 or 12 options with 1,000 entries each | 7 s, 48 s |
 | 65,535 | 20 options with no entries, and multiples of 16,384 | 6 s |
 | 65,535 | 6 options with 10,000 entries each | 5 minutes |
 
@@ -166,7 +168,7 @@ If requests come from outside, limiting their entries isn't enough. Keep the roo
 
 ## What's proved, and what's tested
 These are proved for every request, of calls that return. The proofs are of the search itself, and nothing checks its answer as it runs. The main claims are on `fit` in headerfit.stet and `write` in src/plan.stet, and src/rules.stet defines a legal header and a better one.
-- **The header is legal.** It fits in the room, ends on a word boundary, has every required option and has none twice. Each option starts where its alignment allows, overlaps no other, follows those that it depends on, and is with none that it excludes. It carries at least its minimum of entries, and no more than were offered.
+- **The header is legal.** It fits in the room, ends on a word boundary, has every required option and has none twice. Each option is within the format's `max_option_size`, starts where its alignment allows, overlaps no other, follows those that it depends on, and is with none that it excludes. It carries at least its minimum of entries, and no more than were offered.
 - **It's the best.** No legal header is worth more, or is worth as much and shorter, or ties on both with less filler. That includes headers with more filler than they need. `total_value` is what its options and entries are worth.
 - **Nothing is lost or sent twice.** An option or an entry is listed as waiting just if it isn't in the header, and is listed once. The list keeps the request's order.
 - **A call only fails for a true reason.** `no_room` means that no header is legal. A request is always refused if it has too many options, a repeated id, a cycle, or a needed option that can't be sent, and the failure names one such problem that it has.

@@ -179,7 +179,9 @@ fn main() {
 
   report("mixed, 16 in 2040 bytes", samples(16, 2040, mixed))
   report("30,000 entries, twice", [long_lists()])
-  report("1,000 entries, 10 in IPv6", [level_lists(10, 1000, ipv6)])
+  report("1,000 entries, 10 in 2,046", [
+    level_lists(10, 1000, Format { ..ipv6, max_option_size: 2046 }),
+  ])
   report("far apart, 20 in 65,535", [far_apart()])
   report("hostile, 16 in 60 bytes", samples(16, 60, hostile))
   for count in [20, 64] {

@@ -40,7 +40,7 @@ pub data Candidates {
 }
 
 pub fn prepare(request: Request) -> Candidates fails Problem {
-  claim if succeeds { result.is_well_formed() and result.describe(request.options) }
+  claim if succeeds { result.is_well_formed() and result.describe(request) }
   claim if succeeds {
     every problem: Problem { not has_problem(request.options, problem) }
   }
@@ -54,14 +54,16 @@ pub fn prepare(request: Request) -> Candidates fails Problem {
   if options.size > max_options { fail :too_many_options(options.size) }
   check_ids(options)
 
-  var candidates = Candidates { list: List.filled_by(options.size, i => candidate(options[i], i)) }
+  limit = request.format.max_option_size
+  list = List.filled_by(options.size, i => candidate(options[i], i, limit))
+  var candidates = Candidates { list }
   needed = candidates.link_needs(options)
   candidates.inherit_needs(needed, proof_only(options))
   candidates.link_dependents(options)
   candidates.find_available(options)
   candidates.link_rivals(options)
   candidates.rule_out_rivals_of_required()
-  proof has_no_problem(candidates, options)
+  proof has_no_problem(candidates, request)
   candidates
 }
 
@@ -91,8 +93,8 @@ fn check_ids(options: [Option]) fails Problem {
 
 fn position(options: [Option], id: Id) -> Int? { options.find_where(option => option.id == id) }
 
-fn candidate(option: Option, index: Int) -> Candidate {
-  claim result.has_shape_of(option)
+fn candidate(option: Option, index: Int, size_limit: Size) -> Candidate {
+  claim result.has_shape_of(option, size_limit)
   claim every i in 0..max_options {
     not result.needs.holds(i)
       and not result.rivals.holds(i)
@@ -102,12 +104,19 @@ fn candidate(option: Option, index: Int) -> Candidate {
   // An option with too few entries is ruled out later, by find_available. One with max_length of
   // them is already too large for any room, and adding up more could overflow.
   entry_count = min(min(option.fewest_entries(), option.entries_offered()), max_length)
+  size = option.size_with(entry_count)
+  most = max(min(option.entries_within(size_limit), option.entries_offered()), entry_count)
   Candidate {
-    size: option.size_with(entry_count),
+    // One that's over the limit counts as too large for any room.
+    size: if size <= size_limit { size } else { max_length + 1 },
     value: option.value_with(entry_count),
     entry_count,
     entry_size: option.entries?.size else 1,
-    extra_values: if option.entries is some(entries) { entries.values[entry_count..] } else { [] },
+    extra_values: if option.entries is some(entries) {
+      entries.values[entry_count..most]
+    } else {
+      []
+    },
     alignment: option.alignment,
     dependents: only(index),
   }

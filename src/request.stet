@@ -65,6 +65,13 @@ pub fn Option.size_with(self, entry_count: Size) -> Size {
   @size + entry_count * entries.size
 }
 
+// Returns how many entries it could carry in this many bytes, if it had enough. That's 0 even if it
+// wouldn't fit with none.
+pub fn Option.entries_within(self, bytes: Size) -> Size {
+  entries = @entries else return 0
+  max(bytes - @size, 0) / entries.size
+}
+
 // The option's value, with that of its first few entries.
 pub spec fn Option.worth(self, entry_count: Int) -> Int {
   entries = @entries else return @value

@@ -5,7 +5,7 @@ import ./candidates { Candidate, Candidates, clash, is_flawed }
 import ./header { amount, end_of, has_option, is_in_order, is_legal, is_on_offer, standing, total }
 import ./plan { Choice, Field, are_apart, field_value, is_laid_out, is_place_for }
 import ./problem { max_options }
-import ./request { Alignment, Id, Request, first_offset_is_first, has_unique_ids }
+import ./request { Alignment, Id, Request, first_offset_is_first, has_unique_ids, max_length }
 import ./rules
 
 // Whether each field is its choice's, wherever it has been put.
@@ -17,11 +17,16 @@ spec fn correspond(request: Request, choices: [Choice], fields: [Field]) -> Bool
   }
 }
 
+// Whether a choice is on offer, and its option isn't one that's always over the format's limit.
+spec fn is_sendable(candidates: Candidates, choice: Choice) -> Bool {
+  is_on_offer(candidates, choice) and candidates.list[choice.index].size <= max_length
+}
+
 proof fn amounts_agree(candidates: Candidates, request: Request, choice: Choice, field: Field) {
-  require candidates.describe(request.options), is_on_offer(candidates, choice)
+  require candidates.describe(request), is_sendable(candidates, choice)
   require is_place_for(field, request.options[choice.index], request.format)
   require field.entry_count == choice.entry_count
-  claim amount(candidates.list, choice, :bytes) == field.size
+  claim amount(candidates.list, choice, :bytes) == field.size <= request.format.max_option_size
   claim amount(candidates.list, choice, :value) == field_value(field, request.options)
 
   prove field_value(field, request.options)
@@ -34,8 +39,8 @@ proof fn totals_agree(
   choices: [Choice],
   fields: [Field],
 ) {
-  require candidates.describe(request.options), correspond(request, choices, fields)
-  require every choice in choices { is_on_offer(candidates, choice) }
+  require candidates.describe(request), correspond(request, choices, fields)
+  require every choice in choices { is_sendable(candidates, choice) }
   claim total(candidates.list, choices, :bytes) == fields.sum(field => field.size)
   claim total(candidates.list, choices, :value) == plan.value_of(fields, request.options)
 
@@ -47,8 +52,8 @@ proof fn totals_agree(
 }
 
 proof fn ends_agree(candidates: Candidates, request: Request, choices: [Choice], fields: [Field]) {
-  require candidates.describe(request.options), is_laid_out(request, choices, fields)
-  require every choice in choices { is_on_offer(candidates, choice) }
+  require candidates.describe(request), is_laid_out(request, choices, fields)
+  require every choice in choices { is_sendable(candidates, choice) }
   claim end_of(candidates.list, request.format, choices) == plan.end_of(fields)
 
   last = fields.size - 1
@@ -64,11 +69,19 @@ pub proof fn layout_is_legal(
   fields: [Field],
   size: Int,
 ) {
-  require candidates.is_well_formed(), candidates.describe(request.options)
+  require candidates.is_well_formed(), candidates.describe(request)
   require is_legal(candidates, request.format, choices), is_laid_out(request, choices, fields)
   require size == request.format.whole_size(plan.end_of(fields)), are_apart(fields, size)
   claim rules.is_legal(request, fields, size)
   claim rules.standing(request, fields, size) == standing(candidates.list, request.format, choices)
+
+  prove every k, choice in choices { is_sendable(candidates, choice) } by {
+    header.ends_grow(candidates.list, request.format, choices, k + 1)
+  }
+
+  prove every k, field in fields { field.size <= request.format.max_option_size } by {
+    amounts_agree(candidates, request, choices[k], field)
+  }
 
   ends_agree(candidates, request, choices, fields)
   totals_agree(candidates, request, choices, fields)
@@ -118,10 +131,10 @@ proof fn packing_loses_nothing(
   fields: [Field],
   size: Int,
 ) {
-  require candidates.describe(request.options), correspond(request, choices, fields)
+  require candidates.describe(request), correspond(request, choices, fields)
   require size >= 0,
     are_apart(fields, size),
-    every choice in choices { is_on_offer(candidates, choice) }
+    every choice in choices { is_sendable(candidates, choice) }
   claim end_of(candidates.list, request.format, choices) <= size
 
   last = fields.size - 1
@@ -168,9 +181,10 @@ proof fn choices_are_in_order(
   fields: [Field],
   size: Int,
 ) {
-  require candidates.is_well_formed(), candidates.describe(request.options)
+  require candidates.is_well_formed(), candidates.describe(request)
   require rules.is_legal(request, fields, size), correspond(request, choices, fields)
-  claim is_in_order(candidates, choices)
+  claim is_in_order(candidates, choices),
+    every choice in choices { is_sendable(candidates, choice) }
   claim every i in 0..max_options {
     if candidates.required.holds(i) { has_option(choices, i) }
   }
@@ -223,7 +237,7 @@ proof fn choices_are_no_worse(
   size: Int,
 ) {
   require candidates.is_well_formed(),
-    candidates.describe(request.options),
+    candidates.describe(request),
     rules.is_legal(request, fields, size)
 
   spec choices = choices_of(request, fields)
@@ -236,7 +250,7 @@ proof fn choices_are_no_worse(
 }
 
 pub proof fn every_header_has_choices(candidates: Candidates, request: Request) {
-  require candidates.is_well_formed(), candidates.describe(request.options)
+  require candidates.is_well_formed(), candidates.describe(request)
   claim every header: rules.Header {
     if rules.is_legal(request, header.fields, header.size) {
       any choices: List<Choice> {

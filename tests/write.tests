@@ -42,8 +42,17 @@ test "the IPv6 examples in appendix A of RFC 8200" {
 // counts up to 255 words of 8 bytes after the first, and 2 bytes are fixed.
 test "the longest header is the longest that its length field can describe" {
   (format, longest) = each((tcp, 15 * 4 - 20), (ipv6, 256 * 8 - 2))
-  expect fit(Request { format, options: [required(1, longest, 1, 0)] }).size == longest
-  expect fit(Request { format, options: [required(1, longest + 1, 1, 0)] }) fails :no_room
+  expect fit(Request { format, options: taking(longest) }).size == longest
+  expect fit(Request { format, options: taking(longest + 1) }) fails :no_room
+}
+
+// Returns required options that take this many bytes together, and that IPv6 can encode.
+fn taking(bytes: Int) -> List<Option> {
+  List.filled_by(bytes.ceil_div(257), id => required(id, min(bytes - 257 * id, 257), 1, 0))
+}
+
+test "filler may be longer than the format lets an option be" {
+  expect fit(Request { format: ipv6, options: [required(9, 2, 1000, 602)] }).fields[0].offset == 600
 }
 
 test "an IPv6 receiver skips exactly the gap, however long it is" {
@@ -86,7 +95,8 @@ test "each byte is an option's or is filler, and those after the header are kept
 // The proof follows `write` as far as `fill_field`, and can't see that call `fill`.
 test "each field of any size is filled once, in order, and keeps its bytes" (seed: u64) {
   var rng = random.new(seed)
-  request = large_request(edit rng, 5, Format { ..ipv6, room: 65_535 >> rng.below(10) })
+  room = 65_535 >> rng.below(10)
+  request = large_request(edit rng, 5, Format { ..ipv6, room, max_option_size: room })
   plan = fit(request) catch _ { return }
 
   var out = List.filled(plan.size, u8(0xee)), filled = List<Field>()

@@ -21,9 +21,10 @@ pub spec fn Candidates.is_well_formed(self) -> Bool {
 }
 
 // Whether the candidates have all of the options' rules, and no others.
-pub spec fn Candidates.describe(self, options: [Option]) -> Bool {
+pub spec fn Candidates.describe(self, request: Request) -> Bool {
+  options = request.options
   has_unique_ids(options)
-    and have_shapes_of(@list, options)
+    and have_shapes_of(@list, options, request.format.max_option_size)
     and have_needs_of(@list, options)
     and are_required_in(@required, options)
     and have_rivals_of(@list, options)
@@ -80,19 +81,25 @@ pub spec fn Candidate.is_in_range(self) -> Bool {
   @size >= 1 and @value >= 0 and @entry_count + @extra_values.size <= 1 << 56
 }
 
-pub spec fn Candidate.has_shape_of(self, option: Option) -> Bool {
+pub spec fn Candidate.has_shape_of(self, option: Option, size_limit: Int) -> Bool {
   values = if option.entries is some(entries) { entries.values[..] } else { [] }
+  size = option.size + @entry_count * (option.entries?.size else 0)
+  most = @entry_count + @extra_values.size
   @entry_count == min(min(option.entries?.minimum else 0, values.size), max_length)
-    and @size == option.size + @entry_count * (option.entries?.size else 0)
+    and @size == (if size <= size_limit { size } else { max_length + 1 })
     and @is_in_range()
     and @value == option.worth(@entry_count)
     and @entry_size == (option.entries?.size else 1)
-    and @extra_values == values[@entry_count..]
+    and most <= values.size
+    and @extra_values == values[@entry_count..most]
+    and (most == @entry_count or option.size + most * @entry_size <= size_limit)
+    and (most == values.size or option.size + (most + 1) * @entry_size > size_limit)
     and @alignment == option.alignment
 }
 
-pub spec fn have_shapes_of(list: [Candidate], options: [Option]) -> Bool {
-  list.size == options.size and every i in 0..list.size { list[i].has_shape_of(options[i]) }
+pub spec fn have_shapes_of(list: [Candidate], options: [Option], size_limit: Int) -> Bool {
+  list.size == options.size
+    and every i in 0..list.size { list[i].has_shape_of(options[i], size_limit) }
 }
 
 // Whether each candidate has all the needs of those that it needs, and doesn't need itself.
@@ -285,22 +292,28 @@ proof fn dependencies_join(options: [Option], first: Id, middle: Id, last: Id) {
   }
 }
 
-proof fn chain_is_needed(candidates: Candidates, options: [Option], chain: Chain, i: Int, j: Int) {
-  require candidates.is_well_formed(), candidates.describe(options)
+proof fn chain_is_needed(candidates: Candidates, request: Request, chain: Chain, i: Int, j: Int) {
+  spec options = request.options
+
+  require candidates.is_well_formed(), candidates.describe(request)
   require 0 <= i < options.size, 0 <= j < options.size
   require chain.links(options, options[i].id, options[j].id)
   decreases chain.ids.size
+
   claim candidates.list[i].needs.holds(j)
 
   if chain.ids.size > 2 {
     if options.find_where(option => option.id == chain.ids[1]) is some(next) {
-      chain_is_needed(candidates, options, Chain { ids: chain.ids[1..] }, next, j)
+      chain_is_needed(candidates, request, Chain { ids: chain.ids[1..] }, next, j)
     }
   }
 }
 
-proof fn has_no_problem(candidates: Candidates, options: [Option]) {
-  require candidates.is_well_formed(), candidates.describe(options)
+proof fn has_no_problem(candidates: Candidates, request: Request) {
+  spec options = request.options
+
+  require candidates.is_well_formed(), candidates.describe(request)
+
   claim every problem: Problem { not has_problem(options, problem) }
 
   prove every i in 0..options.size {
@@ -311,7 +324,7 @@ proof fn has_no_problem(candidates: Candidates, options: [Option]) {
     prove every chain: Chain {
       if chain.links(options, options[i].id, options[j].id) { candidates.list[i].needs.holds(j) }
     } by {
-      chain_is_needed(candidates, options, chain, i, j)
+      chain_is_needed(candidates, request, chain, i, j)
     }
   }
 
