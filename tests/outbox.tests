@@ -595,3 +595,74 @@ test "any format can limit an option's size" {
   expect summary(plan) == "5 (0 to 1), 8, 28: 36 bytes, worth 65"
   expect plan.waiting == [from_entry(5, 2)]
 }
+
+const bare_tcp = Request { format: tcp, options: [] }
+
+fn ids_from(first: Int, last: Int) -> List<Int> { List.filled_by(last - first + 1, i => first + i) }
+
+fn ids_in(plan: Plan) -> List<Int> { plan.fields.map(field => field.id).sorted() }
+
+test "an outbox goes on when the best header is too hard to find" {
+  set_time_limit(120s)
+  var outbox = outbox_with([Option { id: 1, size: 3, value: 5 }], patience: 9)
+  for id in 101..=122 {
+    outbox.put(Option { id, size: 2, value: 5, depends_on: [1] }, 9)
+  }
+
+  expect outbox.blocked(bare_tcp) == []
+
+  first = outbox.next_packet(bare_tcp)
+  expect ids_in(first) == [1] + ids_from(101, 107) and (first.size, first.total_value) == (20, 40)
+
+  second = outbox.next_packet(bare_tcp)
+  expect ids_in(second) == [1] + ids_from(108, 122) and second.fields[0].is_repeat
+  expect (second.size, second.total_value) == (36, 75) and outbox.waiting() == []
+}
+
+test "being due doesn't jam an outbox" {
+  set_time_limit(120s)
+  var outbox = outbox_with([Option { id: 1, size: 2 }], patience: 1)
+  for id in 101..=121 {
+    outbox.put(Option { id, size: 1, alignment: Alignment { multiple: 2 }, depends_on: [1] }, 1)
+  }
+
+  expect outbox.next_packet(bare_tcp).fields == []
+
+  second = outbox.next_packet(bare_tcp)
+  expect ids_in(second) == [1] + ids_from(101, 107) and second.size == 16
+
+  third = outbox.next_packet(bare_tcp)
+  expect ids_in(third) == [1] + ids_from(108, 121) and third.fields[0].is_repeat
+  expect third.size == 32
+}
+
+test "added entries don't jam an outbox" {
+  set_time_limit(120s)
+  var outbox = outbox_with(ids_from(101, 116).map(id => blocks(id, [1])), patience: 9)
+  for id in 101..=116 { _ = outbox.put_entries(id, List.filled(30, u32(1))) }
+  expect outbox.blocked(bare_ipv6) == []
+
+  for first in [101, 109] {
+    plan = outbox.next_packet(bare_ipv6)
+    expect ids_in(plan) == ids_from(first, first + 7)
+    expect plan.fields.all(field => field.entry_count == 31)
+    expect (plan.size, plan.total_value) == (2014, 248)
+  }
+}
+
+test "a full outbox empties, though each packet has an option of its own" {
+  var outbox = outbox_with([Option { id: 99, size: 32, value: 1 }], patience: 0)
+  for id in 101..=162 { outbox.put(Option { id, size: 1, value: 1 }, 9) }
+  outbox.put(Option { id: 163, size: 1, value: 1 }, 0)
+  expect outbox.blocked(packet()) == [Blocked { id: 99, problem: :no_room }]
+  expect outbox.next_packet(packet([Option { id: 150, size: 1 }])) fails :duplicate_id(150)
+
+  first = outbox.next_packet(packet())
+  expect ids_in(first) == [8] + ids_from(101, 107) + [163]
+  expect (first.size, first.total_value) == (20, 8)
+  expect first.waiting == whole([99] + ids_from(108, 162)) and outbox.waiting() == first.waiting
+
+  second = outbox.next_packet(packet())
+  expect second.fields.size == 31 and ids_in(second).all(id => id == 8 or 108 <= id <= 162)
+  expect (second.size, second.total_value) == (40, 30)
+}
