@@ -11,7 +11,7 @@ import ./queued { Queued, Time }
 import ./request { Id, Option, Request, has_unique_ids }
 import ./rules {
   Header, can_send, has_id, has_legal_header, is_best_with, is_legal, taken, has_problem,
-  is_offered, is_true_failure, with_required,
+  is_offered, is_true_failure, is_true_failure_within, count_with_dependencies, with_required,
 }
 import ./turns { are_turns, turns }
 
@@ -186,9 +186,11 @@ pub fn Outbox.next_packet(edit self, request: Request) -> Plan fails Problem {
     }
   }
 
-  // Nothing in `offered` is required for being due, so that's never the reason.
+  // Nothing in `offered` is required for being due, so that's never the reason. However many
+  // options wait, only eight count toward a limit, besides those that something depends on.
   claim if fails problem {
-    is_true_failure(offered, problem) and @queue == old @queue and @kept == old @kept
+    count = count_with_dependencies(offered.options, request.options.size) + 8
+    is_true_failure_within(offered, count, problem) and @queue == old @queue and @kept == old @kept
   }
 
   offer = Offer { request: @added_to(request), due: @due() }
@@ -228,7 +230,11 @@ pub fn Outbox.blocked(self, request: Request) -> List<Blocked> fails Problem {
     can_send(offered, []) and every problem: Problem { not has_problem(offered.options, problem) }
   }
 
-  claim if fails problem { is_true_failure(offered, problem) }
+  // Only one waiting option counts toward a limit, besides those that something depends on.
+  claim if fails problem {
+    count = count_with_dependencies(offered.options, request.options.size) + 1
+    is_true_failure_within(offered, count, problem)
+  }
 
   whole = @added_to(request)
   best = fit(whole)

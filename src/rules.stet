@@ -133,6 +133,27 @@ pub spec fn is_true_failure(request: Request, problem: Problem) -> Bool {
   }
 }
 
+// The same, but a limit may only be reached if this many of the options could reach it.
+pub spec fn is_true_failure_within(request: Request, count: Int, problem: Problem) -> Bool {
+  most = min(count, request.options.size)
+  match problem {
+    :too_many_options(offered) => 64 < offered <= most
+    :too_many_states(limit) =>
+      limit == request.max_states and limit < enough_states(most, request.format.room)
+    else => is_true_failure(request, problem)
+  }
+}
+
+pub spec fn is_depended_on(options: [Option], id: Id) -> Bool {
+  any option in options { option.depends_on.has(id) }
+}
+
+// Counts the first few options, and each later one that any option depends on.
+pub spec fn count_with_dependencies(options: [Option], first: Int) -> Int {
+  first
+    + options[first.clamp(0, options.size)..].count(option => is_depended_on(options, option.id))
+}
+
 pub spec fn has_ids(fields: [Field], ids: [Id]) -> Bool {
   every id in ids { has_id(fields, id) }
 }

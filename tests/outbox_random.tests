@@ -1,5 +1,5 @@
 import random { Rng }
-import ../headerfit { Entries, Field, Format, Option, Outbox, Request, Waiting }
+import ../headerfit { Alignment, Entries, Field, Format, Option, Outbox, Request, Waiting }
 import ./outbox_model { Model, failures_of }
 import ./samples { random_request }
 
@@ -108,7 +108,7 @@ test "due options take the same turns as in the model" (seed: u64) {
   }
 }
 
-// This and the next two tests look only for the harm, and know nothing of how options are chosen.
+// This and the next three tests look only for the harm, and know nothing of how options are chosen.
 test "nothing starves, though more valuable options keep coming" (seed: u64) {
   var rng = random.new(seed), outbox = Outbox.new()
   request = random_packet(edit rng)
@@ -170,6 +170,44 @@ test "nothing starves, though every option keeps getting more valuable entries" 
 fn unsent_count(edit outbox: Outbox, id: Int) -> Int {
   unsent = outbox.waiting().first_where(each => each.id == id) else return 0
   outbox.put_entries(id, []) - unsent.first_entry()
+}
+
+// These waste a byte each and are worth about the same, so the best of many are hard to find. The
+// states are enough for any eleven: the packet's own, eight more, and the two that others depend
+// on.
+test "an outbox empties, however many options it holds" (seed: u64) {
+  set_time_limit(120s)
+  var rng = random.new(seed), outbox = Outbox.new(), unsent = List<(Int, Int)>()
+  for id in 0..64 - rng.below(2) * rng.below(40) {
+    values = List.filled(if id < 2 { 0 } else { rng.below(3) }, u32(10))
+    option = Option {
+      id,
+      size: 1,
+      value: u32(10 + rng.below(10)),
+      entries: Entries { size: 2, values, minimum: 0 },
+      alignment: Alignment { multiple: 2 },
+      depends_on: if id >= 2 and rng.chance(0.3) { [rng.below(2)] } else { [] },
+    }
+
+    outbox.put(option, rng.below(12))
+    for number in 0..max(values.size, 1) { unsent.push((id, number)) }
+  }
+
+  own = Option { id: 99, size: 2, is_required: true }
+  request = Request { format: Format { room: 20 }, options: [own], max_states: (20 + 1 + 11) << 11 }
+  while not unsent.is_empty() {
+    expect outbox.blocked(request) == []
+    sent =
+      outbox.next_packet(request).fields.filter(field => field.id != 99 and not field.is_repeat)
+    expect sent != []
+    for field in sent {
+      for number in numbers_from(field.first_entry, max(field.entry_count, 1)) {
+        unsent.remove(unsent.find((field.id, number)) else panic("an entry was sent twice"))
+      }
+    }
+  }
+
+  expect outbox.waiting() == []
 }
 
 test "each option and entry is sent once, is withdrawn, or still waits" (seed: u64) {
