@@ -82,7 +82,7 @@ pub fn Candidates.reserved(self, open: OptionSet) -> Size {
   size
 }
 
-fn check_ids(options: [Option]) fails Problem {
+pub fn check_ids(options: [Option]) fails Problem {
   claim succeeds == has_unique_ids(options)
   claim if fails problem { has_problem(options, problem) }
 

@@ -95,7 +95,7 @@ fn any_plan(request: Request) -> Plan fails Problem {
   plan
 }
 
-fn requiring(request: Request, ids: [Id]) -> Request {
+pub fn requiring(request: Request, ids: [Id]) -> Request {
   claim is_stricter(result, request, ids)
 
   options = request.options.map(option => Option {

@@ -3,8 +3,8 @@
 part proofs/outbox
 
 import lru { Lru }
-import ../headerfit { fit }
-import ./due { fit_with_due, obstacle }
+import ./due { fit_with_due }
+import ./needs { blocker, check_links, check_required, most_needed }
 import ./plan { Field, Plan, Waiting, continued, first_unsent, have_same_places, value_of }
 import ./problem { Problem, Refusal, max_options }
 import ./queued { Queued, Time }
@@ -209,44 +209,53 @@ pub fn Outbox.next_packet(edit self, request: Request) -> Plan fails Problem {
 }
 
 // Returns the waiting options that can't go beside the request's required ones, in the order in
-// which they were put in. It fails if the packet would with nothing due, or a search gives up.
+// which they were put in. It fails if no header is legal, or if it reaches a limit in finding that
+// out. One that needs more than 64 options can't be searched for, and is only listed if its problem
+// shows without a search.
 pub fn Outbox.blocked(self, request: Request) -> List<Blocked> fails Problem {
   spec offered = @added_to(request)
 
+  // Only one waiting option counts toward a limit, besides those that something depends on.
+  spec count = count_with_dependencies(offered.options, request.options.size) + 1
+
   // It lists just the waiting options that no legal header has, each with a problem that it has.
-  claim if succeeds {
+  claim if succeeds and min(count, offered.options.size) <= 64 {
     result.map(each => each.id)
       == @queue.map(queued => queued.option.id).filter(id => not can_send(offered, [id]))
   }
 
   claim if succeeds {
     every each in result {
-      each.problem == :no_room
-        or has_problem(with_required(offered.options, [each.id]), each.problem)
+      @is_waiting(each.id)
+        and not can_send(offered, [each.id])
+        and (each.problem == :no_room
+          or has_problem(with_required(offered.options, [each.id]), each.problem))
     }
   }
 
   claim if succeeds {
-    can_send(offered, []) and every problem: Problem { not has_problem(offered.options, problem) }
+    can_send(offered, []) and request.options.size <= 64 and every problem: Problem {
+      problem is :too_many_options(_) or not has_problem(offered.options, problem)
+    }
   }
 
-  // Only one waiting option counts toward a limit, besides those that something depends on.
-  claim if fails problem {
-    count = count_with_dependencies(offered.options, request.options.size) + 1
-    is_true_failure_within(offered, count, problem)
-  }
+  claim if fails problem { is_true_failure_within(offered, count, problem) }
 
+  if request.options.size > max_options { fail :too_many_options(request.options.size) }
   whole = @added_to(request)
-  best = fit(whole)
-  prove has_legal_header(whole, Header { fields: best.fields, size: best.size })
+  check_links(whole.options)
+  check_required(whole)
 
   var blocked = List<Blocked>()
   for done, queued in @queue {
-    invariant blocked.map(each => each.id)
-      == @queue[..done].map(each => each.option.id).filter(id => not can_send(whole, [id]))
+    invariant if min(count, offered.options.size) <= 64 {
+      blocked.map(each => each.id)
+        == @queue[..done].map(each => each.option.id).filter(id => not can_send(whole, [id]))
+    }
 
     id = queued.option.id
-    if obstacle(whole, [id]) is some(problem) { blocked.push(Blocked { id, problem }) }
+    found = blocker(whole, [id]) catch :too_many_options(_) { none }
+    if found is some(problem) { blocked.push(Blocked { id, problem }) }
   }
 
   blocked

@@ -1,6 +1,6 @@
 import ../headerfit {
-  Alignment, Blocked, Entries, Format, Option, Outbox, Plan, Refusal, Request, Waiting, fit, ipv6,
-  tcp,
+  Alignment, Blocked, Entries, Format, Option, Outbox, Plan, Problem, Refusal, Request, Waiting,
+  fit, ipv6, tcp,
 }
 
 const at_4n_plus_2 = Alignment { multiple: 4, remainder: 2 }
@@ -665,4 +665,42 @@ test "a full outbox empties, though each packet has an option of its own" {
   second = outbox.next_packet(packet())
   expect second.fields.size == 31 and ids_in(second).all(id => id == 8 or 108 <= id <= 162)
   expect (second.size, second.total_value) == (40, 30)
+}
+
+// Each of these 64 depends on the one before, so with timestamps the last one needs 65 options.
+fn chain() -> List<Option> {
+  ids_from(101, 164)
+    .map(id => Option { id, size: 1, depends_on: if id > 101 { [id - 1] } else { [] } })
+}
+
+test "an option that needs more than 64 is blocked for a problem that shows without a search" {
+  request = Request { ..packet(), format: ipv6 }
+  expect outbox_with(chain(), patience: 9).blocked(request) == []
+  expect outbox_with(chain(), patience: 9).blocked(packet())
+    == ids_from(131, 164).map(id => Blocked { id, problem: :no_room })
+
+  last = Option { id: 164, size: 1, depends_on: [163] }
+  (option, problem) = each<(Option, Problem)>(
+    (Option { ..last, size: 258 }, :no_room),
+    (Option { ..last, size: 258, excludes: [164, 7, 8] }, :conflict(164, 8)),
+    (Option { ..last, depends_on: [163, 7] }, :missing_dependency(164, 7)),
+    (Option { ..last, entries: Entries { size: 1, values: [] } }, :too_few_entries(164)),
+  )
+
+  outbox = outbox_with(chain()[..63] + [option], patience: 9)
+  expect outbox.blocked(request) == [Blocked { id: 164, problem }]
+}
+
+test "asking a full outbox what's blocked still fails for a request's own problems" {
+  outbox =
+    outbox_with(ids_from(101, 164).map(id => Option { id, size: 1, depends_on: [id + 1000] }), 9)
+  expect outbox.blocked(packet(room: 8)) fails :no_room
+  expect outbox.blocked(packet([Option { id: 164, size: 1 }])) fails :duplicate_id(164)
+  expect outbox.blocked(packet([
+    Option { id: 1164, size: 1, depends_on: [164] },
+  ])) fails :dependency_cycle(_)
+
+  own = ids_from(201, 264).map(id => Option { id, size: 1 })
+  expect outbox.blocked(packet(own[..63])).size == 64
+  expect outbox.blocked(packet(own)) fails :too_many_options(65)
 }

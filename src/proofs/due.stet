@@ -2,7 +2,7 @@
 
 part of due
 
-spec fn is_stricter(stricter: Request, request: Request, ids: [Id]) -> Bool {
+pub spec fn is_stricter(stricter: Request, request: Request, ids: [Id]) -> Bool {
   stricter.format == request.format
     and stricter.max_states == request.max_states
     and stricter.options == with_required(request.options, ids)
@@ -25,7 +25,7 @@ proof fn requiring_keeps_header(
   }
 }
 
-proof fn requiring_keeps_headers(request: Request, stricter: Request, ids: [Id]) {
+pub proof fn requiring_keeps_headers(request: Request, stricter: Request, ids: [Id]) {
   require is_stricter(stricter, request, ids), every id in ids { is_offered(request.options, id) }
   claim every header: Header {
     is_legal(stricter, header.fields, header.size)
@@ -38,7 +38,7 @@ proof fn requiring_keeps_headers(request: Request, stricter: Request, ids: [Id])
   claim can_send(stricter, []) == can_send(request, ids)
 }
 
-proof fn requiring_keeps_problems(request: Request, stricter: Request, ids: [Id]) {
+pub proof fn requiring_keeps_problems(request: Request, stricter: Request, ids: [Id]) {
   require is_stricter(stricter, request, ids)
   claim has_unique_ids(stricter.options) == has_unique_ids(request.options)
   claim if ids.is_empty() { stricter == request }
@@ -76,7 +76,7 @@ proof fn problem_leaves_no_header(request: Request, problem: Problem, fields: [F
   }
 }
 
-proof fn problems_leave_no_header(request: Request) {
+pub proof fn problems_leave_no_header(request: Request) {
   claim every problem: Problem {
     if has_unique_ids(request.options) and is_about_required(problem) and can_send(request, []) {
       not has_problem(request.options, problem)

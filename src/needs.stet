@@ -1,0 +1,123 @@
+// Finds what options depend on, and leaves the rest out of a request. A request of any size can
+// then be checked, and asked whether an option could go.
+
+part proofs/needs
+
+import ../headerfit { fit }
+import ./candidates { check_ids }
+import ./due {
+  obstacle, problems_leave_no_header, requiring, requiring_keeps_headers, requiring_keeps_problems,
+}
+import ./plan { Field, are_apart, end_of, value_of }
+import ./problem { Problem, max_options }
+import ./request { Id, Option, Request, has_unique_ids }
+import ./rules {
+  Chain, Header, can_send, count_with_dependencies, depends, has_id, has_ids, has_legal_header,
+  has_problem, is_depended_on, is_legal, is_needed, is_offered, is_true_failure,
+  is_true_failure_within, with_required,
+}
+
+// Fails if the options share an id or make a cycle.
+pub fn check_links(options: [Option]) fails Problem {
+  claim if succeeds { are_sound(options) }
+  claim if fails problem {
+    problem is :duplicate_id(_) | :dependency_cycle(_) and has_problem(options, problem)
+  }
+
+  check_ids(options)
+  for option in options {
+    if with_dependencies(options, option.depends_on).has(option.id) {
+      fail :dependency_cycle(option.id)
+    }
+  }
+}
+
+// Fails unless some header is legal. The best one needn't be easy to find.
+pub fn check_required(request: Request) fails Problem {
+  proved require are_sound(request.options)
+  claim if succeeds { can_send(request, []) }
+  claim if fails problem {
+    is_true_failure_within(request, most_needed(request.options, []), problem)
+  }
+
+  found = blocker(request, []) catch limit {
+    // This search tries other orders first, so now and then it needs fewer states.
+    _ = fit(request) catch _ { fail limit }
+    return
+  }
+
+  if found is some(problem) { fail problem }
+}
+
+// Does what `obstacle` does, but only reaches a limit if the options that would be needed do.
+pub fn blocker(request: Request, ids: [Id]) -> Problem? fails Problem {
+  proved require are_sound(request.options), every id in ids { is_offered(request.options, id) }
+  claim if succeeds { (result is none) == can_send(request, ids) }
+  claim if succeeds and result is some(problem) {
+    problem == :no_room or has_problem(with_required(request.options, ids), problem)
+  }
+
+  claim if fails problem {
+    problem is :too_many_options(_) | :too_many_states(_)
+      and is_true_failure_within(request, most_needed(request.options, ids), problem)
+  }
+
+  obstacle(request, ids) catch _ { needed_obstacle(requiring(request, ids)) }
+}
+
+fn needed_obstacle(request: Request) -> Problem? fails Problem {
+  required = request.options.filter(option => option.is_required).map(option => option.id)
+  needed = narrowed(request, required)
+  if needed.options.size > max_options and evident_obstacle(needed) is some(problem) {
+    return problem
+  }
+
+  obstacle(needed, [])
+}
+
+// Returns a reason why no header has all of a request's options, if one shows without a search.
+fn evident_obstacle(request: Request) -> Problem? {
+  (options, format) = (request.options, request.format)
+  ids = options.map(option => option.id)
+  for option in options {
+    if option.depends_on.first_where(id => not ids.has(id)) is some(missing) {
+      return :missing_dependency(option.id, missing)
+    }
+
+    if option.entries_offered() < option.fewest_entries() { return :too_few_entries(option.id) }
+    if option.excludes.first_where(id => id != option.id and ids.has(id)) is some(other) {
+      return :conflict(option.id, other)
+    }
+  }
+
+  var room_left: Int = format.room
+  for option in options {
+    size = option.size_with(option.fewest_entries())
+    if size > min(room_left, format.max_option_size) { return :no_room }
+    room_left -= size
+  }
+
+  none
+}
+
+// Returns the request with only these options, and all that they depend on.
+pub fn narrowed(request: Request, ids: [Id]) -> Request {
+  claim result == narrowed_to(request, ids)
+
+  found = with_dependencies(request.options, ids)
+  options = request.options.filter(option => found.has(option.id))
+  Request { format: request.format, options, max_states: request.max_states }
+}
+
+fn with_dependencies(options: [Option], ids: [Id]) -> Set<Id> {
+  claim every id: Id { result.has(id) == is_reached(options, ids, id) }
+
+  var found = Set<Id>(), left = copy ids
+  while left.pop() is some(id) {
+    if found.add(id) and options.first_where(option => option.id == id) is some(option) {
+      left.extend(option.depends_on)
+    }
+  }
+
+  found
+}
