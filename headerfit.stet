@@ -77,6 +77,7 @@ pub fn fit(request: Request) -> Plan fails Problem {
   }
 
   claim if succeeds { result.total_value == value_of(result.fields, options) }
+  claim if succeeds { not result.is_from_short_list }
 
   // Nothing is lost, and nothing would be sent twice.
   claim if succeeds {

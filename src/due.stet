@@ -25,6 +25,8 @@ pub fn fit_with_due(request: Request, due: [Id]) -> Plan fails Problem {
 
   claim if succeeds {
     has_unique_ids(request.options)
+      and request.options.size <= 64
+      and not result.is_from_short_list
       and result.format == request.format
       and result.total_value == value_of(result.fields, request.options)
   }

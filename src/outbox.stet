@@ -3,8 +3,8 @@
 part proofs/outbox
 
 import lru { Lru }
-import ./due { fit_with_due }
 import ./needs { blocker, check_links, check_required, most_needed }
+import ./offer { Offer, has_first_due }
 import ./plan { Field, Plan, Waiting, continued, first_unsent, have_same_places, value_of }
 import ./problem { Problem, Refusal, max_options }
 import ./queued { Queued, Time }
@@ -18,16 +18,13 @@ import ./turns { are_turns, turns }
 // A waiting option that no legal header has, with the problem that requiring it would give.
 pub data Blocked { id: Id, problem: Problem }
 
-// All that a packet's search depends on. The request has the outbox's options too.
-type Offer { request: Request, due: List<Id> }
-  claim every id in @due { is_offered(@request.options, id) }
-
 type Outcome = planned(Frozen<Plan>) | failed(Problem)
 
 fn outcome_of(offer: Offer) -> Outcome {
+  proved require offer.is_well_formed()
   claim result.is_right_for(offer)
 
-  plan = fit_with_due(offer.request, offer.due) catch problem { return :failed(problem) }
+  plan = offer.plan() catch problem { return :failed(problem) }
   :planned(Frozen.of(plan))
 }
 
@@ -51,7 +48,9 @@ pub type Outbox {
     not repeat.is_required and repeat.value == 0 and repeat.entries_offered() == 0
   }
   claim lru.is_well_formed(@outcomes)
-  claim every entry in @outcomes.entries { entry.value == outcome_of(entry.key) }
+  claim every entry in @outcomes.entries {
+    entry.key.is_well_formed() and entry.value == outcome_of(entry.key)
+  }
   claim every entry in @outcomes.entries { entry.value.is_right_for(entry.key) }
 
 // The capacity is how many different packets it remembers.
@@ -130,12 +129,12 @@ pub fn Outbox.withdraw(edit self, id: Id) -> Waiting? {
 }
 
 // Returns the best header for the request's options and the outbox's together, with the due ones
-// that can go. What's in it counts as sent, and leaves the outbox.
+// that can go. If those are too many, or the best is too hard to find, it uses a short list of the
+// outbox's, and the plan says so. What's in it counts as sent, and leaves the outbox.
 pub fn Outbox.next_packet(edit self, request: Request) -> Plan fails Problem {
   spec offered = (old self).added_to(request)
-  spec due = (old self).due()
 
-  claim if succeeds { is_answer(offered, due, result) }
+  claim if succeeds { (old self).offer(request).is_answered_by(result) }
 
   // What's sent goes on from where it had got to, and the rest still waits, in the same order.
   claim if succeeds {
@@ -193,7 +192,7 @@ pub fn Outbox.next_packet(edit self, request: Request) -> Plan fails Problem {
     is_true_failure_within(offered, count, problem) and @queue == old @queue and @kept == old @kept
   }
 
-  offer = Offer { request: @added_to(request), due: @due() }
+  offer = @offer(request)
   best = match @outcome(offer) {
     :planned(plan) => plan
     :failed(problem) => fail problem
@@ -202,7 +201,6 @@ pub fn Outbox.next_packet(edit self, request: Request) -> Plan fails Problem {
   plan = continued(best, @waiting(), @repeats())
   proof marks_change_nothing(offer.request, best.fields, plan.fields, plan.size)
   proof fields_continue(self, request, offer.request, plan.fields, plan.size)
-  proof first_due_is_taken(offer.due, offer.request)
   proof turns_are_fair(self, turns(@queue), offer.due, offer.request, plan.fields)
   @record_packet(plan.fields)
   plan
@@ -262,6 +260,7 @@ pub fn Outbox.blocked(self, request: Request) -> List<Blocked> fails Problem {
 }
 
 fn Outbox.outcome(edit self, offer: Offer) -> Outcome {
+  proved require offer.is_well_formed()
   claim result == outcome_of(offer), result.is_right_for(offer)
   claim @queue == old @queue, @kept == old @kept, @now == old @now
 
@@ -285,6 +284,11 @@ fn Outbox.record_packet(edit self, fields: [Field]) {
   @queue = @queue.filter_map(queued => queued.after(fields, @now))
   @now += 1
   @drop_unneeded_repeats()
+}
+
+fn Outbox.offer(self, request: Request) -> Offer {
+  not_due = @queue.filter_map(queued => if queued.is_due() { none } else { queued.option.id })
+  Offer { request: @added_to(request), own_count: request.options.size, due: @due(), not_due }
 }
 
 fn Outbox.added_to(self, request: Request) -> Request {

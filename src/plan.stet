@@ -45,6 +45,9 @@ pub type Plan {
   // How many bytes the options take, with all their filler.
   pub readonly size: Size,
   pub readonly total_value: Int,
+
+  // Whether an outbox offered only some of its options, so that a better header may exist.
+  pub readonly is_from_short_list: Bool = false,
 }
   claim are_apart(@fields, @size)
   claim (@format.start + @size) % @format.word_size == 0
@@ -125,6 +128,7 @@ pub data Choice { index: Size, entry_count: Size = 0 }
 pub fn lay_out(request: Request, choices: [Choice]) -> Plan {
   claim result.format == request.format and is_laid_out(request, choices, result.fields)
   claim result.size == request.format.whole_size(end_of(result.fields))
+  claim not result.is_from_short_list
   claim every option in request.options { is_accounted_for(option, result.fields, result.waiting) }
   claim every each in result.waiting { is_unsent(each, request.options, result.fields) }
   claim if has_unique_ids(request.options) { waits_once(result.waiting) }
@@ -152,11 +156,17 @@ pub fn lay_out(request: Request, choices: [Choice]) -> Plan {
   Plan { format, fields, waiting, size: format.padded_size(end), total_value: value }
 }
 
+// Takes a plan for some of these options, and lists the others as waiting too.
+pub fn from_short_list(plan: Plan, options: [Option]) -> Plan {
+  Plan { ..plan, waiting: left_over(options, plan.fields), is_from_short_list: true }
+}
+
 // Takes a plan for what was still waiting after earlier packets, and gives its entries the numbers
 // that they had at first. The options that those packets sent are marked as repeats, and don't
 // wait.
 pub fn continued(plan: Plan, unsent: [Waiting], sent: [Id]) -> Plan {
   claim result.format == plan.format and result.size == plan.size
+  claim result.is_from_short_list == plan.is_from_short_list
   claim result.total_value == plan.total_value and have_same_places(result.fields, plan.fields)
   claim every field in result.fields {
     field.first_entry == first_unsent(unsent, field.id) and field.is_repeat == sent.has(field.id)
@@ -171,7 +181,7 @@ pub fn continued(plan: Plan, unsent: [Waiting], sent: [Id]) -> Plan {
   waiting = plan.waiting
     .filter(each => not sent.has(each.id))
     .map(each => renumbered(each, first_unsent(unsent, each.id)))
-  Plan { format: plan.format, fields, waiting, size: plan.size, total_value: plan.total_value }
+  Plan { ..plan, fields, waiting }
 }
 
 // Whether two headers differ at most in how they number their entries and mark their repeats.

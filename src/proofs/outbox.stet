@@ -35,18 +35,10 @@ spec fn are_ids_at(ids: [Id], queue: [Queued], positions: [Size]) -> Bool {
     and every i, at in positions { at < queue.size and ids[i] == queue[at].option.id }
 }
 
-// Whether a plan is the best legal header that has the due options that can go.
-spec fn is_answer(request: Request, due: [Id], plan: Plan) -> Bool {
-  has_unique_ids(request.options)
-    and plan.format == request.format
-    and is_best_with(request, taken(request, due), plan.fields, plan.size)
-    and plan.total_value == value_of(plan.fields, request.options)
-}
-
 spec fn Outcome.is_right_for(self, offer: Offer) -> Bool {
   match self {
-    :planned(plan) => is_answer(offer.request, offer.due, plan)
-    :failed(problem) => is_true_failure(offer.request, problem)
+    :planned(plan) => offer.is_answered_by(plan)
+    :failed(problem) => offer.may_fail_with(problem)
   }
 }
 
@@ -81,19 +73,6 @@ proof fn fields_continue(
   }
 }
 
-// No option is taken until a due one can go, so the first of those is.
-proof fn first_due_is_taken(due: [Id], request: Request) {
-  spec ids = taken(request, due)
-  claim ids.is_empty() or due.has(ids[0])
-  claim every i, id in due {
-    if can_send(request, [id]) {
-      not ids.is_empty() and any j in 0..=i { due[j] == ids[0] }
-    }
-  }
-
-  if not due.is_empty() { first_due_is_taken(due[..due.size - 1], request) }
-}
-
 // If a packet has each due option that can go or one whose turn is earlier, then it has something
 // that was there before that option was passed over.
 proof fn turns_are_fair(
@@ -106,11 +85,7 @@ proof fn turns_are_fair(
   spec queue = outbox.queue
 
   require are_turns(order, queue, 0), are_ids_at(due, queue, order)
-  require every i, id in due {
-    if can_send(request, [id]) {
-      any j in 0..=i { has_id(fields, due[j]) }
-    }
-  }
+  require has_first_due(request, due, fields)
 
   claim every i, queued in queue {
     if queued.patience_left == 0

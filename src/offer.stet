@@ -1,0 +1,67 @@
+// Plans a packet from all that an outbox offers, or from a short list if that's too much.
+
+part proofs/offer
+
+import ./due { fit_with_due }
+import ./needs { are_sound, blocker, check_links, is_reached, most_needed, narrowed, narrowed_to }
+import ./plan { Field, Plan, from_short_list, value_of }
+import ./problem { Problem, max_options }
+import ./request { Id, Option, Request, enough_states, has_unique_ids }
+import ./rules {
+  Header, can_send, count_with_dependencies, has_id, is_best_with, is_legal, is_offered,
+  is_true_failure, is_true_failure_within, taken,
+}
+
+// How many waiting options a short list starts from.
+const short_list_size = 8
+
+// All that a packet's search depends on.
+pub data Offer {
+  // The packet's own options come first, and then the outbox's.
+  request: Request,
+  own_count: Size,
+
+  // The waiting options. The due ones are in their turns, and the others as they were put in.
+  due: List<Id>,
+  not_due: List<Id>,
+}
+
+pub fn Offer.plan(self) -> Plan fails Problem {
+  proved require @is_well_formed()
+  claim if succeeds { @is_answered_by(result) }
+  claim if fails problem { @may_fail_with(problem) }
+
+  // A short list is only a last resort.
+  claim if fit_with_due(@request, @due) returns best {
+    succeeds and result == best and not result.is_from_short_list
+  }
+
+  if @own_count > max_options { fail :too_many_options(@own_count) }
+  fit_with_due(@request, @due) catch problem {
+    if problem is not :too_many_options(_) | :too_many_states(_) { fail problem }
+    short = @short_list()
+
+    // With nothing left out, the search would only give up again.
+    if short.options.size == @request.options.size { fail problem }
+    due = @due.filter(id => short.options.any(option => option.id == id))
+    from_short_list(fit_with_due(short, due), @request.options)
+  }
+}
+
+// Returns the request with its own options, the first few waiting ones that aren't blocked, and all
+// that those depend on.
+fn Offer.short_list(self) -> Request fails Problem {
+  proved require @is_well_formed()
+  claim if succeeds { are_sound(@request.options) and result == @short_request() }
+  claim if fails problem { @may_fail_with(problem) }
+
+  check_links(@request.options)
+
+  var first = List<Id>()
+  for id in @due + @not_due {
+    if first.size == short_list_size { break }
+    if blocker(@request, [id]) is none { first.push(id) }
+  }
+
+  narrowed(@request, @request.options[..@own_count].map(option => option.id) + first)
+}
