@@ -179,8 +179,9 @@ fn find(request: Request, id: Int) -> Option? {
 
 // Returns these ids, with all that their options depend on, directly or through others.
 pub fn with_dependencies(request: Request, ids: [Int]) -> Set<Int> {
-  var all = Set.of(ids)
-  for _ in request.options {
+  var all = Set.of(ids), size_before = 0
+  while all.size > size_before {
+    size_before = all.size
     for option in request.options {
       if all.has(option.id) { all.extend(option.depends_on) }
     }

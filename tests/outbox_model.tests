@@ -103,7 +103,12 @@ pub fn Model.joined(self, request: Request, required: [Int]) -> Request {
 
 // Returns the problems that a request may fail with, which are none if it has a legal header.
 pub fn failures_of(request: Request) -> List<Problem> {
-  problems = problems_of(request)
+  count = request.options.size
+  failures_but_for_count(request) + if count > 64 { [:too_many_options(count)] } else { [] }
+}
+
+pub fn failures_but_for_count(request: Request) -> List<Problem> {
+  problems = problems_of(request).filter(problem => problem is not :too_many_options(_))
   if problems == [] and best_score_by_subsets(request) is none { [:no_room] } else { problems }
 }
 
@@ -123,17 +128,29 @@ fn Model.due_in_turn(self) -> List<Held> {
   order
 }
 
-fn Model.taken(self, request: Request) -> List<Int> {
+// Returns the outbox as it would be if it offered only its short list.
+pub fn Model.shortened(self, request: Request) -> Model {
+  due = @due_in_turn().map(each => each.option.id)
+  others = @waiting().map(each => each.id).filter(id => not due.has(id))
+  unblocked = (due + others).filter(id => failures_but_for_count(@joined(request, [id])) == [])
+  first = request.options.map(option => option.id) + unblocked.first_items(8)
+  listed = with_dependencies(@joined(request, []), first)
+  Model { ..self, held: @held.filter(each => listed.has(each.option.id)) }
+}
+
+// Requires each due option that's offered, if it can go with those before it.
+fn Model.with_due(self, offering: Model, request: Request) -> Request {
   var taken = List<Int>()
-  for each in @due_in_turn() {
-    if failures_of(@joined(request, taken + [each.option.id])) == [] { taken.push(each.option.id) }
+  for each in @due_in_turn().filter(each => offering.held.has(each)) {
+    if failures_of(offering.joined(request, taken + [each.option.id])) == [] { taken.push(each.option.id) }
   }
 
-  taken
+  offering.joined(request, taken)
 }
 
 pub fn Model.expect_packet(edit self, request: Request, plan: Plan) {
-  whole = @joined(request, @taken(request))
+  whole = @with_due(if plan.is_from_short_list { @shortened(request) } else { self }, request)
+  expect failures_but_for_count(@joined(request, [])) == []
   expect failures_of(whole) == [] and legal_score(whole, plan) == best_score_by_subsets(whole)
 
   var own_waiting = List<Waiting>()

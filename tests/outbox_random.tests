@@ -1,6 +1,6 @@
 import random { Rng }
 import ../headerfit { Alignment, Entries, Field, Format, Option, Outbox, Request, Waiting }
-import ./outbox_model { Model, failures_of }
+import ./outbox_model { Model, failures_but_for_count, failures_of }
 import ./samples { random_request }
 
 const id_count = 7
@@ -52,16 +52,20 @@ fn put_entries_in_both(edit outbox: Outbox, edit model: Model, id: Int, values: 
 }
 
 fn send_from_both(edit outbox: Outbox, edit model: Model, request: Request) {
+  whole = model.joined(request, [])
   plan = outbox.next_packet(request) catch problem {
-    expect failures_of(model.joined(request, [])).has(problem)
+    expect failures_but_for_count(whole).has(problem)
+      or whole.options.size > 64
+        and failures_of(model.shortened(request).joined(request, [])).has(problem)
     return
   }
 
+  expect plan.is_from_short_list == (whole.options.size > 64)
   model.expect_packet(request, plan)
 }
 
 fn ask_both(outbox: Outbox, model: Model, request: Request) {
-  failures = failures_of(model.joined(request, []))
+  failures = failures_but_for_count(model.joined(request, []))
   blocked = outbox.blocked(request) catch problem {
     expect failures.has(problem)
     return
@@ -70,8 +74,10 @@ fn ask_both(outbox: Outbox, model: Model, request: Request) {
   ids = model.waiting().map(each => each.id)
   expect failures == []
   expect blocked.map(each => each.id)
-    == ids.filter(id => failures_of(model.joined(request, [id])) != [])
-  expect blocked.all(each => failures_of(model.joined(request, [each.id])).has(each.problem))
+    == ids.filter(id => failures_but_for_count(model.joined(request, [id])) != [])
+  expect blocked.all(
+    each => failures_but_for_count(model.joined(request, [each.id])).has(each.problem)
+  )
 }
 
 test "an outbox agrees with a plain model" (seed: u64) {
@@ -105,6 +111,57 @@ test "due options take the same turns as in the model" (seed: u64) {
 
     request = Request { format: Format { room: 6 + rng.below(10) }, options: [] }
     send_from_both(edit outbox, edit model, request)
+  }
+}
+
+// Puts in a small option with one of 16 ids, or gives one more entries.
+fn crowd_both(edit outbox: Outbox, edit model: Model, edit rng: Rng) {
+  var option = Option { ..random_option(edit rng), id: rng.below(16), size: 2 + rng.below(5) }
+  option.depends_on = List.filled_by(rng.below(5) / 4, _ => rng.below(16))
+  put_in_both(edit outbox, edit model, option, rng.below(6))
+  put_entries_in_both(edit outbox, edit model, rng.below(16), random_values(edit rng))
+}
+
+fn small_packet(edit rng: Rng) -> Request {
+  own = Option {
+    id: 16 - rng.below(20) / 19,
+    size: 1,
+    is_required: rng.chance(0.5),
+    depends_on: List.filled_by(rng.below(4) / 3, _ => rng.below(16)),
+  }
+
+  Request { format: Format { room: 6 + rng.below(4) }, options: [own] }
+}
+
+test "an outbox agrees with the model when a packet has too many options" (seed: u64) {
+  set_time_limit(120s)
+  var rng = random.new(seed), outbox = Outbox.new(), model = Model {}
+  for _ in 0..5 {
+    for _ in 0..12 { crowd_both(edit outbox, edit model, edit rng) }
+
+    var request = small_packet(edit rng)
+    for id in 100..150 + rng.below(7) { request.options.push(Option { id, size: 99 }) }
+    ask_both(outbox, model, request)
+    send_from_both(edit outbox, edit model, request)
+  }
+}
+
+// The model can't tell when a search gives up, so it judges each plan by what that says of itself.
+test "an outbox agrees with the model when a packet has too few states" (seed: u64) {
+  set_time_limit(120s)
+  var rng = random.new(seed), outbox = Outbox.new(), model = Model {}
+  for _ in 0..10 {
+    for _ in 0..8 { crowd_both(edit outbox, edit model, edit rng) }
+
+    request = Request { ..small_packet(edit rng), max_states: u32(10 + rng.below(60)) }
+    plan = outbox.next_packet(request) catch problem {
+      expect problem == :too_many_states(request.max_states)
+        or failures_of(model.joined(request, [])).has(problem)
+      expect outbox.waiting() == model.waiting()
+      continue
+    }
+
+    model.expect_packet(request, plan)
   }
 }
 
