@@ -769,3 +769,17 @@ test "an option that needs more than 64 only fails a packet once it's on the sho
   expect outbox.next_packet(request) fails :too_many_options(65)
   expect outbox.next_packet(packet()).is_from_short_list
 }
+
+// If each packet copied the entries that wait, this would run out of time.
+test "a long backlog drains quickly" {
+  var outbox = outbox_with([blocks(5, List.filled(300_000, u32(9)))], patience: 9)
+  request = packet()
+  for round in 0..100_000 {
+    plan = outbox.next_packet(request)
+    field = plan.fields.first_where(field => field.id == 5) else panic("5 wasn't sent")
+    expect (field.first_entry, field.entry_count) == (3 * round, 3)
+    expect (plan.size, plan.total_value, plan.is_from_short_list) == (40, 27, false)
+  }
+
+  expect outbox.waiting() == []
+}

@@ -142,7 +142,9 @@ pub fn Model.shortened(self, request: Request) -> Model {
 fn Model.with_due(self, offering: Model, request: Request) -> Request {
   var taken = List<Int>()
   for each in @due_in_turn().filter(each => offering.held.has(each)) {
-    if failures_of(offering.joined(request, taken + [each.option.id])) == [] { taken.push(each.option.id) }
+    if failures_of(offering.joined(request, taken + [each.option.id])) == [] {
+      taken.push(each.option.id)
+    }
   }
 
   offering.joined(request, taken)
