@@ -53,6 +53,9 @@ pub type Outbox {
   }
   claim every entry in @outcomes.entries { entry.value.is_right_for(entry.key) }
 
+  // However long a backlog is, a remembered packet has at most one entry of it that couldn't fit.
+  claim every entry in @outcomes.entries { has_few_entries(entry.key.request) }
+
 // The capacity is how many different packets it remembers.
 pub fn Outbox.new(capacity: Size = 64) -> Outbox {
   require capacity >= 1
@@ -260,7 +263,7 @@ pub fn Outbox.blocked(self, request: Request) -> List<Blocked> fails Problem {
 }
 
 fn Outbox.outcome(edit self, offer: Offer) -> Outcome {
-  proved require offer.is_well_formed()
+  proved require offer.is_well_formed(), has_few_entries(offer.request)
   claim result == outcome_of(offer), result.is_right_for(offer)
   claim @queue == old @queue, @kept == old @kept, @now == old @now
 
@@ -292,7 +295,7 @@ fn Outbox.offer(self, request: Request) -> Offer {
 }
 
 fn Outbox.added_to(self, request: Request) -> Request {
-  claim @is_added(request, result)
+  claim @is_added(request, result), has_few_entries(result)
 
   Request { ..request, options: request.options + @queue.map(queued => queued.offered()) + @kept }
 }

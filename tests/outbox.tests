@@ -783,3 +783,47 @@ test "a long backlog drains quickly" {
 
   expect outbox.waiting() == []
 }
+
+type Backlog = put_in | added | fed | left_out | under_minimum | over_room | own | beside_too_many
+
+// Each packet has other values, so none is remembered.
+test "no call is slow for entries that couldn't fit, wherever they wait" {
+  (backlog, count) = (each(Backlog.all), 2_000_000)
+  values = List.filled_by(count, i => u32(i + 1))
+  var outbox = Outbox.new(), request = packet([Option { id: 1, size: 1 }])
+  match backlog {
+    :put_in | :fed | :beside_too_many => outbox.put(blocks(5, values), 9)
+    :added => {
+      outbox.put(blocks(5, []), 0)
+      _ = outbox.put_entries(5, values)
+    }
+    :left_out => outbox.put(Option { ..blocks(5, values), excludes: [8] }, 9)
+    :under_minimum => outbox.put(blocks(5, values, minimum: count + 1), 9)
+    :over_room => outbox.put(blocks(5, values, minimum: count), 9)
+    :own => request.options.push(blocks(5, values))
+  }
+
+  if backlog == :beside_too_many {
+    for id in 100..160 { request.options.push(Option { id, size: 99 }) }
+    for id in 200..202 { outbox.put(Option { id, size: 99 }, 9) }
+  }
+
+  blocked: List<Problem> = match backlog {
+    :left_out => [:conflict(5, 8)]
+    :under_minimum => [:too_few_entries(5)]
+    :over_room => [:no_room]
+    else => []
+  }
+
+  for round in 1..=2000 {
+    request.options[1].value = u32(round)
+    if backlog == :fed { _ = outbox.put_entries(5, [1, 1, 1]) }
+    unsent = outbox.next_packet(request).waiting.first_where(each => each.id == 5)
+    expect unsent?.first_entry()
+      == if blocked != [] { 0 } else if backlog == :own { 3 } else { 3 * round }
+    if round % 10 == 0 {
+      expect outbox.blocked(request).filter(each => each.id == 5).map(each => each.problem)
+        == blocked
+    }
+  }
+}

@@ -30,6 +30,13 @@ spec fn Outbox.is_added(self, request: Request, whole: Request) -> Bool {
     and whole.options[own + @queue.size..] == @kept
 }
 
+spec fn has_few_entries(request: Request) -> Bool {
+  bytes = min(request.format.room, request.format.max_option_size)
+  every option in request.options {
+    if option.entries is some(entries) { (entries.values.size - 1) * entries.size <= bytes }
+  }
+}
+
 spec fn are_ids_at(ids: [Id], queue: [Queued], positions: [Size]) -> Bool {
   ids.size == positions.size
     and every i, at in positions { at < queue.size and ids[i] == queue[at].option.id }
