@@ -13,6 +13,7 @@ import ./rules {
   Header, can_send, has_id, has_legal_header, is_best_with, is_legal, taken, has_problem,
   is_offered, is_true_failure, is_true_failure_within, count_with_dependencies, with_required,
 }
+import ./trim { are_alike, is_trimmed, trimmed, trimming_changes_nothing }
 import ./turns { are_turns, turns }
 
 // A waiting option that no legal header has, with the problem that requiring it would give.
@@ -42,7 +43,7 @@ pub type Outbox {
 }
   claim @queue.size + @kept.size <= 64
   claim are_different(@queue), are_in_order(@queue)
-  claim every queued in @queue { queued.is_dated_by(@now) }
+  claim every queued in @queue { queued.is_well_formed() and queued.is_dated_by(@now) }
   claim every queued in @queue { not queued.option.is_required }
   claim every repeat in @kept {
     not repeat.is_required and repeat.value == 0 and repeat.entries_offered() == 0
@@ -66,7 +67,9 @@ pub fn Outbox.new(capacity: Size = 64) -> Outbox {
 // Adds an option. Its patience is how many packets may leave it out before it's due.
 pub fn Outbox.put(edit self, take option: Option, patience: Size) fails Refusal {
   claim if succeeds {
-    @queue == old @queue + [Queued { option, patience, patience_left: patience, put_at: @now }]
+    @queue.last() is some(last)
+      and last.is_new(option, patience, @now)
+      and @queue == old @queue + [last]
       and not (old self).is_waiting(option.id)
       and every repeat in @kept { (old @kept).has(repeat) and repeat.id != option.id }
   }
@@ -83,7 +86,7 @@ pub fn Outbox.put(edit self, take option: Option, patience: Size) fails Refusal 
   if @queue.size + @kept.count(repeat => repeat.id != id) >= max_options { fail :full(id) }
 
   @kept.retain(repeat => repeat.id != id)
-  @queue.push(Queued { option, patience, patience_left: patience, put_at: @now })
+  @queue.push(Queued.new(option, patience, @now))
   @drop_unneeded_repeats()
 }
 
@@ -284,7 +287,14 @@ fn Outbox.record_packet(edit self, fields: [Field]) {
 
   proof none_is_held_twice(@queue, fields, @now)
   @kept.append(@queue.filter_map(queued => queued.repeat_after(fields)))
-  @queue = @queue.filter_map(queued => queued.after(fields, @now))
+
+  // Each option is moved, since `filter_map` would copy its entries.
+  queue = replace(edit @queue, [])
+  @queue.reserve(queue.size)
+  for queued in take queue {
+    if queued.after(fields, @now) is some(later) { @queue.push(later) }
+  }
+
   @now += 1
   @drop_unneeded_repeats()
 }
@@ -297,7 +307,21 @@ fn Outbox.offer(self, request: Request) -> Offer {
 fn Outbox.added_to(self, request: Request) -> Request {
   claim @is_added(request, result), has_few_entries(result)
 
-  Request { ..request, options: request.options + @queue.map(queued => queued.offered()) + @kept }
+  // Leaving out the entries that couldn't fit changes no answer.
+  claim every whole: Request {
+    if whole.format == request.format
+        and whole.options
+          == request.options + @queue.map(queued => queued.offered_whole()) + @kept {
+      are_alike(result, whole)
+    }
+  } by {
+    trimming_changes_nothing(result, whole)
+  }
+
+  format = request.format
+  own = request.options.map(option => trimmed(option, option.entry_values(), format))
+  options = own + @queue.map(queued => queued.offered(format)) + @kept
+  Request { format, options, max_states: request.max_states }
 }
 
 fn Outbox.due(self) -> List<Id> {

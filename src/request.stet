@@ -58,6 +58,10 @@ pub data Option {
 
 pub fn Option.entries_offered(self) -> Size { @entries?.values.size else 0 }
 
+pub fn Option.entry_values(self) -> [u32] {
+  if @entries is some(entries) { entries.values } else { [] }
+}
+
 pub fn Option.fewest_entries(self) -> Size { @entries?.minimum else 0 }
 
 pub fn Option.size_with(self, entry_count: Size) -> Size {
@@ -110,6 +114,8 @@ pub data Format {
   // The most bytes that one option may take, with its entries. By default there's no limit.
   max_option_size: Size = 1 << 56,
 }
+
+pub fn Format.largest_field(self) -> Length { min(@room, @max_option_size) }
 
 // The first offset from `end` on at which an option with this rule may start.
 pub spec fn Format.first_offset(self, rule: Alignment, end: Int) -> Int {

@@ -8,7 +8,7 @@ import ./queued { Queued }
 pub fn turns(queue: [Queued]) -> List<Size> {
   proved require every queued in queue { not queued.gives_way_to(queued) }
   proved require every at, queued in queue {
-    if queued.added_at.is_empty() {
+    if queued.added_at.left().is_empty() {
       every later in at..queue.size { not queued.gives_way_to(queue[later]) }
     }
   }
@@ -22,7 +22,7 @@ pub fn turns(queue: [Queued]) -> List<Size> {
     if not queued.is_due() { continue }
 
     // Only an option that has been given entries can give way to a later one.
-    last_ahead = if queued.added_at.is_empty() {
+    last_ahead = if queued.added_at.left().is_empty() {
       none
     } else {
       order.find_last_where(other => queued.gives_way_to(queue[other]))

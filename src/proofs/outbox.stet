@@ -19,14 +19,19 @@ spec fn Outbox.is_waiting(self, id: Id) -> Bool {
 }
 
 // Whether `whole` is the request, followed by what's left of each waiting option and by the
-// repeats.
+// repeats. Entries that couldn't fit are left out.
 spec fn Outbox.is_added(self, request: Request, whole: Request) -> Bool {
   own = request.options.size
   whole.format == request.format
     and whole.max_states == request.max_states
     and whole.options.size == own + @queue.size + @kept.size
-    and whole.options[..own] == request.options
-    and (every i, queued in @queue { queued.is_offered_as(whole.options[own + i]) })
+    and (every i, option in request.options {
+      is_trimmed(whole.options[i], option, option.entry_values(), whole.format)
+    })
+    and (every i, queued in @queue {
+      option = queued.offered_whole()
+      is_trimmed(whole.options[own + i], option, option.entry_values(), whole.format)
+    })
     and whole.options[own + @queue.size..] == @kept
 }
 
@@ -72,7 +77,7 @@ proof fn fields_continue(
   claim every queued in outbox.queue { not is_offered(outbox.kept, queued.option.id) }
   claim every i, queued in outbox.queue {
     every field in fields {
-      left = queued.option.entries_offered()
+      left = queued.entries_left()
       if field.id == queued.option.id { min(left, 1) <= field.entry_count <= left }
     }
   } by {
