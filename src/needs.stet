@@ -4,13 +4,14 @@
 part proofs/needs
 
 import ../headerfit { fit }
-import ./candidates { check_ids }
+import ./candidates { check_ids, dependencies_join }
 import ./due {
-  obstacle, problems_leave_no_header, requiring, requiring_keeps_headers, requiring_keeps_problems,
+  needed_is_sent, obstacle, problems_leave_no_header, requiring, requiring_keeps_headers,
+  requiring_keeps_problems,
 }
 import ./plan { Field, are_apart, end_of, value_of }
 import ./problem { Problem, max_options }
-import ./request { Id, Option, Request, has_unique_ids }
+import ./request { Id, Option, Request, enough_states, has_unique_ids }
 import ./rules {
   Chain, Header, can_send, count_with_dependencies, depends, has_id, has_ids, has_legal_header,
   has_problem, is_depended_on, is_legal, is_needed, is_offered, is_true_failure,
@@ -25,10 +26,17 @@ pub fn check_links(options: [Option]) fails Problem {
   }
 
   check_ids(options)
-  for option in options {
+  for done, option in options {
+    invariant every i in 0..done { not depends(options, options[i].id, options[i].id) }
+
+    proof depends_through_first(options, option, option.id)
     if with_dependencies(options, option.depends_on).has(option.id) {
       fail :dependency_cycle(option.id)
     }
+  }
+
+  prove every id: Id {
+    if depends(options, id, id) { is_offered(options, id) }
   }
 }
 
@@ -40,9 +48,11 @@ pub fn check_required(request: Request) fails Problem {
     is_true_failure_within(request, most_needed(request.options, []), problem)
   }
 
+  prove with_required(request.options, []) == request.options
   found = blocker(request, []) catch limit {
     // This search tries other orders first, so now and then it needs fewer states.
-    _ = fit(request) catch _ { fail limit }
+    best = fit(request) catch _ { fail limit }
+    prove has_legal_header(request, Header { fields: best.fields, size: best.size })
     return
   }
 
@@ -62,12 +72,39 @@ pub fn blocker(request: Request, ids: [Id]) -> Problem? fails Problem {
       and is_true_failure_within(request, most_needed(request.options, ids), problem)
   }
 
-  obstacle(request, ids) catch _ { needed_obstacle(requiring(request, ids)) }
+  obstacle(request, ids) catch _ {
+    stricter = requiring(request, ids)
+    proof requiring_keeps_headers(request, stricter, ids)
+    proof requiring_keeps_problems(request, stricter, ids)
+    proof requiring_needs_few(request.options, stricter.options, ids)
+    needed_obstacle(stricter)
+  }
 }
 
 fn needed_obstacle(request: Request) -> Problem? fails Problem {
+  proved require are_sound(request.options)
+  claim if succeeds { (result is none) == can_send(request, []) }
+  claim if succeeds and result is some(problem) {
+    problem == :no_room or has_problem(request.options, problem)
+  }
+
+  claim if fails problem {
+    problem is :too_many_options(_) | :too_many_states(_)
+      and is_true_failure_within(request, most_needed(request.options, []), problem)
+  }
+
   required = request.options.filter(option => option.is_required).map(option => option.id)
   needed = narrowed(request, required)
+  proof narrowed_is_part(request, needed, required)
+  proof part_keeps_headers(request, needed, [])
+  proof part_keeps_problems(request, needed)
+  proof only_needed_are_left(request, needed, required)
+  proof fewer_need_fewer_states(
+    needed.options.size,
+    min(most_needed(request.options, []), request.options.size),
+    request.format.room,
+  )
+  prove with_required(needed.options, []) == needed.options
   if needed.options.size > max_options and evident_obstacle(needed) is some(problem) {
     return problem
   }
@@ -75,8 +112,15 @@ fn needed_obstacle(request: Request) -> Problem? fails Problem {
   obstacle(needed, [])
 }
 
-// Returns a reason why no header has all of a request's options, if one shows without a search.
+// Returns a reason why no header is legal, if one shows without a search. Every option is needed.
 fn evident_obstacle(request: Request) -> Problem? {
+  proved require has_unique_ids(request.options)
+  proved require every option in request.options { is_needed(request.options, option.id) }
+  claim if result is some(problem) {
+    not can_send(request, []) and (problem == :no_room or has_problem(request.options, problem))
+  }
+
+  proof problems_leave_no_header(request)
   (options, format) = (request.options, request.format)
   ids = options.map(option => option.id)
   for option in options {
@@ -91,8 +135,11 @@ fn evident_obstacle(request: Request) -> Problem? {
   }
 
   var room_left: Int = format.room
-  for option in options {
+  for done, option in options {
+    invariant room_left == format.room - options[..done].sum(each => least_size(each))
+
     size = option.size_with(option.fewest_entries())
+    proof needed_options_fit(request, done)
     if size > min(room_left, format.max_option_size) { return :no_room }
     room_left -= size
   }
@@ -102,6 +149,7 @@ fn evident_obstacle(request: Request) -> Problem? {
 
 // Returns the request with only these options, and all that they depend on.
 pub fn narrowed(request: Request, ids: [Id]) -> Request {
+  proved require has_unique_ids(request.options)
   claim result == narrowed_to(request, ids)
 
   found = with_dependencies(request.options, ids)
@@ -110,14 +158,29 @@ pub fn narrowed(request: Request, ids: [Id]) -> Request {
 }
 
 fn with_dependencies(options: [Option], ids: [Id]) -> Set<Id> {
+  proved require has_unique_ids(options)
   claim every id: Id { result.has(id) == is_reached(options, ids, id) }
 
+  proof reach_goes_on(options, ids)
   var found = Set<Id>(), left = copy ids
   while left.pop() is some(id) {
+    invariant every each: Id {
+      if found.has(each) { is_reached(options, ids, each) }
+    }
+
+    invariant every each in left { is_reached(options, ids, each) }
+    invariant every each in ids { found.has(each) or left.has(each) }
+    invariant every option in options {
+      every each in option.depends_on {
+        if found.has(option.id) { found.has(each) or left.has(each) }
+      }
+    }
+
     if found.add(id) and options.first_where(option => option.id == id) is some(option) {
       left.extend(option.depends_on)
     }
   }
 
+  proof closed_has_all(options, id => found.has(id))
   found
 }

@@ -276,7 +276,7 @@ proof fn direct_dependencies(options: [Option]) {
   }
 }
 
-proof fn dependencies_join(options: [Option], first: Id, middle: Id, last: Id) {
+pub proof fn dependencies_join(options: [Option], first: Id, middle: Id, last: Id) {
   claim if depends(options, first, middle) and depends(options, middle, last) {
     depends(options, first, last)
   }

@@ -53,7 +53,7 @@ pub proof fn requiring_keeps_problems(request: Request, stricter: Request, ids: 
   }
 }
 
-proof fn needed_is_sent(request: Request, fields: [Field], size: Int, id: Id) {
+pub proof fn needed_is_sent(request: Request, fields: [Field], size: Int, id: Id) {
   require is_legal(request, fields, size)
   claim if is_needed(request.options, id) { has_id(fields, id) }
 
