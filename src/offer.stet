@@ -3,13 +3,17 @@
 part proofs/offer
 
 import ./due { fit_with_due }
-import ./needs { are_sound, blocker, check_links, is_reached, most_needed, narrowed, narrowed_to }
+import ./needs {
+  are_sound, blocker, check_links, few_are_counted, few_are_needed, fewer_need_fewer_states,
+  header_of_part_is_legal, is_part, is_reached, narrowed, narrowed_is_part, narrowed_to,
+  part_keeps_headers, part_keeps_problems, reached_is_depended_on,
+}
 import ./plan { Field, Plan, from_short_list, value_of }
 import ./problem { Problem, max_options }
 import ./request { Id, Option, Request, enough_states, has_unique_ids }
 import ./rules {
-  Header, can_send, count_with_dependencies, has_id, is_best_with, is_legal, is_offered,
-  is_true_failure, is_true_failure_within, taken,
+  Header, can_send, count_with_dependencies, has_id, has_legal_header, is_best_with, is_legal,
+  is_offered, is_true_failure, is_true_failure_within, taken,
 }
 
 // How many waiting options a short list starts from.
@@ -37,14 +41,20 @@ pub fn Offer.plan(self) -> Plan fails Problem {
   }
 
   if @own_count > max_options { fail :too_many_options(@own_count) }
+  proof first_due_is_taken(@due, @request)
   fit_with_due(@request, @due) catch problem {
     if problem is not :too_many_options(_) | :too_many_states(_) { fail problem }
     short = @short_list()
+    proof short_list_is_small(self, short)
 
     // With nothing left out, the search would only give up again.
     if short.options.size == @request.options.size { fail problem }
     due = @due.filter(id => short.options.any(option => option.id == id))
-    from_short_list(fit_with_due(short, due), @request.options)
+    prove due == @due.filter(id => is_offered(short.options, id))
+    best = fit_with_due(short, due)
+    proof header_of_part_is_legal(@request, short, best.fields, best.size)
+    proof short_list_has_first_due(self, short, due, best.fields, best.size)
+    from_short_list(best, @request.options)
   }
 }
 
@@ -58,10 +68,15 @@ fn Offer.short_list(self) -> Request fails Problem {
   check_links(@request.options)
 
   var first = List<Id>()
-  for id in @due + @not_due {
+  order = @due + @not_due
+  for done, id in order {
+    invariant first == order[..done].filter(each => can_send(@request, [each])), first.size <= 8
+
     if first.size == short_list_size { break }
+    proof few_are_needed(@request, @own_count, [id], @most_searched())
     if blocker(@request, [id]) is none { first.push(id) }
   }
 
+  prove first == @first_eight()
   narrowed(@request, @request.options[..@own_count].map(option => option.id) + first)
 }

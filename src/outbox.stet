@@ -3,7 +3,8 @@
 part proofs/outbox
 
 import lru { Lru }
-import ./needs { blocker, check_links, check_required, most_needed }
+import ./due { fit_with_due, problems_leave_no_header }
+import ./needs { blocker, check_links, check_required, few_are_needed }
 import ./offer { Offer, has_first_due }
 import ./plan { Field, Plan, Waiting, continued, first_unsent, have_same_places, value_of }
 import ./problem { Problem, Refusal, max_options }
@@ -24,6 +25,9 @@ type Outcome = planned(Frozen<Plan>) | failed(Problem)
 fn outcome_of(offer: Offer) -> Outcome {
   proved require offer.is_well_formed()
   claim result.is_right_for(offer)
+  claim if fit_with_due(offer.request, offer.due) returns _ {
+    result is :planned(plan) and not plan.is_from_short_list
+  }
 
   plan = offer.plan() catch problem { return :failed(problem) }
   :planned(Frozen.of(plan))
@@ -142,6 +146,11 @@ pub fn Outbox.next_packet(edit self, request: Request) -> Plan fails Problem {
 
   claim if succeeds { (old self).offer(request).is_answered_by(result) }
 
+  // A short list is only used if the search of all the options fails.
+  claim if fit_with_due(offered, (old self).due()) returns _ {
+    succeeds and not result.is_from_short_list
+  }
+
   // What's sent goes on from where it had got to, and the rest still waits, in the same order.
   claim if succeeds {
     every queued in old @queue {
@@ -205,7 +214,7 @@ pub fn Outbox.next_packet(edit self, request: Request) -> Plan fails Problem {
   }
 
   plan = continued(best, @waiting(), @repeats())
-  proof marks_change_nothing(offer.request, best.fields, plan.fields, plan.size)
+  proof marks_keep_answer(offer, best, plan)
   proof fields_continue(self, request, offer.request, plan.fields, plan.size)
   proof turns_are_fair(self, turns(@queue), offer.due, offer.request, plan.fields)
   @record_packet(plan.fields)
@@ -245,10 +254,12 @@ pub fn Outbox.blocked(self, request: Request) -> List<Blocked> fails Problem {
 
   claim if fails problem { is_true_failure_within(offered, count, problem) }
 
-  if request.options.size > max_options { fail :too_many_options(request.options.size) }
   whole = @added_to(request)
+  if request.options.size > max_options { fail :too_many_options(request.options.size) }
   check_links(whole.options)
+  proof few_are_needed(whole, request.options.size, [], count)
   check_required(whole)
+  proof problems_leave_no_header(whole)
 
   var blocked = List<Blocked>()
   for done, queued in @queue {
@@ -258,6 +269,7 @@ pub fn Outbox.blocked(self, request: Request) -> List<Blocked> fails Problem {
     }
 
     id = queued.option.id
+    proof few_are_needed(whole, request.options.size, [id], count)
     found = blocker(whole, [id]) catch :too_many_options(_) { none }
     if found is some(problem) { blocked.push(Blocked { id, problem }) }
   }
@@ -291,7 +303,9 @@ fn Outbox.record_packet(edit self, fields: [Field]) {
   // Each option is moved, since `filter_map` would copy its entries.
   queue = replace(edit @queue, [])
   @queue.reserve(queue.size)
-  for queued in take queue {
+  for done, queued in take queue {
+    invariant @queue == (old @queue)[..done].filter_map(each => each.after(fields, old @now))
+
     if queued.after(fields, @now) is some(later) { @queue.push(later) }
   }
 

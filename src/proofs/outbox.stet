@@ -65,6 +65,19 @@ proof fn marks_change_nothing(request: Request, fields: [Field], marked: [Field]
   }
 }
 
+proof fn marks_keep_answer(offer: Offer, best: Plan, marked: Plan) {
+  require offer.is_answered_by(best), have_same_places(marked.fields, best.fields)
+  require marked.format == best.format, marked.size == best.size
+  require marked.total_value == best.total_value,
+    marked.is_from_short_list == best.is_from_short_list
+  claim offer.is_answered_by(marked)
+
+  marks_change_nothing(offer.request, best.fields, marked.fields, best.size)
+  if best.is_from_short_list {
+    marks_change_nothing(offer.short_request(), best.fields, marked.fields, best.size)
+  }
+}
+
 proof fn fields_continue(
   outbox: Outbox,
   request: Request,

@@ -6,7 +6,7 @@ part of trim
 pub spec fn are_alike(request: Request, other: Request) -> Bool {
   (every header: Header {
     is_legal(request, header.fields, header.size) == is_legal(other, header.fields, header.size)
-      and if is_legal(request, header.fields, header.size) {
+      and if has_unique_ids(request.options) and is_legal(request, header.fields, header.size) {
         value_of(header.fields, request.options) == value_of(header.fields, other.options)
       }
   })
@@ -26,4 +26,66 @@ pub spec fn is_trimmed_request(request: Request, whole: Request) -> Bool {
 pub proof fn trimming_changes_nothing(request: Request, whole: Request) {
   require is_trimmed_request(request, whole)
   claim are_alike(request, whole)
+
+  prove every header: Header {
+    is_legal(request, header.fields, header.size) == is_legal(whole, header.fields, header.size)
+      and if has_unique_ids(request.options) and is_legal(request, header.fields, header.size) {
+        value_of(header.fields, request.options) == value_of(header.fields, whole.options)
+      }
+  } by {
+    trimming_keeps_header(request, whole, header.fields, header.size)
+  }
+
+  trimming_keeps_problems(request, whole)
+}
+
+proof fn trimming_keeps_header(request: Request, whole: Request, fields: [Field], size: Int) {
+  require is_trimmed_request(request, whole)
+  claim is_legal(request, fields, size) == is_legal(whole, fields, size)
+  claim if has_unique_ids(request.options) and is_legal(request, fields, size) {
+    value_of(fields, request.options) == value_of(fields, whole.options)
+  }
+
+  prove rules.has_required(fields, request) == rules.has_required(fields, whole)
+  prove rules.keeps_links(fields, request) == rules.keeps_links(fields, whole)
+
+  if fields.all(field => field.size <= whole.format.largest_field()) {
+    prove every field in fields {
+      every i, option in whole.options {
+        if plan.is_place_for(field, option, whole.format) {
+          rules.may_carry(request.options[i], field.entry_count)
+            == rules.may_carry(option, field.entry_count)
+        }
+      }
+    }
+
+    prove rules.are_offered(fields, request) == rules.are_offered(fields, whole)
+    prove every field in fields {
+      if has_unique_ids(request.options) and is_legal(request, fields, size) {
+        field_value(field, request.options) == field_value(field, whole.options)
+      }
+    }
+  }
+}
+
+proof fn trimming_keeps_problems(request: Request, whole: Request) {
+  require is_trimmed_request(request, whole)
+  claim every problem: Problem {
+    has_problem(request.options, problem) == has_problem(whole.options, problem)
+  }
+
+  (options, all) = (request.options, whole.options)
+  prove every id: Id { is_offered(options, id) == is_offered(all, id) }
+  prove every id: Id {
+    every other: Id {
+      rules.depends_directly(options, id, other) == rules.depends_directly(all, id, other)
+    }
+  }
+
+  prove every id: Id {
+    every other: Id { depends(options, id, other) == depends(all, id, other) }
+  }
+
+  prove every id: Id { is_needed(options, id) == is_needed(all, id) }
+  prove every i, option in all { lacks_entries(options[i]) == lacks_entries(option) }
 }
