@@ -713,6 +713,23 @@ test "asking a full outbox what's blocked still fails for a request's own proble
   expect outbox.blocked(packet(own)) fails :too_many_options(65)
 }
 
+// The option that isn't required leads the search for the best header to an order that fits. With
+// only the others, it takes more than eight states to find one.
+test "asking what's blocked doesn't give up where the search for the best header wouldn't" {
+  options = [(1, 2, 4, 1), (2, 1, 4, 3), (3, 1, 1, 0), (4, 2, 2, 0)].map(
+    ((id, size, multiple, remainder)) => Option {
+      id,
+      size,
+      value: if id == 4 { 1 } else { 0 },
+      alignment: Alignment { multiple, remainder },
+      is_required: id != 3,
+    }
+  )
+
+  request = Request { format: Format { room: 6 }, options, max_states: 8 }
+  expect fit(request).size == 6 and Outbox.new().blocked(request) == []
+}
+
 // Fills an outbox with options that never fit.
 fn filled_up(take outbox: Outbox) -> Outbox {
   for id in outbox.waiting().size + outbox.repeats().size..64 {
