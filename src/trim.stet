@@ -31,7 +31,8 @@ pub spec fn is_trimmed(offer: Option, option: Option, values: [u32], format: For
     some(all) => offer.entries is some(kept)
       and kept.size == all.size
       and kept.values.is_prefix_of(values)
-      and (kept.values.size - 1) * all.size <= format.largest_field()
+      and (kept.values.size <= 1
+        or option.size + (kept.values.size - 1) * all.size <= format.largest_field())
       and (kept.values.size == values.size
         or kept.values.size > 0
           and option.size + kept.values.size * all.size > format.largest_field())

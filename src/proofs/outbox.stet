@@ -38,7 +38,9 @@ spec fn Outbox.is_added(self, request: Request, whole: Request) -> Bool {
 spec fn has_few_entries(request: Request) -> Bool {
   bytes = min(request.format.room, request.format.max_option_size)
   every option in request.options {
-    if option.entries is some(entries) { (entries.values.size - 1) * entries.size <= bytes }
+    if option.entries is some(entries) and entries.values.size > 1 {
+      option.size + (entries.values.size - 1) * entries.size <= bytes
+    }
   }
 }
 
