@@ -9,13 +9,13 @@ import ./due {
   needed_is_sent, obstacle, problems_leave_no_header, requiring, requiring_keeps_headers,
   requiring_keeps_problems,
 }
-import ./plan { Field, are_apart, end_of, value_of }
+import ./plan { Field, are_apart, value_of }
 import ./problem { Problem, max_options }
 import ./request { Id, Option, Request, enough_states, has_unique_ids }
 import ./rules {
   Chain, Header, can_send, count_with_dependencies, depends, has_id, has_ids, has_legal_header,
-  has_problem, is_depended_on, is_legal, is_needed, is_offered, is_true_failure,
-  is_true_failure_within, with_required,
+  has_problem, is_depended_on, is_legal, is_needed, is_offered, is_true_failure_within,
+  with_required,
 }
 
 // Fails if the options share an id or make a cycle.
@@ -48,7 +48,6 @@ pub fn check_required(request: Request) fails Problem {
     is_true_failure_within(request, most_needed(request.options, []), problem)
   }
 
-  prove with_required(request.options, []) == request.options
   found = blocker(request, []) catch limit {
     // This search tries other orders first, so now and then it needs fewer states.
     best = fit(request) catch _ { fail limit }
@@ -99,11 +98,6 @@ fn needed_obstacle(request: Request) -> Problem? fails Problem {
   proof part_keeps_headers(request, needed, [])
   proof part_keeps_problems(request, needed)
   proof only_needed_are_left(request, needed, required)
-  proof fewer_need_fewer_states(
-    needed.options.size,
-    min(most_needed(request.options, []), request.options.size),
-    request.format.room,
-  )
   prove with_required(needed.options, []) == needed.options
   if needed.options.size > max_options and evident_obstacle(needed) is some(problem) {
     return problem
@@ -136,6 +130,7 @@ fn evident_obstacle(request: Request) -> Problem? {
 
   var room_left: Int = format.room
   for done, option in options {
+    // This ignores filler, so there's never more room than this.
     invariant room_left == format.room - options[..done].sum(each => least_size(each))
 
     size = option.size_with(option.fewest_entries())

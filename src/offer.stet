@@ -6,11 +6,11 @@ import ./due { fit_with_due }
 import ./needs {
   are_sound, blocker, check_links, few_are_counted, few_are_needed, fewer_need_fewer_states,
   header_of_part_is_legal, is_part, is_reached, narrowed, narrowed_is_part, narrowed_to,
-  part_keeps_headers, part_keeps_problems, reached_is_depended_on,
+  part_keeps_headers, part_keeps_problems,
 }
 import ./plan { Field, Plan, from_short_list, value_of }
 import ./problem { Problem, max_options }
-import ./request { Id, Option, Request, enough_states, has_unique_ids }
+import ./request { Id, Request, enough_states, has_unique_ids }
 import ./rules {
   Header, can_send, count_with_dependencies, has_id, has_legal_header, is_best_with, is_legal,
   is_offered, is_true_failure, is_true_failure_within, taken,

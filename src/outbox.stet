@@ -6,13 +6,13 @@ import lru { Lru }
 import ./due { fit_with_due, problems_leave_no_header }
 import ./needs { blocker, check_links, check_required, few_are_needed }
 import ./offer { Offer, has_first_due }
-import ./plan { Field, Plan, Waiting, continued, first_unsent, have_same_places, value_of }
+import ./plan { Field, Plan, Waiting, continued, have_same_places }
 import ./problem { Problem, Refusal, max_options }
 import ./queued { Queued, Time }
 import ./request { Id, Option, Request, has_unique_ids }
 import ./rules {
-  Header, can_send, has_id, has_legal_header, is_best_with, is_legal, taken, has_problem,
-  is_offered, is_true_failure, is_true_failure_within, count_with_dependencies, with_required,
+  can_send, count_with_dependencies, has_id, has_problem, is_legal, is_offered,
+  is_true_failure_within, with_required,
 }
 import ./trim { are_alike, is_trimmed, trimmed, trimming_changes_nothing }
 import ./turns { are_turns, turns }

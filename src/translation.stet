@@ -93,7 +93,6 @@ pub proof fn layout_is_legal(
   prove rules.are_offered(fields, request)
   prove rules.has_no_repeats(fields)
   prove every i, option in options { rules.has_id(fields, option.id) == has_option(choices, i) }
-  prove rules.has_required(fields, request)
   prove every k, choice in choices {
     every id in options[choice.index].depends_on { rules.has_id(fields[..k], id) }
   } by {

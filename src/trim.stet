@@ -5,7 +5,7 @@ part proofs/trim
 import ./plan { Field, field_value, value_of }
 import ./problem { Problem }
 import ./request { Entries, Format, Id, Option, Request, has_unique_ids }
-import ./rules { Header, depends, has_problem, is_legal, is_needed, is_offered, lacks_entries }
+import ./rules { Header, depends, has_problem, is_legal, is_offered }
 
 // Returns the option with these entries in place of its own, up to the first that couldn't fit.
 // That one stays so that a plan lists it as waiting.

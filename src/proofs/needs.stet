@@ -122,7 +122,6 @@ proof fn depends_through_first(options: [Option], option: Option, id: Id) {
   prove every chain: Chain {
     if chain.links(options, option.id, id) { is_reached(options, option.depends_on, id) }
   } by {
-    prove option.depends_on.has(chain.ids[1])
     prove chain.ids.size == 2 or Chain { ids: chain.ids[1..] }.links(options, chain.ids[1], id)
   }
 }
@@ -131,8 +130,6 @@ pub proof fn reached_is_depended_on(options: [Option], ids: [Id]) {
   claim every id: Id {
     if is_reached(options, ids, id) { ids.has(id) or is_depended_on(options, id) }
   }
-
-  closed_has_all(options, id => ids.has(id) or is_depended_on(options, id))
 }
 
 pub proof fn narrowed_is_part(request: Request, part: Request, ids: [Id]) {
@@ -154,12 +151,6 @@ pub proof fn header_of_part_is_legal(request: Request, part: Request, fields: [F
   claim is_legal(request, fields, size)
   claim value_of(fields, request.options) == value_of(fields, part.options)
 
-  prove rules.are_offered(fields, request)
-  prove every option in request.options {
-    if has_id(fields, option.id) { part.options.has(option) }
-  }
-
-  prove rules.keeps_links(fields, request)
   prove every field in fields {
     plan.field_value(field, request.options) == plan.field_value(field, part.options)
   }
@@ -194,8 +185,6 @@ proof fn fields_stay_in_order(fields: [Field], options: [Option], size: Int) {
   if fields.last() is some(last) {
     before = fields[..fields.size - 1]
     fields_stay_in_order(before, options, last.offset)
-    prove kept
-      == fields_in(before, options) + if is_offered(options, last.id) { [last] } else { [] }
   }
 }
 
@@ -218,8 +207,6 @@ proof fn part_of_header_is_legal(request: Request, part: Request, fields: [Field
     has_id(kept, id) == (has_id(fields, id) and is_offered(part.options, id))
   }
 
-  prove rules.are_offered(kept, part)
-  prove rules.has_required(kept, part)
   prove rules.keeps_links(kept, part)
 }
 
@@ -228,19 +215,9 @@ pub proof fn part_keeps_headers(request: Request, part: Request, ids: [Id]) {
   claim can_send(part, ids) == can_send(request, ids)
 
   prove every header: Header {
-    if has_legal_header(part, header) { has_legal_header(request, header) }
-  } by {
-    header_of_part_is_legal(request, part, header.fields, header.size)
-  }
-
-  prove every header: Header {
     if has_legal_header(request, header) and has_ids(header.fields, ids) { can_send(part, ids) }
   } by {
     part_of_header_is_legal(request, part, header.fields, header.size)
-    prove has_legal_header(part, Header {
-      fields: fields_in(header.fields, part.options),
-      size: header.size,
-    })
   }
 }
 
@@ -249,10 +226,6 @@ proof fn part_has_no_more_chains(options: [Option], some_of: [Option]) {
   claim every id: Id {
     every other: Id {
       if depends(some_of, id, other) { depends(options, id, other) }
-    }
-  } by {
-    prove every chain: Chain {
-      if chain.links(some_of, id, other) { chain.links(options, id, other) }
     }
   }
 }
@@ -266,9 +239,6 @@ pub proof fn part_keeps_problems(request: Request, part: Request) {
   }
 
   part_has_no_more_chains(request.options, part.options)
-  prove every id: Id {
-    if is_needed(part.options, id) { is_needed(request.options, id) }
-  }
 }
 
 proof fn only_needed_are_left(request: Request, part: Request, required: [Id]) {
@@ -289,7 +259,6 @@ proof fn only_needed_are_left(request: Request, part: Request, required: [Id]) {
     options,
     id => is_reached(options, required, id) and is_reached(part.options, required, id),
   )
-  prove every option in part.options { is_reached(part.options, required, option.id) }
   prove every option in options {
     if required.has(option.id) { option.is_required }
   }
@@ -378,7 +347,6 @@ pub proof fn few_are_counted(options: [Option], first: Int, ids: [Id], counts: f
   prove rest.count(counts)
     <= rest.count(option => ids.has(option.id))
       + rest.count(option => is_depended_on(options, option.id))
-  prove options.count(counts) == options[..first].count(counts) + rest.count(counts)
 }
 
 pub proof fn few_are_needed(request: Request, first: Int, ids: [Id], count: Int) {
@@ -399,10 +367,5 @@ pub proof fn few_are_needed(request: Request, first: Int, ids: [Id], count: Int)
     first,
     ids,
     option => option.is_required or ids.has(option.id) or is_depended_on(options, option.id),
-  )
-  fewer_need_fewer_states(
-    min(most_needed(options, ids), options.size),
-    min(count, options.size),
-    request.format.room,
   )
 }

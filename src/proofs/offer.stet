@@ -88,7 +88,6 @@ proof fn short_list_is_small(offer: Offer, short: Request) {
   options = request.options
   ids = options.first_items(offer.own_count).map(option => option.id) + offer.first_eight()
   narrowed_is_part(request, short, ids)
-  reached_is_depended_on(options, ids)
   few_are_counted(
     options,
     offer.own_count,
@@ -134,6 +133,5 @@ proof fn short_list_has_first_due(
     prove any j in 0..=earlier.size { has_id(fields, due[j]) }
     prove has_legal_header(short, Header { fields, size })
     prove every id in earlier { not can_send(short, [id]) and not has_id(fields, id) }
-    prove has_id(fields, first)
   }
 }

@@ -61,10 +61,6 @@ proof fn marks_change_nothing(request: Request, fields: [Field], marked: [Field]
   claim is_legal(request, marked, size)
   claim rules.standing(request, marked, size) == rules.standing(request, fields, size)
   claim every id: Id { has_id(marked, id) == has_id(fields, id) }
-
-  prove every count in 0..=fields.size {
-    every id: Id { has_id(marked[..count], id) == has_id(fields[..count], id) }
-  }
 }
 
 proof fn marks_keep_answer(offer: Offer, best: Plan, marked: Plan) {

@@ -46,19 +46,7 @@ proof fn trimming_keeps_header(request: Request, whole: Request, fields: [Field]
     value_of(fields, request.options) == value_of(fields, whole.options)
   }
 
-  prove rules.has_required(fields, request) == rules.has_required(fields, whole)
-  prove rules.keeps_links(fields, request) == rules.keeps_links(fields, whole)
-
   if fields.all(field => field.size <= whole.format.largest_field()) {
-    prove every field in fields {
-      every i, option in whole.options {
-        if plan.is_place_for(field, option, whole.format) {
-          rules.may_carry(request.options[i], field.entry_count)
-            == rules.may_carry(option, field.entry_count)
-        }
-      }
-    }
-
     prove rules.are_offered(fields, request) == rules.are_offered(fields, whole)
     prove every field in fields {
       if has_unique_ids(request.options) and is_legal(request, fields, size) {
@@ -85,7 +73,4 @@ proof fn trimming_keeps_problems(request: Request, whole: Request) {
   prove every id: Id {
     every other: Id { depends(options, id, other) == depends(all, id, other) }
   }
-
-  prove every id: Id { is_needed(options, id) == is_needed(all, id) }
-  prove every i, option in all { lacks_entries(options[i]) == lacks_entries(option) }
 }
