@@ -80,6 +80,7 @@ pub fn blocker(request: Request, ids: [Id]) -> Problem? fails Problem {
   }
 }
 
+// Looks only at the required options, and what they depend on.
 fn needed_obstacle(request: Request) -> Problem? fails Problem {
   proved require are_sound(request.options)
   claim if succeeds { (result is none) == can_send(request, []) }

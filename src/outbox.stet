@@ -231,12 +231,13 @@ pub fn Outbox.blocked(self, request: Request) -> List<Blocked> fails Problem {
   // Only one waiting option counts toward a limit, besides those that something depends on.
   spec count = count_with_dependencies(offered.options, request.options.size) + 1
 
-  // It lists just the waiting options that no legal header has, each with a problem that it has.
+  // It lists just the waiting options that no legal header has, unless one might need over 64.
   claim if succeeds and min(count, offered.options.size) <= 64 {
     result.map(each => each.id)
       == @queue.map(queued => queued.option.id).filter(id => not can_send(offered, [id]))
   }
 
+  // It never lists any other, and gives each a problem that it has.
   claim if succeeds {
     every each in result {
       @is_waiting(each.id)
@@ -314,6 +315,10 @@ fn Outbox.record_packet(edit self, fields: [Field]) {
 }
 
 fn Outbox.offer(self, request: Request) -> Offer {
+  claim result.request == @added_to(request), result.own_count == request.options.size
+  claim result.due == @due()
+  claim result.not_due == @queue.filter(each => each.patience_left > 0).map(each => each.option.id)
+
   not_due = @queue.filter_map(queued => if queued.is_due() { none } else { queued.option.id })
   Offer { request: @added_to(request), own_count: request.options.size, due: @due(), not_due }
 }
