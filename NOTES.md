@@ -1,13 +1,13 @@
 # Notes
 
 ## Open questions about the spec
-- **May an option that keeps getting entries lose its turn among the due ones?** The ticket says that putting in entries changes nothing else about an option. But due options are taken in the order in which they were put in, so one that never runs out could keep a later one out forever, against rule 11. Today rule 11 wins. Once a packet has left out a due option, entries that are put in after that wait their turn behind it. The option that got them is still listed where it was, is still due, and keeps its turn for its older entries. The alternative is to weaken rule 11.
+- **Should an option that needs more than 64 options in its header count as blocked?** In IPv6's format, put in 64 one-byte options that each depend on the one before, and send packets with a required option. A legal header has the last one, so by the ticket it isn't blocked, and packets fail with too many options once it's on the short list. That also holds up the seven beside it. Today the ticket's words stand, and such an option is only blocked for a problem that shows without a search, so not if only filler keeps it out. Calling it blocked would end that jam too.
 
 ## Rules that must always hold
 1. Every required option is in the header, or the call fails. It doesn't fail for lack of room if some order would fit.
 2. Every option starts where its alignment rule says, and no option overlaps another, runs past the room or is larger than its format allows, entries included.
 3. An option comes after all those it depends on, and never shares a header with one that it excludes.
-4. No legal header is worth more, and none that's worth as much is shorter.
+4. No legal header is worth more, and none that's worth as much is shorter, unless the plan says that it's from a short list.
 5. Nothing is lost or sent twice. Each option and each entry is either in the header or returned as waiting.
 6. Every byte of the header is an option's or is filler, and nothing outside the header is touched.
 7. A remembered plan is the one that a fresh search would give.
@@ -16,10 +16,12 @@
 With an outbox, those rules are about the packet's own options and the outbox's together. The due options that were taken count as required, and a repeat that's left out isn't returned as waiting. These hold too:
 
 9. Every option and entry, whenever it was put in, is sent exactly once, is withdrawn, or is still waiting. Entries keep their numbers and go in that order, and only a marked repeat goes again.
-10. No header that has the due options taken is better. Being due never makes a call fail for lack of room or for a conflict.
-11. Nothing starves. If the same request keeps succeeding, every waiting option and entry is in time sent or blocked, whatever options or entries are put in after it.
+10. No header that has the due options taken is better, or if the plan is from a short list, none from that list is. Being due never makes a call fail for lack of room or for a conflict.
+11. Nothing starves, short list or not. If the same request keeps succeeding, every waiting option and entry is in time sent or blocked, whatever options or entries are put in after it.
 12. A call that fails or is refused changes nothing, and counts as no packet. Nor does asking what's blocked change anything. Putting in entries counts as no packet.
 13. An outbox never holds more than 64 options, waiting ones and repeats together.
+14. A packet is from a short list only if its search gives up, or its own options and the outbox's together are more than 64. It only fails for those reasons if they hold in making or using the short list too.
+15. A packet's time, on average, and the memory that remembering it takes, don't grow with entries that couldn't fit in it.
 
 ## Other rules
 - An option needs all that it depends on to be in the same header, so it waits if one of those is left out or wasn't offered. There's no rule that only fixes the order.
@@ -45,5 +47,7 @@ With an outbox, those rules are about the packet's own options and the outbox's 
 - A chain of dependencies doesn't keep a repeat if it passes through a packet's own option, or one that has sent its last entry.
 - An option that replaces a repeat is a new one, and goes last in the order. A full outbox accepts it, since it then holds no more than before. A cycle through a repeat is refused like any other.
 - An option that could be refused for several reasons is refused for any one of them.
-- A packet fails if a search gives up while it's deciding whether a due option can go.
-- An outbox remembers a packet by its request, what the outbox offered, and which options were due in what order. Asking what's blocked always searches, and isn't remembered.
+- A search that gives up while it's deciding whether a due option can go counts as the packet's search giving up.
+- The due options on a short list keep the turns that they have in the whole outbox, including any that are there only because something depends on them.
+- An outbox's `too_many_options` counts the options that were too many: the packet's own, or those that one option needs, or the short list with the packet's own.
+- An outbox remembers a packet by its request, what the outbox offered, and which options were due in what order. Entries after the first that couldn't fit don't count. Asking what's blocked always searches, and isn't remembered.

@@ -98,16 +98,33 @@ packet 3 has option 5, with 2 entries from 5
 |-|-|
 | `outbox.put(option, patience)` | Adds an option. It fails with a `Refusal` if the option is required, its id is still waiting, it makes a cycle, or the outbox would hold more than 64, waiting options and repeats together. |
 | `outbox.put_entries(id, values)` | Gives a waiting option [more entries](#more-entries), and returns the number of the first. It fails with a `Refusal` if the id isn't waiting (a repeat isn't), or the option was put in with no `entries`, and so has no entry size. |
-| `outbox.next_packet(request)` | Returns the best `Plan` for the request's options and the outbox's together, or fails as `fit` does and changes nothing. What's in the plan counts as sent. The request's own options never enter the outbox. It remembers its last 64 different packets, or as many as you give `Outbox.new`. |
+| `outbox.next_packet(request)` | Returns the best `Plan` for the request's options and the outbox's together, or one from a [short list](#short-lists) if those are too many or too hard. For any other problem it fails as `fit` does, and changes nothing. What's in the plan counts as sent. The request's own options never enter the outbox. It remembers its last 64 different packets, or as many as you give `Outbox.new`. |
 | `outbox.waiting()` | Lists what's unsent, in the order in which it was put in. Each has an `id`, and `first_entry()` is its first unsent entry. |
 | `outbox.withdraw(id)` | Takes an option out and tells the same of it, or returns none if it isn't waiting. |
-| `outbox.blocked(request)` | Lists the waiting options that no legal header has beside the request's required ones, each with its `problem`. They stay in the outbox. It fails if the packet would with nothing due, or if a search gives up. |
+| `outbox.blocked(request)` | Lists the waiting options that no legal header has beside the request's required ones, each with its `problem`. They stay in the outbox. It fails if no header is legal, for a repeated id or a cycle, or at the [limits](#short-lists) below. It needn't find the best header, and the two sets together may be more than 64. |
 | `outbox.repeats()` | Lists the ids of the options that were sent and may go again. Keep their data. |
 
 - **Entries** keep the numbers that they were put in with. A field carries `entry_count` of them from `first_entry` on, and always at least one if any are left. Sending some starts the option's patience again.
 - **Due options** are taken in the order in which they were put in, with [one exception](#more-entries). Each counts as required if it can go with the required options and those already taken, and otherwise stays due.
 - **Repeats.** A sent option that has no entries is kept while a waiting one depends on it, directly or through others in the outbox. It's offered again with no value, and its field has `is_repeat`. Putting in its id replaces it.
-- **Ids and limits are shared.** A packet fails if one of its own options has the id of a waiting option or a repeat, or if all those together are more than 64.
+- **Ids are shared.** A packet fails if one of its own options has the id of a waiting option or a repeat.
+
+**Warning: an option that depends on one with entries can be stranded, even while it's due.** An option with entries isn't kept as a repeat. So if its last entry goes in a packet that leaves out an option that depends on it, that one is blocked from then on, with `missing_dependency`.
+- To recover, put the dependency in again with new entries, or offer it as a packet's own option, or withdraw the stranded one.
+- To avoid it, have the option depend on one with no entries, which is kept. Or put it in before its dependency, with a patience of 0, so that its turn comes first and it takes the dependency along. It can still be stranded then, if it can't go beside the required options and earlier due ones.
+
+### Short lists
+If a packet's search gives up, or its own options and the outbox's together are more than 64, it's planned from a *short list*:
+1. Go through the waiting options that aren't blocked: the due ones in their turns, and then the others as they were put in. Take the first eight.
+2. Add everything in the outbox that those, or the packet's own options, depend on.
+
+The packet keeps the usual rules, as if the outbox offered only those. The others count as left out, and are listed as waiting. The plan has `is_from_short_list`, since a better header may exist. Each packet tries all the options first, and giving up can take seconds, so lower `max_states` to get to the short list sooner.
+
+These limits remain. A failed packet changes nothing, so it fails again until you change the request or what's waiting.
+- A packet fails with `too_many_options` if the short list and its own options are more than 64.
+- It fails with `too_many_states` if a search gives up in making or using the short list. With the default `max_states`, that takes more than 16 options in TCP's format or 10 in IPv6's, counting the packet's own, the eight, and all in the outbox that something depends on.
+- `blocked` fails if the request's own options are more than 64, or its required ones are with all that they depend on. It also fails if a search gives up on just those and one waiting option, with all that it depends on.
+- A waiting option that needs more than 64 options in its header can't be searched for. It's blocked if those have a conflict, a missing dependency or too few entries, or if one is over the size limit or their bytes are more than the room. Otherwise it counts as not blocked, and packets fail once it's among the eight. Withdraw it.
 
 ### More entries
 While an option waits, you can give it more entries as often as you like. They go after its last one, and take the next numbers.
@@ -151,7 +168,7 @@ These are for a 40-byte header, on one core of an AMD EPYC. bench/main.stet meas
 | 8, 16 or 64 random options (median) | 16 µs, 85 µs, 1.3 ms |
 | 8, 12 or 16 options that were made to be hard | 0.5 ms, 11 ms, 130 ms |
 
-An outbox's packet takes one such search, and a smaller one for each due option, unless it's remembered. It also copies every option and entry that's waiting, but none that has been sent. Putting in entries copies only the new ones, on average. Asking what's blocked takes one such search, and a smaller one for each waiting option. Any of these searches can reach `max_states`. Since a failed packet changes nothing, it then fails again until you change the request or what's waiting.
+An outbox's packet takes one such search, and a smaller one for each due option, unless it's remembered. A short list adds a smaller search for each option that it goes through, and then the same searches for that list. A packet copies and remembers each option, but only its entries up to the first that couldn't fit, so a long backlog costs it nothing on average: 300,000 entries drain through 100,000 TCP packets in 0.2 s or less. Putting in entries copies only the new ones, on average. Asking what's blocked takes a smaller search for the request, and one for each waiting option. A planner compares and remembers a whole request, so keep a long backlog in an outbox.
 
 A request can have 64 options, and 65,535 bytes of room. At worst, the search's work doubles with each option, so it fails when it reaches the request's `max_states`, and never settles for a worse header. The default is enough for any 16 options in 60 bytes. The requests that reached it took up to 160 MB.
 
@@ -177,9 +194,12 @@ These are proved for every request, of calls that return. The proofs are of the 
 - **A planner** gives the same plan or failure as a fresh search.
 - **`write`** hands each field over to be filled once, in order, with that many zeros, and what's left there ends up at the field's offset. Every other byte of the header is the format's filler, which for IPv6 means whole Pad1 and PadN options. Nothing past the header changes. That's proved for the `fill` functions in bench/ and demo/, and any other is given only its own bytes too.
 
-These are proved of an outbox, in src/outbox.stet. A packet is offered its own options, what's left of the waiting ones, and the repeats, which have no value and no entries.
-- **Its header is legal, and has the due options that can go,** taken in turn. No legal header that has those is better. That's so of a remembered packet too.
-- **Being due never causes a lack of room or a conflict.** A packet fails only for a problem that it has with nothing due, or with `too_many_states`. Being due can make it give up in that way, but not within the limits above, counting the packet's own options, the waiting ones and the repeats together.
+These are proved of an outbox, in src/outbox.stet and src/offer.stet. A packet is offered its own options, what's left of the waiting ones, and the repeats, which have no value and no entries. They hold for a remembered packet too, and for one from a short list unless they say otherwise.
+- **Its header is legal.** Unless it's from a short list, it has the due options that can go, taken in turn, and no legal header that has those is better.
+- **A short list is the one described above,** and the header has the due options on it that can go, and is the best such header from it. It's never used if the search of all the options succeeds.
+- **Being due never causes a lack of room or a conflict.** A packet fails only for a problem that it has with nothing due, or at a limit.
+- **How many options wait can't jam it.** Count the packet's own options, eight more, and all in the outbox that something depends on. It only fails with `too_many_options` if those are more than 64, and with `too_many_states` if `fit`'s bound above isn't met for that many. The same holds for `blocked`, with one in place of eight.
+- **A packet is offered, and remembers, at most one entry of each option that couldn't fit** in the room and the size limit. Leaving out the rest doesn't change which headers are legal, what they're worth, or what problems the request has.
 - **A call that fails or is refused** leaves the waiting options, their patience and the repeats as they were.
 - **Nothing that's put in is lost or sent twice.** A new option goes last in the order, and withdrawing removes just the one that's named. When a packet has an option with entries, it carries at least one, starting at the first that's unsent. The rest still wait, in the same order and with the same numbers.
 - **Only an option that has been sent is kept as a repeat,** and its field is always marked as one. No other field is.
@@ -188,19 +208,20 @@ These are proved of an outbox, in src/outbox.stet. A packet is offered its own o
 - **Patience runs out.** Each packet that leaves an option out takes one from its patience, down to 0.
 - **A due option only gives way to earlier ones.** Unless it's blocked, the packet has it or a waiting option that was put in before it. The exception is an option that has sent some entries, and has only those from `put_entries` left.
 - **What comes later can't keep a due option out.** Say that a packet leaves it out while it's due. Until it goes, each packet that it isn't blocked for sends some option or entry that was already waiting then.
-- **`blocked`** lists just the waiting options that no legal header has, in order. Each one's problem is `no_room`, or one that the request would have if it were required.
+- **`blocked`** lists just the waiting options that no legal header has, in order. Each one's problem is `no_room`, or one that the request would have if it were required. That it misses none is only proved where the count above, or else all the options together, are at most 64.
 
 The proofs stop here:
-- That nothing starves isn't proved in full. It follows from the points on patience and due options, since only so many options and entries are waiting at any time, but that last step is argued by hand, and tested. It also needs packets to keep succeeding, and one that fails with `too_many_states` fails again until you change something.
+- That nothing starves isn't proved in full. It follows from the points on patience and due options, since only so many options and entries are waiting at any time, but that last step is argued by hand, and tested. It also needs packets to keep succeeding, and one that fails at a limit fails again until you change something.
 - These parts of an outbox are only tested:
   - The lists that `plan.waiting`, `outbox.waiting()` and `outbox.repeats()` give. So it's only tested that you're told which of a packet's own options and entries were left out.
   - When `put` refuses for a reason other than being full.
   - How long a repeat is kept, and that it keeps its size and rules.
   - That a blocked option gets `no_room` only if it has no other problem.
+  - That a packet fails for a cycle through its own options.
   - Which packets are remembered.
 - The proofs don't show that a call returns. Checking a request is proved never to panic. After that, indexes and sums that aren't proved safe are checked at run time, and panic. That none does, and that the search ends, is only tested, with up to 64 options, 65,535 bytes and 70,000 entries. slow/huge_minimum.stet tries 2^31 entries, and needs 8 GiB.
-- They say nothing of time, or of memory in bytes. That a planner remembers requests, and which it forgets, is only tested. That the default `max_states` is enough for 16 options in 60 bytes is more than the bound above gives. It's counted by hand in src/request.stet, and tested on one hard request.
+- They say nothing of time, or of memory in bytes. That a long backlog doesn't slow a packet is only tested, with two million entries. That a planner remembers requests, and which it forgets, is only tested. That the default `max_states` is enough for 16 options in 60 bytes is more than the bound above gives. It's counted by hand in src/request.stet, and tested on one hard request.
 - `write` hands a field to a one-line helper, and that the helper calls `fill` is only tested.
 - The messages are only tested. So are the numbers in `tcp` and `ipv6`, with examples from RFC 7323 and RFC 8200.
 
-In case a claim misreads the spec, tests also compare `fit` with three plain models that share no code with it or with the claims. They use up to 14 options in TCP's 40 bytes, 6 in IPv6's 2,046, and 5 in rooms of up to 65,535. One model tries every offset, and a failure has to name a problem that the request has. An outbox is compared with a model of its own, over random runs of 120 or 160 calls.
+In case a claim misreads the spec, tests also compare `fit` with three plain models that share no code with it or with the claims. They use up to 14 options in TCP's 40 bytes, 6 in IPv6's 2,046, and 5 in rooms of up to 65,535. One model tries every offset, and a failure has to name a problem that the request has. An outbox is compared with a model of its own, over random runs of 120 to 170 calls, some with short lists.

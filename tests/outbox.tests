@@ -844,3 +844,20 @@ test "no call is slow for entries that couldn't fit, wherever they wait" {
     }
   }
 }
+
+test "an option is stranded if its dependency's last entry goes without it" {
+  first = Option { id: 1, size: 12, value: 1 }
+  dependent = Option { id: 6, size: 8, value: 50, depends_on: [5] }
+  var outbox = outbox_with([first, blocks(5, [9]), dependent], patience: 0)
+  expect ids_in(outbox.next_packet(packet())) == [1, 5, 8]
+  expect outbox.blocked(packet()) == [Blocked { id: 6, problem: :missing_dependency(6, 5) }]
+
+  var other = copy outbox
+  expect ids_in(other.next_packet(packet([blocks(5, [1])]))) == [5, 6, 8]
+  outbox.put(blocks(5, [1]), 9)
+  expect ids_in(outbox.next_packet(packet())) == [5, 6, 8]
+
+  // If it's due before its dependency, it takes that along.
+  var ahead = outbox_with([dependent, first, blocks(5, [9])], patience: 0)
+  expect ids_in(ahead.next_packet(packet())) == [5, 6, 8]
+}
