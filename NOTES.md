@@ -1,8 +1,5 @@
 # Notes
 
-## Open questions about the spec
-- **Should an option that needs more than 64 options in its header count as blocked?** In IPv6's format, put in 64 one-byte options that each depend on the one before, and send packets with a required option. A legal header has the last one, so by the ticket it isn't blocked, and packets fail with too many options once it's on the short list. That also holds up the seven beside it. Today the ticket's words stand, and such an option is only blocked for a problem that shows without a search, so not if only filler keeps it out. Calling it blocked would end that jam too.
-
 ## Rules that must always hold
 1. Every required option is in the header, or the call fails. It doesn't fail for lack of room if some order would fit.
 2. Every option starts where its alignment rule says, and no option overlaps another, runs past the room or is larger than its format allows, entries included.
