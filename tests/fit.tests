@@ -1,6 +1,7 @@
 import ../headerfit {
   Alignment, Entries, Format, Id, Option, Plan, Problem, Request, Waiting, fit, max_options,
 }
+import ./helpers { blocks, timestamps }
 
 fn at(multiple: Int, remainder: Int) -> Alignment { Alignment { multiple, remainder } }
 
@@ -135,28 +136,22 @@ test "required options that exclude each other fail, as do those whose dependenc
   expect fit_in(40, [first, second, third]) fails :conflict(1, 2)
 }
 
-fn sack(values: List<u32>) -> Option {
-  Option { id: 5, size: 2, entries: Entries { size: 8, values }, alignment: at(4, 2) }
-}
-
-const timestamps = Option { id: 8, size: 10, alignment: at(4, 2), is_required: true }
-
 test "TCP has room for four SACK blocks, or three beside timestamps" {
-  blocks = sack([4, 3, 2, 1])
-  expect fit_in(40, [blocks]).waiting == []
+  sack = blocks(5, [4, 3, 2, 1])
+  expect fit_in(40, [sack]).waiting == []
 
-  plan = fit_in(40, [timestamps, blocks])
+  plan = fit_in(40, [timestamps, sack])
   expect plan.size == 40 and plan.total_value == 9
   expect plan.waiting == [Waiting { id: 5, part: :entries_from(3) }]
 }
 
 test "an entry gives way to an option that's worth more" {
-  plan = fit_in(40, [timestamps, sack([9, 9, 2]), Option { id: 1, size: 4, value: 3 }])
+  plan = fit_in(40, [timestamps, blocks(5, [9, 9, 2]), Option { id: 1, size: 4, value: 3 }])
   expect plan.waiting == [Waiting { id: 5, part: :entries_from(2) }]
 }
 
 test "a valuable entry can't be sent without those before it" {
-  expect fit_in(20, [sack([1, 1, 100])]).total_value == 2
+  expect fit_in(20, [blocks(5, [1, 1, 100])]).total_value == 2
 }
 
 test "an option is never sent with fewer entries than its minimum" {
@@ -167,8 +162,8 @@ test "an option is never sent with fewer entries than its minimum" {
 }
 
 test "an option that hasn't enough entries to offer waits" {
-  expect waiting_ids(fit_in(40, [Option { ..sack([]), value: 1 }])) == [5]
-  expect fit_in(40, [Option { ..sack([]), is_required: true }]) fails :too_few_entries(5)
+  expect waiting_ids(fit_in(40, [Option { ..blocks(5, []), value: 1 }])) == [5]
+  expect fit_in(40, [Option { ..blocks(5, []), is_required: true }]) fails :too_few_entries(5)
 }
 
 test "a required option can go in the gap before an optional one" {

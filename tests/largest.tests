@@ -1,13 +1,5 @@
-import ../headerfit { Alignment, Entries, Format, Option, Request, fit, tcp }
-
-// Each takes an odd number of bytes and starts at an even offset, so it wastes a byte. Then all
-// pairs of bytes are worth 10, apart from the first pair of each option, which is worth 10 plus its
-// id.
-fn wasteful(count: Size) -> List<Option> {
-  entries = Entries { size: 2, values: [10, 10], minimum: 0 }
-  alignment = Alignment { multiple: 2 }
-  List.filled_by(count, id => Option { id, size: 1, value: u32(10 + id), entries, alignment })
-}
+import ../headerfit { Entries, Format, Option, Request, fit, tcp }
+import ./helpers { wasteful }
 
 test "a request that defeats the bound is still solved" {
   set_time_limit(120s)

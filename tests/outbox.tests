@@ -2,19 +2,13 @@ import ../headerfit {
   Alignment, Blocked, Entries, Format, Option, Outbox, Plan, Problem, Refusal, Request, Waiting,
   fit, ipv6, tcp,
 }
-
-const at_4n_plus_2 = Alignment { multiple: 4, remainder: 2 }
-const timestamps = Option { id: 8, size: 10, alignment: at_4n_plus_2, is_required: true }
+import ./helpers { blocks, numbers, timestamps, wasteful }
 
 // A TCP packet that has timestamps, and these options of its own.
 fn packet(others: [Option] = [], room: Int = 40) -> Request {
   var options: List<Option> = [timestamps]
   options.extend(others)
   Request { format: Format { ..tcp, room }, options }
-}
-
-fn blocks(id: Int, values: [u32], minimum: Size = 1) -> Option {
-  Option { id, size: 2, alignment: at_4n_plus_2, entries: Entries { size: 8, values, minimum } }
 }
 
 // Lists the fields by id, since the order within a header is free.
@@ -322,12 +316,7 @@ test "a search that gives up fails the packet, and changes nothing" {
 
 // Each of the packet's own options wastes a byte, so the best are hard to find while there's room.
 test "only the search for the whole packet has to find the best header" {
-  entries = Entries { size: 2, values: [10, 10] }
-  options = List.filled_by(62, id => {
-    Option { id, size: 1, value: u32(10 + id), entries, alignment: Alignment { multiple: 2 } }
-  })
-
-  request = Request { format: tcp, options, max_states: 10_000 }
+  request = Request { format: tcp, options: wasteful(62, minimum: 1), max_states: 10_000 }
   var outbox = outbox_with([Option { id: 100, size: 2 }], patience: 0)
   expect outbox.next_packet(request) fails :too_many_states(10_000)
 
@@ -602,8 +591,6 @@ test "any format can limit an option's size" {
 
 const bare_tcp = Request { format: tcp, options: [] }
 
-fn ids_from(first: Int, last: Int) -> List<Int> { List.filled_by(last - first + 1, i => first + i) }
-
 fn ids_in(plan: Plan) -> List<Int> { plan.fields.map(field => field.id).sorted() }
 
 test "an outbox goes on when the best header is too hard to find" {
@@ -616,11 +603,11 @@ test "an outbox goes on when the best header is too hard to find" {
   expect outbox.blocked(bare_tcp) == []
 
   first = outbox.next_packet(bare_tcp)
-  expect ids_in(first) == [1] + ids_from(101, 107) and (first.size, first.total_value) == (20, 40)
+  expect ids_in(first) == [1] + numbers(101, 107) and (first.size, first.total_value) == (20, 40)
   expect first.is_from_short_list
 
   second = outbox.next_packet(bare_tcp)
-  expect ids_in(second) == [1] + ids_from(108, 122) and second.fields[0].is_repeat
+  expect ids_in(second) == [1] + numbers(108, 122) and second.fields[0].is_repeat
   expect (second.size, second.total_value) == (36, 75) and outbox.waiting() == []
   expect not second.is_from_short_list
 }
@@ -635,23 +622,23 @@ test "being due doesn't jam an outbox" {
   expect summary(outbox.next_packet(bare_tcp)) == ": 0 bytes, worth 0"
 
   second = outbox.next_packet(bare_tcp)
-  expect ids_in(second) == [1] + ids_from(101, 107) and second.size == 16
+  expect ids_in(second) == [1] + numbers(101, 107) and second.size == 16
   expect second.is_from_short_list
 
   third = outbox.next_packet(bare_tcp)
-  expect ids_in(third) == [1] + ids_from(108, 121) and third.fields[0].is_repeat
+  expect ids_in(third) == [1] + numbers(108, 121) and third.fields[0].is_repeat
   expect third.size == 32 and not third.is_from_short_list
 }
 
 test "added entries don't jam an outbox" {
   set_time_limit(120s)
-  var outbox = outbox_with(ids_from(101, 116).map(id => blocks(id, [1])), patience: 9)
+  var outbox = outbox_with(numbers(101, 116).map(id => blocks(id, [1])), patience: 9)
   for id in 101..=116 { _ = outbox.put_entries(id, List.filled(30, u32(1))) }
   expect outbox.blocked(bare_ipv6) == []
 
   for first in [101, 109] {
     plan = outbox.next_packet(bare_ipv6)
-    expect ids_in(plan) == ids_from(first, first + 7)
+    expect ids_in(plan) == numbers(first, first + 7)
     expect plan.fields.all(field => field.entry_count == 31)
     expect (plan.size, plan.total_value) == (2014, 248)
       and plan.is_from_short_list == (first == 101)
@@ -666,9 +653,9 @@ test "a full outbox empties, though each packet has an option of its own" {
   expect outbox.next_packet(packet([Option { id: 150, size: 1 }])) fails :duplicate_id(150)
 
   first = outbox.next_packet(packet())
-  expect ids_in(first) == [8] + ids_from(101, 107) + [163]
+  expect ids_in(first) == [8] + numbers(101, 107) + [163]
   expect (first.size, first.total_value) == (20, 8) and first.is_from_short_list
-  expect first.waiting == whole([99] + ids_from(108, 162)) and outbox.waiting() == first.waiting
+  expect first.waiting == whole([99] + numbers(108, 162)) and outbox.waiting() == first.waiting
 
   second = outbox.next_packet(packet())
   expect second.fields.size == 31 and ids_in(second).all(id => id == 8 or 108 <= id <= 162)
@@ -677,7 +664,7 @@ test "a full outbox empties, though each packet has an option of its own" {
 
 // Each of these 64 depends on the one before, so with timestamps the last one needs 65 options.
 fn chain() -> List<Option> {
-  ids_from(101, 164)
+  numbers(101, 164)
     .map(id => Option { id, size: 1, depends_on: if id > 101 { [id - 1] } else { [] } })
 }
 
@@ -685,7 +672,7 @@ test "an option that needs more than 64 is blocked for a problem that shows with
   request = Request { ..packet(), format: ipv6 }
   expect outbox_with(chain(), patience: 9).blocked(request) == []
   expect outbox_with(chain(), patience: 9).blocked(packet())
-    == ids_from(131, 164).map(id => Blocked { id, problem: :no_room })
+    == numbers(131, 164).map(id => Blocked { id, problem: :no_room })
 
   last = Option { id: 164, size: 1, depends_on: [163] }
   (option, problem) = each<(Option, Problem)>(
@@ -701,14 +688,14 @@ test "an option that needs more than 64 is blocked for a problem that shows with
 
 test "asking a full outbox what's blocked still fails for a request's own problems" {
   outbox =
-    outbox_with(ids_from(101, 164).map(id => Option { id, size: 1, depends_on: [id + 1000] }), 9)
+    outbox_with(numbers(101, 164).map(id => Option { id, size: 1, depends_on: [id + 1000] }), 9)
   expect outbox.blocked(packet(room: 8)) fails :no_room
   expect outbox.blocked(packet([Option { id: 164, size: 1 }])) fails :duplicate_id(164)
   expect outbox.blocked(packet([
     Option { id: 1164, size: 1, depends_on: [164] },
   ])) fails :dependency_cycle(_)
 
-  own = ids_from(201, 264).map(id => Option { id, size: 1 })
+  own = numbers(201, 264).map(id => Option { id, size: 1 })
   expect outbox.blocked(packet(own[..63])).size == 64
   expect outbox.blocked(packet(own)) fails :too_many_options(65)
 }
@@ -749,12 +736,12 @@ test "a short list has the repeats and later options that it or the packet depen
   outbox = filled_up(outbox)
   plan =
     outbox.next_packet(packet([Option { id: 7, size: 1, value: 1, depends_on: [20] }], room: 60))
-  expect ids_in(plan) == [1, 2, 3, 7, 8] + ids_from(11, 17) + [19, 20] and plan.is_from_short_list
+  expect ids_in(plan) == [1, 2, 3, 7, 8] + numbers(11, 17) + [19, 20] and plan.is_from_short_list
   expect plan.waiting[0] == Waiting { id: 18 } and plan.waiting == outbox.waiting()
 }
 
 test "an option that isn't on a short list counts as left out, and goes first once it's due" {
-  var outbox = outbox_with(ids_from(11, 18).map(id => Option { id, size: 4 }), patience: 9)
+  var outbox = outbox_with(numbers(11, 18).map(id => Option { id, size: 4 }), patience: 9)
   outbox.put(Option { id: 19, size: 4, value: 5 }, 2)
   outbox = filled_up(outbox)
   for _ in 0..2 {
@@ -766,9 +753,9 @@ test "an option that isn't on a short list counts as left out, and goes first on
 }
 
 test "a packet fails if its own options and the short list are more than 64, or make a cycle" {
-  var outbox = outbox_with(ids_from(11, 30).map(id => Option { id, size: 4 }), patience: 9)
+  var outbox = outbox_with(numbers(11, 30).map(id => Option { id, size: 4 }), patience: 9)
   outbox.put(Option { id: 31, size: 4, depends_on: [32] }, 9)
-  (before, own) = (outbox.waiting(), ids_from(201, 264).map(id => Option { id, size: 40 }))
+  (before, own) = (outbox.waiting(), numbers(201, 264).map(id => Option { id, size: 40 }))
   expect outbox.next_packet(packet(own)) fails :too_many_options(65)
   expect outbox.next_packet(packet(own[..56])) fails :too_many_options(65)
   expect outbox.next_packet(packet(own[..50], room: 8)) fails :no_room

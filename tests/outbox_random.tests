@@ -1,5 +1,6 @@
 import random { Rng }
 import ../headerfit { Alignment, Entries, Field, Format, Option, Outbox, Request, Waiting }
+import ./helpers { numbers }
 import ./outbox_model { Model, failures_but_for_count, failures_of }
 import ./samples { random_request }
 
@@ -258,7 +259,7 @@ test "an outbox empties, however many options it holds" (seed: u64) {
       outbox.next_packet(request).fields.filter(field => field.id != 99 and not field.is_repeat)
     expect sent != []
     for field in sent {
-      for number in numbers_from(field.first_entry, max(field.entry_count, 1)) {
+      for number in field.first_entry..field.first_entry + max(field.entry_count, 1) {
         unsent.remove(unsent.find((field.id, number)) else panic("an entry was sent twice"))
       }
     }
@@ -300,10 +301,9 @@ test "each option and entry is sent once, is withdrawn, or still waits" (seed: u
     }
 
     expect sent.all(field => field.entry_count > 0 and not field.is_repeat)
-    numbers = sent.flat_map(field => numbers_from(field.first_entry, field.entry_count))
-      + unsent.flat_map(each => numbers_from(each.first_entry(), count - each.first_entry()))
-    expect numbers == numbers_from(0, count)
+    gone =
+      sent.flat_map(field => numbers(field.first_entry, field.first_entry + field.entry_count - 1))
+    left = unsent.flat_map(each => numbers(each.first_entry(), count - 1))
+    expect gone + left == numbers(0, count - 1)
   }
 }
-
-fn numbers_from(first: Int, count: Size) -> List<Int> { List.filled_by(count, i => first + i) }
