@@ -1,8 +1,10 @@
+// Random runs of calls on an outbox, compared with a model or watched for harm.
+
 import random { Rng }
-import ../headerfit { Alignment, Entries, Field, Format, Option, Outbox, Request, Waiting }
-import ./helpers { numbers }
-import ./outbox_model { Model, failures_but_for_count, failures_of }
-import ./samples { random_request }
+import ../../headerfit { Alignment, Entries, Field, Format, Option, Outbox, Request, Waiting }
+import ../helpers { numbers }
+import ./model { Model, failures_but_for_count, failures_of }
+import ../samples { random_request }
 
 const id_count = 7
 

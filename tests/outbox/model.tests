@@ -1,8 +1,8 @@
 // An outbox's rules, written as plainly as they can be. This shares no code with the package. Since
 // headers may tie, it's shown each plan to judge, and then follows it.
 
-import ../headerfit { Option, Plan, Problem, Refusal, Request, Waiting, tcp }
-import ./model { best_score_by_subsets, legal_score, problems_of, with_dependencies }
+import ../../headerfit { Option, Plan, Problem, Refusal, Request, Waiting, tcp }
+import ../model { best_score_by_subsets, legal_score, problems_of, with_dependencies }
 
 // An option's entries are removed as they go. One that has been sent is here as a repeat.
 data Held {
