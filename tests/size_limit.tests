@@ -1,7 +1,7 @@
 // A format's limit on the size of one option.
 
-import ../headerfit { Blocked, Option, Request, fit, ipv6 }
-import ./helpers { bare_ipv6, blocks, from_entry, outbox_with, packet, summary, whole }
+import ../headerfit { Blocked, Format, Option, Request, fit, ipv6, tcp }
+import ./helpers { bare_ipv6, bare_tcp, blocks, from_entry, outbox_with, packet, summary, whole }
 
 test "any format can limit an option's size" {
   var request = packet([blocks(5, [40, 20, 10]), Option { id: 28, size: 4, value: 5 }])
@@ -38,4 +38,13 @@ test "entries that would overflow an IPv6 option's length byte wait for the next
   expect summary(first) == "5 (0 to 30): 254 bytes, worth 31" and first.fields[0].size == 250
   expect first.waiting == [from_entry(5, 31)]
   expect summary(outbox.next_packet(bare_ipv6)) == "5 (31 to 39): 78 bytes, worth 9"
+}
+
+test "an option is blocked if its minimum of entries is over the limit" {
+  var outbox = outbox_with([blocks(5, [1, 1, 1, 1, 1, 1], minimum: 4)], patience: 9)
+  limited = Request { format: Format { ..tcp, max_option_size: 18 }, options: [] }
+  expect outbox.blocked(limited) == [Blocked { id: 5, problem: :no_room }]
+  expect summary(outbox.next_packet(limited)) == ": 0 bytes, worth 0"
+  expect summary(outbox.next_packet(bare_tcp)) == "5 (0 to 3): 36 bytes, worth 4"
+  expect outbox.blocked(limited) == [Blocked { id: 5, problem: :too_few_entries(5) }]
 }

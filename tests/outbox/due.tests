@@ -115,3 +115,16 @@ test "an option that gives way is tried just after the last one that it waits fo
   _ = outbox.put_entries(5, [9])
   expect packets_while_fed(edit outbox, [], 5) == [[5], [6], [9], [5], [10]]
 }
+
+test "a blocked option can cost another its turn" {
+  var outbox = outbox_with([blocks(5, [9, 9, 9, 9, 9, 9])], patience: 0)
+  outbox.put(Option { id: 28, size: 24, value: 1 }, 2)
+  outbox.put(Option { id: 99, size: 32 }, 0)
+  expect summary(outbox.next_packet(packet())) == "5 (0 to 2), 8: 40 bytes, worth 27"
+
+  _ = outbox.put_entries(5, [9, 9, 9])
+  expect summary(outbox.next_packet(packet())) == "5 (3 to 5), 8: 40 bytes, worth 27"
+  expect summary(outbox.next_packet(packet())) == "8, 28: 36 bytes, worth 1"
+  expect summary(outbox.next_packet(packet())) == "5 (6 to 8), 8: 40 bytes, worth 27"
+  expect outbox.waiting() == whole([99])
+}

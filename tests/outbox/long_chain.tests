@@ -1,7 +1,7 @@
 // An option that needs more than 64 options in its header can't be searched for.
 
 import ../../headerfit { Blocked, Entries, Option, Problem, Request, ipv6 }
-import ../helpers { numbers, outbox_with, packet }
+import ../helpers { numbers, outbox_with, packet, summary }
 
 // Each of these 64 depends on the one before, so with timestamps the last one needs 65 options.
 fn chain() -> List<Option> {
@@ -34,4 +34,18 @@ test "an option that needs more than 64 only fails a packet once it's on the sho
   expect outbox.next_packet(request).is_from_short_list
   expect outbox.next_packet(request) fails :too_many_options(65)
   expect outbox.next_packet(packet()).is_from_short_list
+}
+
+test "withdrawing ends the jam of an option that needs more than 64" {
+  var outbox = outbox_with(chain()[..63], patience: 9)
+  outbox.put(chain()[63], 0)
+  request = Request { ..packet(), format: ipv6 }
+  expect outbox.blocked(request) == []
+  for _ in 0..2 {
+    expect outbox.next_packet(request) fails :too_many_options(65)
+  }
+
+  _ = outbox.withdraw(164)
+  expect summary(outbox.next_packet(request)) == "8, 101, 102, 103, 104: 14 bytes, worth 0"
+  expect outbox.repeats() == numbers(101, 104)
 }

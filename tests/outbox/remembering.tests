@@ -34,3 +34,17 @@ test "an outbox remembers 64 packets, or as many as it's told to" {
   for extra in [capacity, 0] { _ = outbox.next_packet(packet(room: 12 + extra)) }
   expect outbox.searches == capacity + 2
 }
+
+test "entries after the first that couldn't fit don't count in remembering" {
+  var outbox = Outbox.new()
+  rounds: List<(List<u32>, Int)> = [
+    ([1, 1, 1, 1, 1, 7], 1),
+    ([1, 1, 1, 1, 1, 9, 9], 1),
+    ([1, 1, 1, 1, 2], 2),
+  ]
+  for (values, searches) in rounds {
+    outbox.put(blocks(5, values), 9)
+    expect summary(outbox.next_packet(packet())) == "5 (0 to 2), 8: 40 bytes, worth 3"
+    expect outbox.withdraw(5) is not none and outbox.searches == searches
+  }
+}

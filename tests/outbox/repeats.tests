@@ -1,8 +1,8 @@
 // An option that has been sent is kept while a waiting one depends on it.
 
-import ../../headerfit { Blocked, Option, Waiting }
+import ../../headerfit { Blocked, Option, Request, Waiting, tcp }
 import ../helpers {
-  blocks, ids_in, offset_of, outbox_with, outbox_with_repeats, packet, summary, whole,
+  bare_tcp, blocks, ids_in, offset_of, outbox_with, outbox_with_repeats, packet, summary, whole,
 }
 
 test "a dependency that went ahead is repeated, until nothing needs it" {
@@ -57,6 +57,48 @@ test "an option with entries isn't kept, but one with an empty list of them is" 
 
   expect summary(outbox.next_packet(packet())) == "1 (0 to 0), 2, 8: 28 bytes, worth 2"
   expect outbox.repeats() == [2]
+}
+
+test "a repeat takes the place of filler" {
+  var outbox = outbox_with(
+    [Option { id: 1, size: 2, value: 5 }, Option { id: 2, size: 32, value: 9, depends_on: [1] }],
+    patience: 9,
+  )
+
+  expect summary(outbox.next_packet(packet())) == "1, 8: 12 bytes, worth 5"
+  expect summary(outbox.next_packet(packet())) == "1 again, 8: 12 bytes, worth 0"
+  expect summary(outbox.next_packet(bare_tcp)) == "1 again, 2: 36 bytes, worth 9"
+  expect outbox.waiting() == [] and outbox.repeats() == []
+}
+
+test "a repeat keeps its exclusions" {
+  var outbox = outbox_with(
+    [
+      Option { id: 1, size: 4, value: 5, excludes: [7] },
+      Option { id: 2, size: 28, value: 9, depends_on: [1] },
+    ],
+    patience: 9,
+  )
+
+  expect summary(outbox.next_packet(packet())) == "1, 8: 16 bytes, worth 5"
+
+  request = Request { format: tcp, options: [Option { id: 7, size: 4, is_required: true }] }
+  expect outbox.blocked(request) == [Blocked { id: 2, problem: :conflict(1, 7) }]
+  expect summary(outbox.next_packet(bare_tcp)) == "1 again, 2: 32 bytes, worth 9"
+}
+
+test "a chain through a packet's own option keeps no repeat" {
+  var outbox = outbox_with(
+    [Option { id: 1, size: 4, value: 5 }, Option { id: 3, size: 24, value: 9, depends_on: [2] }],
+    patience: 9,
+  )
+
+  request = packet([Option { id: 2, size: 4, value: 1, depends_on: [1] }])
+  expect summary(outbox.next_packet(request)) == "1, 2, 8: 20 bytes, worth 6"
+  expect outbox.repeats() == []
+
+  second = outbox.next_packet(request)
+  expect summary(second) == "8: 12 bytes, worth 0" and second.waiting == whole([2, 3])
 }
 
 test "an option is stranded if its dependency's last entry goes without it" {

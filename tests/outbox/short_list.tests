@@ -121,6 +121,20 @@ test "an option that isn't on a short list counts as left out, and goes first on
   expect outbox.searches == 2
 }
 
+test "a due option is taken even if it's on a short list only as a dependency" {
+  var outbox =
+    outbox_with(numbers(101, 108).map(id => Option { id, size: 20, value: 1 }), patience: 0)
+  outbox.put(Option { id: 109, size: 8 }, 0)
+  outbox.put(Option { id: 110, size: 4, value: 9 }, 0)
+  for id in 111..=164 { outbox.put(Option { id, size: 50 }, 0) }
+
+  var other = copy outbox
+  expect summary(other.next_packet(packet())) == "8, 101: 32 bytes, worth 1, from a short list"
+
+  plan = outbox.next_packet(packet([Option { id: 7, size: 30, depends_on: [109] }]))
+  expect summary(plan) == "8, 101, 109: 40 bytes, worth 1, from a short list"
+}
+
 test "a packet fails if its own options and the short list are more than 64, or make a cycle" {
   var outbox = outbox_with(numbers(11, 30).map(id => Option { id, size: 4 }), patience: 9)
   outbox.put(Option { id: 31, size: 4, depends_on: [32] }, 9)
