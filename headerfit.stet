@@ -6,7 +6,7 @@ import lru { Lru }
 import ./src/candidates { prepare }
 import ./src/filler
 import ./src/outbox
-import ./src/plan { is_accounted_for, is_unsent, lay_out, value_of, waits_in_order, waits_once }
+import ./src/plan { lay_out }
 import ./src/problem
 import ./src/request { enough_states }
 import ./src/rules
@@ -76,20 +76,22 @@ pub fn fit(request: Request) -> Plan fails Problem {
     }
   }
 
-  claim if succeeds { result.total_value == value_of(result.fields, options) }
+  claim if succeeds { result.total_value == rules.value_of(result.fields, options) }
   claim if succeeds { not result.is_from_short_list }
 
   // Nothing is lost, and nothing would be sent twice.
   claim if succeeds {
-    every option in options { is_accounted_for(option, result.fields, result.waiting) }
+    every option in options {
+      rules.is_accounted_for(option, result.fields, result.waiting)
+    }
   }
 
   claim if succeeds {
-    waits_once(result.waiting)
-      and every each in result.waiting { is_unsent(each, options, result.fields) }
+    rules.waits_once(result.waiting)
+      and every each in result.waiting { rules.is_unsent(each, options, result.fields) }
   }
 
-  claim if succeeds { waits_in_order(result.waiting, options) }
+  claim if succeeds { rules.waits_in_order(result.waiting, options) }
 
   // A request that has a problem is refused, and a failure names a problem that it really has.
   claim if succeeds {

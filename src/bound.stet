@@ -6,7 +6,7 @@
 part proofs/bound
 
 import ./candidates { Candidate, Candidates }
-import ./header { amount, extra, gain, gains, has_no_repeats, has_option, is_on_offer }
+import ./header { amount, extra, gain, gains, has_no_duplicates, has_option, is_on_offer }
 import ./option_set { OptionSet, only }
 import ./plan { Choice }
 import ./problem { max_options }

@@ -5,12 +5,12 @@ part proofs/due
 
 import ../headerfit { fit }
 import ./candidates { prepare }
-import ./plan { Field, Plan, lay_out, value_of }
+import ./plan { Field, Plan, lay_out }
 import ./problem { Problem }
 import ./request { Id, Option, Request, has_unique_ids }
 import ./rules {
-  Chain, Header, can_send, depends, has_id, has_ids, has_legal_header, has_problem, is_best_with,
-  is_legal, is_needed, is_offered, is_true_failure, with_required,
+  Chain, Header, can_send, depends, field_value, has_id, has_ids, has_legal_header, has_problem,
+  is_best_with, is_legal, is_needed, is_offered, is_true_failure, value_of, with_required,
 }
 import ./search { find_choices }
 import ./translation { dependency_comes_first, every_header_has_choices, layout_is_legal }

@@ -126,7 +126,7 @@ pub spec fn lacking(candidates: Candidates, header: [Choice], measure: Measure) 
     .sum(i => if has_option(header, i) { 0 } else { candidates.share(i, measure) })
 }
 
-pub spec fn has_no_repeats(header: [Choice]) -> Bool {
+pub spec fn has_no_duplicates(header: [Choice]) -> Bool {
   every k in 0..header.size {
     every j in 0..k { header[j].index != header[k].index }
   }
@@ -137,7 +137,7 @@ pub proof fn credit_is_total_and_lacking(
   header: [Choice],
   measure: Measure,
 ) {
-  require has_no_repeats(header), every choice in header { choice.index < max_options }
+  require has_no_duplicates(header), every choice in header { choice.index < max_options }
   claim credit(candidates, header, measure)
     == total(candidates.list, header, measure) + lacking(candidates, header, measure)
 

@@ -9,13 +9,13 @@ import ./due {
   needed_is_sent, obstacle, problems_leave_no_header, requiring, requiring_keeps_headers,
   requiring_keeps_problems,
 }
-import ./plan { Field, are_apart, value_of }
+import ./plan { Field, are_apart }
 import ./problem { Problem, max_options }
 import ./request { Id, Option, Request, enough_states, has_unique_ids }
 import ./rules {
-  Chain, Header, can_send, count_with_dependencies, depends, has_id, has_ids, has_legal_header,
-  has_problem, is_depended_on, is_legal, is_needed, is_offered, is_true_failure_within,
-  with_required,
+  Chain, Header, can_send, count_with_dependencies, depends, field_value, has_id, has_ids,
+  has_legal_header, has_problem, is_depended_on, is_legal, is_needed, is_offered,
+  is_true_failure_within, value_of, with_required,
 }
 
 // Fails if the options share an id or make a cycle.

@@ -8,12 +8,12 @@ import ./needs {
   header_of_part_is_legal, is_part, is_reached, narrowed, narrowed_is_part, narrowed_to,
   part_keeps_headers, part_keeps_problems,
 }
-import ./plan { Field, Plan, from_short_list, value_of }
+import ./plan { Field, Plan, from_short_list }
 import ./problem { Problem, max_options }
 import ./request { Id, Request, enough_states, has_unique_ids }
 import ./rules {
   Header, can_send, count_with_dependencies, has_id, has_legal_header, is_best_with, is_legal,
-  is_offered, is_true_failure, is_true_failure_within, taken,
+  is_offered, is_true_failure, is_true_failure_within, taken, value_of,
 }
 
 // How many waiting options a short list starts from.

@@ -2,6 +2,7 @@
 
 import ./filler { Filler }
 import ./request { Format, Id, Option, Request, has_unique_ids }
+import ./rules { is_accounted_for, is_place_for, is_unsent, value_of, waits_in_order, waits_once }
 
 // An option's place in the header. The offset counts from the first byte of the options.
 pub data Field {
@@ -130,6 +131,7 @@ pub fn lay_out(request: Request, choices: [Choice]) -> Plan {
   claim result.size == request.format.whole_size(end_of(result.fields))
   claim not result.is_from_short_list
   claim every option in request.options { is_accounted_for(option, result.fields, result.waiting) }
+
   claim every each in result.waiting { is_unsent(each, request.options, result.fields) }
   claim if has_unique_ids(request.options) { waits_once(result.waiting) }
   claim waits_in_order(result.waiting, request.options)
@@ -211,63 +213,6 @@ pub spec fn is_laid_out(request: Request, choices: [Choice], fields: [Field]) ->
       and field.entry_count == choices[i].entry_count
       and field.offset == request.format.first_offset(option.alignment, end_of(fields[..i]))
   }
-}
-
-// Whether the field has the option's id and size, and starts where the option may.
-pub spec fn is_place_for(field: Field, option: Option, format: Format) -> Bool {
-  field.id == option.id
-    and field.size == option.size + field.entry_count * (option.entries?.size else 0)
-    and (format.start + field.offset) % option.alignment.multiple == option.alignment.remainder
-}
-
-// Whether all of an option is waiting, or it's in the header and any entries that aren't are
-// waiting.
-pub spec fn is_accounted_for(option: Option, fields: [Field], waiting: [Waiting]) -> Bool {
-  waiting.has(Waiting { id: option.id, part: :whole }) or any field in fields {
-    field.id == option.id
-      and (field.entry_count >= (option.entries?.values.size else 0)
-        or waiting.has(Waiting { id: option.id, part: :entries_from(field.entry_count) }))
-  }
-}
-
-// Whether what's waiting is all of an option that isn't in the header, or just those of its entries
-// that aren't.
-pub spec fn is_unsent(waiting: Waiting, options: [Option], fields: [Field]) -> Bool {
-  any option in options {
-    option.id == waiting.id and match waiting.part {
-      :whole => every field in fields { field.id != option.id }
-      :entries_from(first) => first < (option.entries?.values.size else 0)
-        and any field in fields { field.id == option.id and field.entry_count == first }
-    }
-  }
-}
-
-pub spec fn waits_once(waiting: [Waiting]) -> Bool {
-  every i in 0..waiting.size {
-    every j in 0..i { waiting[j].id != waiting[i].id }
-  }
-}
-
-// Whether whatever waits was offered after all that waits before it.
-pub spec fn waits_in_order(waiting: [Waiting], options: [Option]) -> Bool {
-  every i in 0..waiting.size {
-    every j in 0..i {
-      any later, option in options {
-        option.id == waiting[i].id
-          and any earlier in 0..later { options[earlier].id == waiting[j].id }
-      }
-    }
-  }
-}
-
-// What the fields' options are worth, with the entries that they carry.
-pub spec fn value_of(fields: [Field], options: [Option]) -> Int {
-  fields.sum(field => field_value(field, options))
-}
-
-pub spec fn field_value(field: Field, options: [Option]) -> Int {
-  at = options.find_where(option => option.id == field.id) else return 0
-  options[at].worth(field.entry_count)
 }
 
 fn left_over(options: [Option], fields: [Field]) -> List<Waiting> {

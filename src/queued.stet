@@ -4,7 +4,7 @@ import ./backlog { Backlog }
 import ./plan { Field, Waiting }
 import ./problem { Refusal }
 import ./request { Entries, Format, Option }
-import ./rules { has_id, has_no_repeats }
+import ./rules { has_id, has_no_duplicates }
 import ./trim { is_trimmed, trimmed }
 
 // An outbox tells the time by how many packets it has planned.
@@ -178,7 +178,7 @@ pub fn Queued.after(take self, fields: [Field], now: Time) -> Queued? {
   }
 
   claim every field in fields {
-    if field.id == was.option.id and has_no_repeats(fields) {
+    if field.id == was.option.id and has_no_duplicates(fields) {
       match result {
         some(later) => later.first_entry == was.first_entry + field.entry_count
           and field.entry_count < was.entries_left()

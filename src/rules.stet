@@ -1,8 +1,8 @@
 // The rules that a plan has to keep, for claims to name. None of this is compiled.
 
-import ./plan { Field, are_apart, is_place_for, value_of }
+import ./plan { Field, Waiting, are_apart }
 import ./problem { Problem }
-import ./request { Id, Option, Request, enough_states }
+import ./request { Format, Id, Option, Request, enough_states }
 
 // Any header at all, whether or not the package would make it.
 pub data Header { fields: List<Field>, size: Size }
@@ -15,7 +15,7 @@ pub spec fn is_legal(request: Request, fields: [Field], size: Int) -> Bool {
     and are_apart(fields, size)
     and (every field in fields { field.size <= request.format.max_option_size })
     and are_offered(fields, request)
-    and has_no_repeats(fields)
+    and has_no_duplicates(fields)
     and has_required(fields, request)
     and keeps_links(fields, request)
 }
@@ -24,6 +24,16 @@ pub spec fn is_legal(request: Request, fields: [Field], size: Int) -> Bool {
 // filler.
 pub spec fn standing(request: Request, fields: [Field], size: Int) -> (Int, Int, Int) {
   (value_of(fields, request.options), -size, fields.sum(field => field.size))
+}
+
+// What the fields' options are worth, with the entries that they carry.
+pub spec fn value_of(fields: [Field], options: [Option]) -> Int {
+  fields.sum(field => field_value(field, options))
+}
+
+pub spec fn field_value(field: Field, options: [Option]) -> Int {
+  at = options.find_where(option => option.id == field.id) else return 0
+  options[at].worth(field.entry_count)
 }
 
 pub spec fn has_id(fields: [Field], id: Id) -> Bool {
@@ -39,6 +49,13 @@ pub spec fn are_offered(fields: [Field], request: Request) -> Bool {
   }
 }
 
+// Whether the field has the option's id and size, and starts where the option may.
+pub spec fn is_place_for(field: Field, option: Option, format: Format) -> Bool {
+  field.id == option.id
+    and field.size == option.size + field.entry_count * (option.entries?.size else 0)
+    and (format.start + field.offset) % option.alignment.multiple == option.alignment.remainder
+}
+
 pub spec fn may_carry(option: Option, entry_count: Int) -> Bool {
   entries = option.entries else return entry_count == 0
   entries.minimum <= entry_count <= entries.values.size
@@ -50,7 +67,7 @@ pub spec fn has_required(fields: [Field], request: Request) -> Bool {
   }
 }
 
-pub spec fn has_no_repeats(fields: [Field]) -> Bool {
+pub spec fn has_no_duplicates(fields: [Field]) -> Bool {
   every i, field in fields { not has_id(fields[..i], field.id) }
 }
 
@@ -60,6 +77,46 @@ pub spec fn keeps_links(fields: [Field], request: Request) -> Bool {
       if field.id == option.id {
         (every id in option.depends_on { has_id(fields[..i], id) })
           and every id in option.excludes { id == option.id or not has_id(fields, id) }
+      }
+    }
+  }
+}
+
+// Whether all of an option is waiting, or it's in the header and any entries that aren't are
+// waiting.
+pub spec fn is_accounted_for(option: Option, fields: [Field], waiting: [Waiting]) -> Bool {
+  waiting.has(Waiting { id: option.id, part: :whole }) or any field in fields {
+    field.id == option.id
+      and (field.entry_count >= (option.entries?.values.size else 0)
+        or waiting.has(Waiting { id: option.id, part: :entries_from(field.entry_count) }))
+  }
+}
+
+// Whether what's waiting is all of an option that isn't in the header, or just those of its entries
+// that aren't.
+pub spec fn is_unsent(waiting: Waiting, options: [Option], fields: [Field]) -> Bool {
+  any option in options {
+    option.id == waiting.id and match waiting.part {
+      :whole => every field in fields { field.id != option.id }
+      :entries_from(first) => first < (option.entries?.values.size else 0)
+        and any field in fields { field.id == option.id and field.entry_count == first }
+    }
+  }
+}
+
+pub spec fn waits_once(waiting: [Waiting]) -> Bool {
+  every i in 0..waiting.size {
+    every j in 0..i { waiting[j].id != waiting[i].id }
+  }
+}
+
+// Whether whatever waits was offered after all that waits before it.
+pub spec fn waits_in_order(waiting: [Waiting], options: [Option]) -> Bool {
+  every i in 0..waiting.size {
+    every j in 0..i {
+      any later, option in options {
+        option.id == waiting[i].id
+          and any earlier in 0..later { options[earlier].id == waiting[j].id }
       }
     }
   }

@@ -3,7 +3,7 @@
 
 import ./candidates { Candidate, Candidates, clash, is_flawed }
 import ./header { amount, end_of, has_option, is_in_order, is_legal, is_on_offer, standing, total }
-import ./plan { Choice, Field, are_apart, field_value, is_laid_out, is_place_for }
+import ./plan { Choice, Field, are_apart, is_laid_out }
 import ./problem { max_options }
 import ./request { Alignment, Id, Request, first_offset_is_first, has_unique_ids, max_length }
 import ./rules
@@ -12,7 +12,7 @@ import ./rules
 spec fn correspond(request: Request, choices: [Choice], fields: [Field]) -> Bool {
   fields.size == choices.size and every k in 0..fields.size {
     choices[k].index < request.options.size
-      and is_place_for(fields[k], request.options[choices[k].index], request.format)
+      and rules.is_place_for(fields[k], request.options[choices[k].index], request.format)
       and fields[k].entry_count == choices[k].entry_count
   }
 }
@@ -24,12 +24,12 @@ spec fn is_sendable(candidates: Candidates, choice: Choice) -> Bool {
 
 proof fn amounts_agree(candidates: Candidates, request: Request, choice: Choice, field: Field) {
   require candidates.describe(request), is_sendable(candidates, choice)
-  require is_place_for(field, request.options[choice.index], request.format)
+  require rules.is_place_for(field, request.options[choice.index], request.format)
   require field.entry_count == choice.entry_count
   claim amount(candidates.list, choice, :bytes) == field.size <= request.format.max_option_size
-  claim amount(candidates.list, choice, :value) == field_value(field, request.options)
+  claim amount(candidates.list, choice, :value) == rules.field_value(field, request.options)
 
-  prove field_value(field, request.options)
+  prove rules.field_value(field, request.options)
     == request.options[choice.index].worth(field.entry_count)
 }
 
@@ -42,7 +42,7 @@ proof fn totals_agree(
   require candidates.describe(request), correspond(request, choices, fields)
   require every choice in choices { is_sendable(candidates, choice) }
   claim total(candidates.list, choices, :bytes) == fields.sum(field => field.size)
-  claim total(candidates.list, choices, :value) == plan.value_of(fields, request.options)
+  claim total(candidates.list, choices, :value) == rules.value_of(fields, request.options)
 
   last = fields.size - 1
   if last >= 0 {
@@ -91,7 +91,7 @@ pub proof fn layout_is_legal(
   }
 
   prove rules.are_offered(fields, request)
-  prove rules.has_no_repeats(fields)
+  prove rules.has_no_duplicates(fields)
   prove every i, option in options { rules.has_id(fields, option.id) == has_option(choices, i) }
   prove every k, choice in choices {
     every id in options[choice.index].depends_on { rules.has_id(fields[..k], id) }

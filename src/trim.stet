@@ -2,10 +2,10 @@
 
 part proofs/trim
 
-import ./plan { Field, field_value, value_of }
+import ./plan { Field }
 import ./problem { Problem }
 import ./request { Entries, Format, Id, Option, Request, has_unique_ids }
-import ./rules { Header, depends, has_problem, is_legal, is_offered }
+import ./rules { Header, depends, field_value, has_problem, is_legal, is_offered, value_of }
 
 // Returns the option with these entries in place of its own, up to the first that couldn't fit.
 // That one stays so that a plan lists it as waiting.

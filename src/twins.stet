@@ -8,7 +8,7 @@ import ./candidates {
   have_same_shapes, is_closed,
 }
 import ./header {
-  end_of, has_no_repeats, has_option, is_in_order, is_on_offer, total, is_legal,
+  end_of, has_no_duplicates, has_option, is_in_order, is_on_offer, total, is_legal,
   sets_change_no_standing, standing,
 }
 import ./option_set { Index, OptionSet, only }

@@ -237,7 +237,7 @@ pub spec fn could_be_added(
   open: OptionSet,
   limit: Int,
 ) -> Bool {
-  has_no_repeats(rest) and every choice in rest {
+  has_no_duplicates(rest) and every choice in rest {
     open.holds(choice.index)
       and is_on_offer(candidates, choice)
       and amount(candidates.list, choice, :bytes) <= limit

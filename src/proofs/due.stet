@@ -21,7 +21,7 @@ proof fn requiring_keeps_header(
   claim value_of(fields, stricter.options) == value_of(fields, request.options)
 
   prove every field in fields {
-    plan.field_value(field, stricter.options) == plan.field_value(field, request.options)
+    field_value(field, stricter.options) == field_value(field, request.options)
   }
 }
 

@@ -152,7 +152,7 @@ pub proof fn header_of_part_is_legal(request: Request, part: Request, fields: [F
   claim value_of(fields, request.options) == value_of(fields, part.options)
 
   prove every field in fields {
-    plan.field_value(field, request.options) == plan.field_value(field, part.options)
+    field_value(field, request.options) == field_value(field, part.options)
   }
 }
 
@@ -164,7 +164,7 @@ spec fn fields_in(fields: [Field], options: [Option]) -> [Field] {
 proof fn fields_stay_in_order(fields: [Field], options: [Option], size: Int) {
   spec kept = fields_in(fields, options)
 
-  require are_apart(fields, size), rules.has_no_repeats(fields)
+  require are_apart(fields, size), rules.has_no_duplicates(fields)
   require every option in options {
     every i, field in fields {
       every id in option.depends_on {
@@ -173,7 +173,7 @@ proof fn fields_stay_in_order(fields: [Field], options: [Option], size: Int) {
     }
   }
 
-  claim are_apart(kept, size), rules.has_no_repeats(kept)
+  claim are_apart(kept, size), rules.has_no_duplicates(kept)
   claim every option in options {
     every i, field in kept {
       every id in option.depends_on {

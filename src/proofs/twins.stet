@@ -109,7 +109,7 @@ proof fn exchange_changes_only_value(
   greater: Index,
   lesser: Index,
 ) {
-  require outranks(candidates, greater, lesser), has_no_repeats(header)
+  require outranks(candidates, greater, lesser), has_no_duplicates(header)
   require every k in 0..header.size { is_on_offer(candidates, header[k]) }
 
   spec list = candidates.list
