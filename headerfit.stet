@@ -5,8 +5,9 @@ pub module
 import lru { Lru }
 import ./src/candidates { prepare }
 import ./src/filler
+import ./src/layout { lay_out }
 import ./src/outbox
-import ./src/plan { lay_out }
+import ./src/plan
 import ./src/problem
 import ./src/request { enough_states }
 import ./src/rules

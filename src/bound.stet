@@ -7,8 +7,8 @@ part proofs/bound
 
 import ./candidates { Candidate, Candidates }
 import ./header { amount, extra, gain, gains, has_no_duplicates, has_option, is_on_offer }
+import ./layout { Choice }
 import ./option_set { OptionSet, only }
-import ./plan { Choice }
 import ./problem { max_options }
 
 // A run of one option's bytes, among which its value is spread evenly. It's no larger than the

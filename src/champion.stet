@@ -3,7 +3,7 @@
 
 import ./candidates { Candidates }
 import ./header { has_few_options, is_legal, standing }
-import ./plan { Choice }
+import ./layout { Choice }
 import ./problem { max_options }
 import ./request { Format }
 

@@ -5,7 +5,8 @@ part proofs/due
 
 import ../headerfit { fit }
 import ./candidates { prepare }
-import ./plan { Field, Plan, lay_out }
+import ./layout { lay_out }
+import ./plan { Field, Plan }
 import ./problem { Problem }
 import ./request { Id, Option, Request, has_unique_ids }
 import ./rules {

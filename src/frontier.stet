@@ -1,7 +1,7 @@
 // Picks out the arrangements of a subset that are worth continuing. One that ends later than
 // another is only worth it if it has a higher score.
 
-import ./plan { Choice }
+import ./layout { Choice }
 
 // A header's value, and below it how many of its bytes aren't filler. Each option and entry takes a
 // byte or more and is worth less than 2^32, so the value of a header that fits is under 2^48.

@@ -2,8 +2,8 @@
 // header is a list of choices, each of which goes as early as it can. None of this is compiled.
 
 import ./candidates { Candidate, Candidates, Measure, have_same_shapes }
+import ./layout { Choice }
 import ./option_set { OptionSet }
-import ./plan { Choice }
 import ./problem { max_options }
 import ./request { Format }
 

@@ -3,12 +3,13 @@
 part proofs/offer
 
 import ./due { fit_with_due }
+import ./layout { left_over }
 import ./needs {
   are_sound, blocker, check_links, few_are_counted, few_are_needed, fewer_need_fewer_states,
   header_of_part_is_legal, is_part, is_reached, narrowed, narrowed_is_part, narrowed_to,
   part_keeps_headers, part_keeps_problems,
 }
-import ./plan { Field, Plan, from_short_list }
+import ./plan { Field, Plan }
 import ./problem { Problem, max_options }
 import ./request { Id, Request, enough_states, has_unique_ids }
 import ./rules {
@@ -54,7 +55,15 @@ pub fn Offer.plan(self) -> Plan fails Problem {
     best = fit_with_due(short, due)
     proof header_of_part_is_legal(@request, short, best.fields, best.size)
     proof short_list_has_first_due(self, short, due, best.fields, best.size)
-    from_short_list(best, @request.options)
+    waiting = left_over(@request.options, best.fields)
+    Plan.new(
+      best.format,
+      best.fields,
+      waiting,
+      best.size,
+      best.total_value,
+      is_from_short_list: true,
+    )
   }
 }
 

@@ -5,8 +5,9 @@ part proofs/outbox
 import lru { Lru }
 import ./due { fit_with_due, problems_leave_no_header }
 import ./needs { blocker, check_links, check_required, few_are_needed }
+import ./numbering { continued, have_same_places }
 import ./offer { Offer, has_first_due }
-import ./plan { Field, Plan, Waiting, continued, have_same_places }
+import ./plan { Field, Plan, Waiting }
 import ./problem { Problem, Refusal, max_options }
 import ./queued { Queued, Time }
 import ./request { Id, Option, Request, has_unique_ids }

@@ -1,8 +1,7 @@
 // A finished arrangement: where each option goes, and what's left for another packet.
 
 import ./filler { Filler }
-import ./request { Format, Id, Option, Request, has_unique_ids }
-import ./rules { is_accounted_for, is_place_for, is_unsent, value_of, waits_in_order, waits_once }
+import ./request { Format, Id }
 
 // An option's place in the header. The offset counts from the first byte of the options.
 pub data Field {
@@ -54,6 +53,19 @@ pub type Plan {
   claim (@format.start + @size) % @format.word_size == 0
 
 pub Plan is Equal
+
+internal fn Plan.new(
+  format: Format,
+  take fields: List<Field>,
+  take waiting: List<Waiting>,
+  size: Size,
+  total_value: Int,
+  is_from_short_list: Bool = false,
+) -> Plan {
+  proved require are_apart(fields, size), (format.start + size) % format.word_size == 0
+
+  Plan { format, fields, waiting, size, total_value, is_from_short_list }
+}
 
 // Writes the options and their filler in the first `size` bytes of `out`. It calls `fill` for each
 // field in order, with just that field's bytes, which start as zeros.
@@ -120,120 +132,4 @@ pub spec fn are_apart(fields: [Field], end: Int) -> Bool {
     field.offset + field.size <= end
       and every j in 0..i { fields[j].offset + fields[j].size <= field.offset }
   }
-}
-
-// An option that was chosen, by its position in the request.
-pub data Choice { index: Size, entry_count: Size = 0 }
-
-// Puts the chosen options in the given order, each as early as its alignment allows.
-pub fn lay_out(request: Request, choices: [Choice]) -> Plan {
-  claim result.format == request.format and is_laid_out(request, choices, result.fields)
-  claim result.size == request.format.whole_size(end_of(result.fields))
-  claim not result.is_from_short_list
-  claim every option in request.options { is_accounted_for(option, result.fields, result.waiting) }
-
-  claim every each in result.waiting { is_unsent(each, request.options, result.fields) }
-  claim if has_unique_ids(request.options) { waits_once(result.waiting) }
-  claim waits_in_order(result.waiting, request.options)
-  claim if has_unique_ids(request.options) {
-    result.total_value == value_of(result.fields, request.options)
-  }
-
-  format = request.format
-  var fields = List<Field>(), end: Size = 0, value = 0
-  fields.reserve(choices.size)
-  for choice in choices {
-    invariant are_apart(fields, end), end == end_of(fields)
-    invariant if has_unique_ids(request.options) { value == value_of(fields, request.options) }
-
-    option = request.options[choice.index]
-    offset = format.next_offset(option.alignment, end)
-    size = option.size_with(choice.entry_count)
-    fields.push(Field { id: option.id, offset, size, entry_count: choice.entry_count })
-    end = offset + size
-    value += option.value_with(choice.entry_count)
-  }
-
-  waiting = left_over(request.options, fields)
-  Plan { format, fields, waiting, size: format.padded_size(end), total_value: value }
-}
-
-// Takes a plan for some of these options, and lists the others as waiting too.
-pub fn from_short_list(plan: Plan, options: [Option]) -> Plan {
-  Plan { ..plan, waiting: left_over(options, plan.fields), is_from_short_list: true }
-}
-
-// Takes a plan for what was still waiting after earlier packets, and gives its entries the numbers
-// that they had at first. The options that those packets sent are marked as repeats, and don't
-// wait.
-pub fn continued(plan: Plan, unsent: [Waiting], sent: [Id]) -> Plan {
-  claim result.format == plan.format and result.size == plan.size
-  claim result.is_from_short_list == plan.is_from_short_list
-  claim result.total_value == plan.total_value and have_same_places(result.fields, plan.fields)
-  claim every field in result.fields {
-    field.first_entry == first_unsent(unsent, field.id) and field.is_repeat == sent.has(field.id)
-  }
-
-  fields = plan.fields.map(field => Field {
-    ..field,
-    first_entry: first_unsent(unsent, field.id),
-    is_repeat: sent.has(field.id),
-  })
-
-  waiting = plan.waiting
-    .filter(each => not sent.has(each.id))
-    .map(each => renumbered(each, first_unsent(unsent, each.id)))
-  Plan { ..plan, fields, waiting }
-}
-
-// Whether two headers differ at most in how they number their entries and mark their repeats.
-pub spec fn have_same_places(fields: [Field], others: [Field]) -> Bool {
-  fields.size == others.size and every i, field in fields {
-    field.id == others[i].id
-      and field.offset == others[i].offset
-      and field.size == others[i].size
-      and field.entry_count == others[i].entry_count
-  }
-}
-
-internal fn first_unsent(unsent: [Waiting], id: Id) -> Size {
-  unsent.first_where(each => each.id == id).map(each => each.first_entry()) else 0
-}
-
-fn renumbered(waiting: Waiting, sent_before: Size) -> Waiting {
-  if sent_before == 0 { return waiting }
-  Waiting { id: waiting.id, part: :entries_from(sent_before + waiting.first_entry()) }
-}
-
-// Whether each field is its choice's, and starts as early as it can.
-pub spec fn is_laid_out(request: Request, choices: [Choice], fields: [Field]) -> Bool {
-  fields.size == choices.size and every i, field in fields {
-    request.options.get(choices[i].index) is some(option)
-      and is_place_for(field, option, request.format)
-      and field.entry_count == choices[i].entry_count
-      and field.offset == request.format.first_offset(option.alignment, end_of(fields[..i]))
-  }
-}
-
-fn left_over(options: [Option], fields: [Field]) -> List<Waiting> {
-  claim every option in options { is_accounted_for(option, fields, result) }
-  claim every each in result { is_unsent(each, options, fields) }
-  claim if has_unique_ids(options) { waits_once(result) }
-  claim waits_in_order(result, options)
-
-  var waiting = List<Waiting>()
-  for done, option in options {
-    invariant every each in waiting {
-      any i in 0..done { options[i].id == each.id }
-    }
-
-    match fields.first_where(field => field.id == option.id) {
-      none => waiting.push(Waiting { id: option.id })
-      some(field) => if field.entry_count < option.entries_offered() {
-        waiting.push(Waiting { id: option.id, part: :entries_from(field.entry_count) })
-      }
-    }
-  }
-
-  waiting
 }

@@ -20,9 +20,9 @@ import ./header {
   has_option, lacking, credit, credit_is_total_and_owed, end_after, end_of, gain, has_just,
   is_in_order, is_legal, is_on_offer, score_of, standing, total,
 }
+import ./layout { Choice }
 import ./links { Link, Links, Target }
 import ./option_set { Index, OptionSet, has_one_more, is_small, only }
-import ./plan { Choice }
 import ./problem { Problem, max_options }
 import ./request {
   Alignment, Format, enough_states, first_offset_grows, first_offset_is_first,

@@ -3,7 +3,8 @@
 
 import ./candidates { Candidate, Candidates, clash, is_flawed }
 import ./header { amount, end_of, has_option, is_in_order, is_legal, is_on_offer, standing, total }
-import ./plan { Choice, Field, are_apart, is_laid_out }
+import ./layout { Choice, is_laid_out }
+import ./plan { Field, are_apart }
 import ./problem { max_options }
 import ./request { Alignment, Id, Request, first_offset_is_first, has_unique_ids, max_length }
 import ./rules

@@ -11,8 +11,8 @@ import ./header {
   end_of, has_no_duplicates, has_option, is_in_order, is_on_offer, total, is_legal,
   sets_change_no_standing, standing,
 }
+import ./layout { Choice }
 import ./option_set { Index, OptionSet, only }
-import ./plan { Choice }
 import ./problem { max_options }
 import ./request { Format }
 

@@ -1,4 +1,4 @@
-import ./request { Alignment }
+import ./request { Alignment, Format }
 
 const tcp = Request {
   format: Format { room: 40, start: 20, word_size: 4 },
