@@ -3,16 +3,13 @@
 pub module
 
 import lru { Lru }
-import ./src/candidates { prepare }
 import ./src/filler
-import ./src/layout { lay_out }
+import ./src/fitting { find_plan }
 import ./src/outbox
 import ./src/plan
 import ./src/problem
 import ./src/request { enough_states }
 import ./src/rules
-import ./src/search { find_choices }
-import ./src/translation { every_header_has_choices, layout_is_legal }
 
 pub type Alignment = request.Alignment
 pub type Blocked = outbox.Blocked
@@ -110,13 +107,7 @@ pub fn fit(request: Request) -> Plan fails Problem {
     }
   }
 
-  candidates = prepare(request)
-  spec offered = candidates
-  proof every_header_has_choices(offered, request)
-  choices = find_choices(candidates, request.format, request.max_states, :best_header)
-  best = lay_out(request, choices)
-  proof layout_is_legal(offered, request, choices, best.fields, best.size)
-  best
+  find_plan(request, :best_header)
 }
 
 type Outcome = planned(Frozen<Plan>) | failed(Problem)

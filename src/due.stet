@@ -3,9 +3,7 @@
 
 part proofs/due
 
-import ../headerfit { fit }
-import ./candidates { prepare }
-import ./layout { lay_out }
+import ./fitting { find_plan }
 import ./plan { Field, Plan }
 import ./problem { Problem }
 import ./request { Id, Option, Request, has_unique_ids }
@@ -13,8 +11,7 @@ import ./rules {
   Chain, Header, can_send, depends, field_value, has_id, has_ids, has_legal_header, has_problem,
   is_best_with, is_legal, is_needed, is_offered, is_true_failure, value_of, with_required,
 }
-import ./search { find_choices }
-import ./translation { dependency_comes_first, every_header_has_choices, layout_is_legal }
+import ./translation { dependency_comes_first }
 
 // Takes each due option in turn, if some legal header has it and those already taken. Returns the
 // best header that has them all.
@@ -48,7 +45,7 @@ pub fn fit_with_due(request: Request, due: [Id]) -> Plan fails Problem {
   proof requiring_keeps_headers(request, stricter, taken)
   proof requiring_keeps_problems(request, stricter, taken)
   proof problems_leave_no_header(stricter)
-  fit(stricter)
+  find_plan(stricter, :best_header)
 }
 
 // Returns the problem that requiring these options would give, or none if some legal header has
@@ -70,7 +67,7 @@ pub fn obstacle(request: Request, ids: [Id]) -> Problem? fails Problem {
   proof requiring_keeps_headers(request, stricter, ids)
   proof requiring_keeps_problems(request, stricter, ids)
   proof problems_leave_no_header(stricter)
-  _ = any_plan(stricter) catch problem {
+  _ = find_plan(stricter, :any_header) catch problem {
     if is_about_required(problem) { return problem }
     fail problem
   }
@@ -82,20 +79,6 @@ table is_about_required(problem: Problem) -> Bool {
   :missing_dependency(_, _) or :too_few_entries(_) or :conflict(_, _) or :no_room => true
   :too_many_options(_) or :duplicate_id(_) or :dependency_cycle(_) => false
   :too_many_states(_) => false
-}
-
-// Returns a legal header, which needn't be the best. It shows that there is one.
-fn any_plan(request: Request) -> Plan fails Problem {
-  claim if succeeds { has_unique_ids(request.options) and can_send(request, []) }
-  claim if fails problem { is_true_failure(request, problem) }
-
-  candidates = prepare(request)
-  spec offered = candidates
-  proof every_header_has_choices(offered, request)
-  choices = find_choices(candidates, request.format, request.max_states, :any_header)
-  plan = lay_out(request, choices)
-  proof layout_is_legal(offered, request, choices, plan.fields, plan.size)
-  plan
 }
 
 pub fn requiring(request: Request, ids: [Id]) -> Request {

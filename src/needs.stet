@@ -3,12 +3,12 @@
 
 part proofs/needs
 
-import ../headerfit { fit }
 import ./candidates { check_ids, dependencies_join }
 import ./due {
   needed_is_sent, obstacle, problems_leave_no_header, requiring, requiring_keeps_headers,
   requiring_keeps_problems,
 }
+import ./fitting { find_plan }
 import ./plan { Field, are_apart }
 import ./problem { Problem, max_options }
 import ./request { Id, Option, Request, enough_states, has_unique_ids }
@@ -50,8 +50,7 @@ pub fn check_required(request: Request) fails Problem {
 
   found = blocker(request, []) catch limit {
     // This search tries other orders first, so now and then it needs fewer states.
-    best = fit(request) catch _ { fail limit }
-    prove has_legal_header(request, Header { fields: best.fields, size: best.size })
+    _ = find_plan(request, :best_header) catch _ { fail limit }
     return
   }
 
