@@ -5,7 +5,7 @@
 
 part proofs/bound
 
-import ./candidates { Candidate, Candidates }
+import ./candidates { Candidates }
 import ./header { amount, extra, gain, gains, has_no_duplicates, has_option, is_on_offer }
 import ./layout { Choice }
 import ./option_set { OptionSet, only }

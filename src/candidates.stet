@@ -2,12 +2,10 @@
 
 part proofs/candidates
 
-import ./option_set { Index, OptionSet, only }
+import ./option_set { OptionSet, only }
 import ./problem { Problem, max_options }
 import ./request { Alignment, Id, Option, PositiveLength, Request, has_unique_ids, max_length }
-import ./rules {
-  Chain, depends, depends_directly, has_problem, is_needed, is_offered, lacks_entries,
-}
+import ./rules { Chain, depends, has_problem, is_needed, is_offered, lacks_entries }
 
 pub data Candidate {
   // These describe the option's smallest form.

@@ -5,10 +5,11 @@ part proofs/offer
 import ./due { fit_with_due }
 import ./layout { left_over }
 import ./needs {
-  are_sound, blocker, check_links, few_are_counted, few_are_needed, fewer_need_fewer_states,
+  are_sound, check_links, few_are_counted, few_are_needed, fewer_need_fewer_states,
   header_of_part_is_legal, is_part, is_reached, narrowed, narrowed_is_part, narrowed_to,
   part_keeps_headers, part_keeps_problems,
 }
+import ./obstacle { find_obstacle }
 import ./plan { Field, Plan }
 import ./problem { Problem, max_options }
 import ./request { Id, Request, enough_states, has_unique_ids }
@@ -83,7 +84,7 @@ fn Offer.short_list(self) -> Request fails Problem {
 
     if first.size == short_list_size { break }
     proof few_are_needed(@request, @own_count, [id], @most_searched())
-    if blocker(@request, [id]) is none { first.push(id) }
+    if find_obstacle(@request, [id]) is none { first.push(id) }
   }
 
   prove first == @first_eight()

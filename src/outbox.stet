@@ -3,14 +3,16 @@
 part proofs/outbox
 
 import lru { Lru }
-import ./due { fit_with_due, problems_leave_no_header }
-import ./needs { blocker, check_links, check_required, few_are_needed }
+import ./due { fit_with_due }
+import ./needs { check_links, few_are_needed }
 import ./numbering { continued, have_same_places }
+import ./obstacle { check_no_obstacle, find_obstacle }
 import ./offer { Offer, has_first_due }
 import ./plan { Field, Plan, Waiting }
 import ./problem { Problem, Refusal, max_options }
 import ./queued { Queued, Time }
 import ./request { Id, Option, Request, has_unique_ids }
+import ./requiring { problems_leave_no_header }
 import ./rules {
   can_send, count_with_dependencies, has_id, has_problem, is_legal, is_offered,
   is_true_failure_within, with_required,
@@ -260,7 +262,7 @@ pub fn Outbox.blocked(self, request: Request) -> List<Blocked> fails Problem {
   if request.options.size > max_options { fail :too_many_options(request.options.size) }
   check_links(whole.options)
   proof few_are_needed(whole, request.options.size, [], count)
-  check_required(whole)
+  check_no_obstacle(whole)
   proof problems_leave_no_header(whole)
 
   var blocked = List<Blocked>()
@@ -272,7 +274,7 @@ pub fn Outbox.blocked(self, request: Request) -> List<Blocked> fails Problem {
 
     id = queued.option.id
     proof few_are_needed(whole, request.options.size, [id], count)
-    found = blocker(whole, [id]) catch :too_many_options(_) { none }
+    found = find_obstacle(whole, [id]) catch :too_many_options(_) { none }
     if found is some(problem) { blocked.push(Blocked { id, problem }) }
   }
 

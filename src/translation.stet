@@ -1,12 +1,12 @@
 // The rules speak of a request's options and a header's fields, and the search of candidates and
 // choices. These lemmas carry facts from one to the other. None of this is compiled.
 
-import ./candidates { Candidate, Candidates, clash, is_flawed }
+import ./candidates { Candidates, clash, is_flawed }
 import ./header { amount, end_of, has_option, is_in_order, is_legal, is_on_offer, standing, total }
 import ./layout { Choice, is_laid_out }
 import ./plan { Field, are_apart }
 import ./problem { max_options }
-import ./request { Alignment, Id, Request, first_offset_is_first, has_unique_ids, max_length }
+import ./request { Id, Request, first_offset_is_first, has_unique_ids, max_length }
 import ./rules
 
 // Whether each field is its choice's, wherever it has been put.

@@ -84,3 +84,16 @@ test "asking what's blocked doesn't give up where the search for the best header
   request = Request { format: Format { room: 6 }, options, max_states: 8 }
   expect fit(request).size == 6 and Outbox.new().blocked(request) == []
 }
+
+// Without option 99, options 1 and 3 are twins, and it takes more than 17 states to find an order.
+test "asking what's blocked doesn't give up where a search of all the options wouldn't" {
+  outbox = outbox_with([Option { id: 3, size: 2, value: 1 }], patience: 9)
+  options: List<Option> = [
+    Option { id: 99, size: 1, depends_on: [3] },
+    Option { id: 0, size: 2, alignment: Alignment { multiple: 2 }, is_required: true },
+    Option { id: 1, size: 2, is_required: true },
+    Option { id: 2, size: 2, value: 1, alignment: Alignment { multiple: 4 }, is_required: true },
+  ]
+
+  expect outbox.blocked(Request { format: Format { room: 8 }, options, max_states: 17 }) == []
+}

@@ -1,6 +1,6 @@
 // How a request compares with one that requires more of its options.
 
-part of due
+part of requiring
 
 pub spec fn is_stricter(stricter: Request, request: Request, ids: [Id]) -> Bool {
   stricter.format == request.format
