@@ -46,26 +46,30 @@ pub fn Offer.plan(self) -> Plan fails Problem {
   proof first_due_is_taken(@due, @request)
   fit_with_due(@request, @due) catch problem {
     if problem is not :too_many_options(_) | :too_many_states(_) { fail problem }
-    short = @short_list()
-    proof short_list_is_small(self, short)
-
-    // With nothing left out, the search would only give up again.
-    if short.options.size == @request.options.size { fail problem }
-    due = @due.filter(id => short.options.any(option => option.id == id))
-    prove due == @due.filter(id => is_offered(short.options, id))
-    best = fit_with_due(short, due)
-    proof header_of_part_is_legal(@request, short, best.fields, best.size)
-    proof short_list_has_first_due(self, short, due, best.fields, best.size)
-    waiting = left_over(@request.options, best.fields)
-    Plan.new(
-      best.format,
-      best.fields,
-      waiting,
-      best.size,
-      best.total_value,
-      is_from_short_list: true,
-    )
+    @plan_from_short_list(problem)
   }
+}
+
+// The limit is the one that the search of all the options reached.
+fn Offer.plan_from_short_list(self, limit: Problem) -> Plan fails Problem {
+  proved require @is_well_formed()
+  proved require limit is :too_many_options(_) | :too_many_states(_),
+    is_true_failure(@request, limit)
+  claim if succeeds { @is_answered_by(result) }
+  claim if fails problem { @may_fail_with(problem) }
+
+  short = @short_list()
+  proof short_list_is_small(self, short)
+
+  // With nothing left out, the search would only give up again.
+  if short.options.size == @request.options.size { fail limit }
+  due = @due.filter(id => short.options.any(option => option.id == id))
+  prove due == @due.filter(id => is_offered(short.options, id))
+  best = fit_with_due(short, due)
+  proof header_of_part_is_legal(@request, short, best.fields, best.size)
+  proof short_list_has_first_due(self, short, due, best.fields, best.size)
+  waiting = left_over(@request.options, best.fields)
+  Plan.new(best.format, best.fields, waiting, best.size, best.total_value, is_from_short_list: true)
 }
 
 // Returns the request with its own options, the first few waiting ones that aren't blocked, and all
