@@ -2,9 +2,9 @@
 
 pub module
 
-import lru { Lru }
 import ./src/filler
 import ./src/fitting { find_plan }
+import ./src/memory { Memory, outcome_of }
 import ./src/outbox
 import ./src/plan
 import ./src/problem
@@ -110,54 +110,30 @@ pub fn fit(request: Request) -> Plan fails Problem {
   find_plan(request, :best_header)
 }
 
-type Outcome = planned(Frozen<Plan>) | failed(Problem)
-
-fn outcome_of(request: Request) -> Outcome {
-  claim match result {
-    :planned(plan) => fit(request) == plan
-    :failed(problem) => fit(request) fails problem
-  }
-
-  plan = fit(request) catch problem { return :failed(problem) }
-  :planned(Frozen.of(plan))
-}
-
 // Remembers the answers to its most recent requests, including those that failed.
 pub type Planner {
-  outcomes: Lru<Request, Outcome>,
+  memory: Memory<Request>,
 
   // How many requests it had to search for.
   pub readonly searches: Size = 0,
 }
-  claim lru.is_well_formed(@outcomes)
-  claim every entry in @outcomes.entries { entry.value == outcome_of(entry.key) }
 
 // The capacity is how many different requests it remembers.
 pub fn Planner.new(capacity: Size = 64) -> Planner {
   require capacity >= 1
 
-  Planner { outcomes: Lru.new(max_entries: capacity, max_weight: 0) }
+  Planner { memory: Memory.new(capacity) }
 }
 
 // Does what `fit` does, with no search or allocation if it remembers an equal request. The plan is
 // shared, and stays valid after the planner has forgotten it.
 pub fn Planner.fit(edit self, request: Request) -> Frozen<Plan> fails Problem {
-  claim match outcome_of(request) {
-    :planned(plan) => succeeds and result == plan
-    :failed(problem) => fails problem
+  claim if outcome_of(request) returns outcome {
+    match outcome {
+      :planned(plan) => succeeds and result == plan and fit(request) == plan
+      :failed(problem) => fails problem and fit(request) fails problem
+    }
   }
 
-  match @outcome(request) {
-    :planned(plan) => plan
-    :failed(problem) => fail problem
-  }
-}
-
-fn Planner.outcome(edit self, request: Request) -> Outcome {
-  if @outcomes.find_index(request) is some(at) { return @outcomes.value(at) }
-
-  outcome = outcome_of(request)
-  @searches += 1
-  _ = @outcomes.put(request, outcome, weight: 0)
-  outcome
+  @memory.outcome(request, edit @searches).into_plan()
 }

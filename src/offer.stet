@@ -4,6 +4,7 @@ part proofs/offer
 
 import ./due { fit_with_due }
 import ./layout { left_over }
+import ./memory { Question }
 import ./needs {
   are_sound, check_links, few_are_counted, few_are_needed, fewer_need_fewer_states,
   header_of_part_is_legal, is_part, is_reached, narrowed, narrowed_is_part, narrowed_to,
@@ -30,6 +31,11 @@ pub data Offer {
   // The waiting options. The due ones are in their turns, and the others as they were put in.
   due: List<Id>,
   not_due: List<Id>,
+}
+
+pub Offer is Question {
+  spec fn can_be_asked(self) -> Bool { @is_well_formed() }
+  fn answer(self) -> Plan fails Problem { @plan() }
 }
 
 pub fn Offer.plan(self) -> Plan fails Problem {

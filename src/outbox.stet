@@ -2,8 +2,8 @@
 
 part proofs/outbox
 
-import lru { Lru }
 import ./due { fit_with_due }
+import ./memory { Memory, Outcome }
 import ./needs { check_links, few_are_needed }
 import ./numbering { continued, have_same_places }
 import ./obstacle { check_no_obstacle, find_obstacle }
@@ -23,19 +23,6 @@ import ./turns { are_turns, turns }
 // A waiting option that no legal header has, with the problem that requiring it would give.
 pub data Blocked { id: Id, problem: Problem }
 
-type Outcome = planned(Frozen<Plan>) | failed(Problem)
-
-fn outcome_of(offer: Offer) -> Outcome {
-  proved require offer.is_well_formed()
-  claim result.is_right_for(offer)
-  claim if fit_with_due(offer.request, offer.due) returns _ {
-    result is :planned(plan) and not plan.is_from_short_list
-  }
-
-  plan = offer.plan() catch problem { return :failed(problem) }
-  :planned(Frozen.of(plan))
-}
-
 pub type Outbox {
   // These are in the order in which they were put in.
   queue: List<Queued> = [],
@@ -43,7 +30,7 @@ pub type Outbox {
   // The options that have been sent, but that a waiting one depends on.
   kept: List<Option> = [],
   now: Time = 0,
-  outcomes: Lru<Offer, Outcome>,
+  memory: Memory<Offer>,
 
   // How many packets it had to search for.
   pub readonly searches: Size = 0,
@@ -55,20 +42,16 @@ pub type Outbox {
   claim every repeat in @kept {
     not repeat.is_required and repeat.value == 0 and repeat.entries_offered() == 0
   }
-  claim lru.is_well_formed(@outcomes)
-  claim every entry in @outcomes.entries {
-    entry.key.is_well_formed() and entry.value == outcome_of(entry.key)
-  }
-  claim every entry in @outcomes.entries { entry.value.is_right_for(entry.key) }
+  claim every entry in @memory.outcomes.entries { is_right_for(entry.value, entry.key) }
 
   // However long a backlog is, a remembered packet has at most one entry of it that couldn't fit.
-  claim every entry in @outcomes.entries { has_few_entries(entry.key.request) }
+  claim every entry in @memory.outcomes.entries { has_few_entries(entry.key.request) }
 
 // The capacity is how many different packets it remembers.
 pub fn Outbox.new(capacity: Size = 64) -> Outbox {
   require capacity >= 1
 
-  Outbox { outcomes: Lru.new(max_entries: capacity, max_weight: 0) }
+  Outbox { memory: Memory.new(capacity) }
 }
 
 // Adds an option. Its patience is how many packets may leave it out before it's due.
@@ -211,11 +194,7 @@ pub fn Outbox.next_packet(edit self, request: Request) -> Plan fails Problem {
   }
 
   offer = @offer(request)
-  best = match @outcome(offer) {
-    :planned(plan) => plan
-    :failed(problem) => fail problem
-  }
-
+  best = @memory.outcome(offer, edit @searches).into_plan()
   plan = continued(best, @waiting(), @repeats())
   proof marks_keep_answer(offer, best, plan)
   proof fields_continue(self, request, offer.request, plan.fields, plan.size)
@@ -279,19 +258,6 @@ pub fn Outbox.blocked(self, request: Request) -> List<Blocked> fails Problem {
   }
 
   blocked
-}
-
-fn Outbox.outcome(edit self, offer: Offer) -> Outcome {
-  proved require offer.is_well_formed(), has_few_entries(offer.request)
-  claim result == outcome_of(offer), result.is_right_for(offer)
-  claim @queue == old @queue, @kept == old @kept, @now == old @now
-
-  if @outcomes.find_index(offer) is some(at) { return @outcomes.value(at) }
-
-  outcome = outcome_of(offer)
-  @searches += 1
-  _ = @outcomes.put(offer, outcome, weight: 0)
-  outcome
 }
 
 fn Outbox.record_packet(edit self, fields: [Field]) {

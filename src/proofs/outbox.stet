@@ -49,8 +49,8 @@ spec fn are_ids_at(ids: [Id], queue: [Queued], positions: [Size]) -> Bool {
     and every i, at in positions { at < queue.size and ids[i] == queue[at].option.id }
 }
 
-spec fn Outcome.is_right_for(self, offer: Offer) -> Bool {
-  match self {
+spec fn is_right_for(outcome: Outcome, offer: Offer) -> Bool {
+  match outcome {
     :planned(plan) => offer.is_answered_by(plan)
     :failed(problem) => offer.may_fail_with(problem)
   }
