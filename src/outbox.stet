@@ -27,19 +27,19 @@ pub type Outbox {
   // These are in the order in which they were put in.
   queue: List<Queued> = [],
 
-  // The options that have been sent, but that a waiting one depends on.
-  kept: List<Option> = [],
+  // The repeats, which have been sent, but which a waiting option depends on.
+  repeat_options: List<Option> = [],
   now: Time = 0,
   memory: Memory<Offer>,
 
   // How many packets it had to search for.
   pub readonly searches: Size = 0,
 }
-  claim @queue.size + @kept.size <= 64
+  claim @queue.size + @repeat_options.size <= 64
   claim are_different(@queue), are_in_order(@queue)
   claim every queued in @queue { queued.is_well_formed() and queued.is_dated_by(@now) }
   claim every queued in @queue { not queued.option.is_required }
-  claim every repeat in @kept {
+  claim every repeat in @repeat_options {
     not repeat.is_required and repeat.value == 0 and repeat.entries_offered() == 0
   }
   claim every entry in @memory.outcomes.entries { is_right_for(entry.value, entry.key) }
@@ -61,21 +61,25 @@ pub fn Outbox.put(edit self, take option: Option, patience: Size) fails Refusal 
       and last.is_new(option, patience, @now)
       and @queue == old @queue + [last]
       and not (old self).is_waiting(option.id)
-      and every repeat in @kept { (old @kept).has(repeat) and repeat.id != option.id }
+      and every repeat in @repeat_options {
+        (old @repeat_options).has(repeat) and repeat.id != option.id
+      }
   }
 
   claim if fails { identical(self, old self) }
   claim if fails :full(_) {
-    @queue.size + @kept.size == 64 and not is_offered(@kept, option.id)
+    @queue.size + @repeat_options.size == 64 and not is_offered(@repeat_options, option.id)
   }
 
   id = option.id
   if option.is_required { fail :required(id) }
   if @position(id) is not none { fail :already_waiting(id) }
   if @with_dependencies(option.depends_on).has(id) { fail :dependency_cycle(id) }
-  if @queue.size + @kept.count(repeat => repeat.id != id) >= max_options { fail :full(id) }
+  if @queue.size + @repeat_options.count(repeat => repeat.id != id) >= max_options {
+    fail :full(id)
+  }
 
-  @kept.retain(repeat => repeat.id != id)
+  @repeat_options.retain(repeat => repeat.id != id)
   @queue.push(Queued.new(option, patience, @now))
   @drop_unneeded_repeats()
 }
@@ -83,7 +87,9 @@ pub fn Outbox.put(edit self, take option: Option, patience: Size) fails Refusal 
 // Gives a waiting option more entries, after its last one. Returns the number of the first of them,
 // or with no values, the number that would be next.
 pub fn Outbox.put_entries(edit self, id: Id, values: [u32]) -> Size fails Refusal {
-  claim @queue.size == old @queue.size and @kept == old @kept and @now == old @now
+  claim @queue.size == old @queue.size
+    and @repeat_options == old @repeat_options
+    and @now == old @now
   claim every i, was in old @queue {
     if was.option.id != id {
       @queue[i] == was
@@ -105,12 +111,12 @@ pub fn Outbox.put_entries(edit self, id: Id, values: [u32]) -> Size fails Refusa
 pub fn Outbox.waiting(self) -> List<Waiting> { @queue.map(queued => queued.unsent()) }
 
 // Returns the options that have been sent and may go again, so their data is still needed.
-pub fn Outbox.repeats(self) -> List<Id> { @kept.map(repeat => repeat.id) }
+pub fn Outbox.repeats(self) -> List<Id> { @repeat_options.map(repeat => repeat.id) }
 
 // Takes an option out and returns what of it was unsent, or returns none if it isn't waiting.
 pub fn Outbox.withdraw(edit self, id: Id) -> Waiting? {
   claim @queue == (old @queue).filter(queued => queued.option.id != id)
-  claim every repeat in @kept { (old @kept).has(repeat) }
+  claim every repeat in @repeat_options { (old @repeat_options).has(repeat) }
   claim match result {
     some(unsent) => unsent.id == id and any queued in old @queue {
       queued.option.id == id and queued.first_entry == unsent.first_entry()
@@ -153,12 +159,12 @@ pub fn Outbox.next_packet(edit self, request: Request) -> Plan fails Problem {
   claim @now == old @now + if succeeds { 1 } else { 0 }
 
   claim if succeeds {
-    every field in result.fields { field.is_repeat == is_offered(old @kept, field.id) }
+    every field in result.fields { field.is_repeat == is_offered(old @repeat_options, field.id) }
   }
 
   claim if succeeds {
-    every repeat in @kept {
-      (old @kept).has(repeat)
+    every repeat in @repeat_options {
+      (old @repeat_options).has(repeat)
         or (old self).is_waiting(repeat.id) and has_id(result.fields, repeat.id)
     }
   }
@@ -190,7 +196,9 @@ pub fn Outbox.next_packet(edit self, request: Request) -> Plan fails Problem {
   // options wait, only eight count toward a limit, besides those that something depends on.
   claim if fails problem {
     count = count_with_dependencies(offered.options, request.options.size) + 8
-    is_true_failure_within(offered, count, problem) and @queue == old @queue and @kept == old @kept
+    is_true_failure_within(offered, count, problem)
+      and @queue == old @queue
+      and @repeat_options == old @repeat_options
   }
 
   offer = @offer(request)
@@ -237,23 +245,23 @@ pub fn Outbox.blocked(self, request: Request) -> List<Blocked> fails Problem {
 
   claim if fails problem { is_true_failure_within(offered, count, problem) }
 
-  whole = @added_to(request)
+  combined = @added_to(request)
   if request.options.size > max_options { fail :too_many_options(request.options.size) }
-  check_links(whole.options)
-  proof few_are_needed(whole, request.options.size, [], count)
-  check_no_obstacle(whole)
-  proof problems_leave_no_header(whole)
+  check_links(combined.options)
+  proof few_are_needed(combined, request.options.size, [], count)
+  check_no_obstacle(combined)
+  proof problems_leave_no_header(combined)
 
   var blocked = List<Blocked>()
   for done, queued in @queue {
     invariant if min(count, offered.options.size) <= 64 {
       blocked.map(each => each.id)
-        == @queue[..done].map(each => each.option.id).filter(id => not can_send(whole, [id]))
+        == @queue[..done].map(each => each.option.id).filter(id => not can_send(combined, [id]))
     }
 
     id = queued.option.id
-    proof few_are_needed(whole, request.options.size, [id], count)
-    found = find_obstacle(whole, [id]) catch :too_many_options(_) { none }
+    proof few_are_needed(combined, request.options.size, [id], count)
+    found = find_obstacle(combined, [id]) catch :too_many_options(_) { none }
     if found is some(problem) { blocked.push(Blocked { id, problem }) }
   }
 
@@ -263,12 +271,13 @@ pub fn Outbox.blocked(self, request: Request) -> List<Blocked> fails Problem {
 fn Outbox.record_packet(edit self, fields: [Field]) {
   claim @queue == (old @queue).filter_map(queued => queued.after(fields, old @now)),
     @now == old @now + 1
-  claim every repeat in @kept {
-    (old @kept).has(repeat) or (old self).is_waiting(repeat.id) and has_id(fields, repeat.id)
+  claim every repeat in @repeat_options {
+    (old @repeat_options).has(repeat)
+      or (old self).is_waiting(repeat.id) and has_id(fields, repeat.id)
   }
 
   proof none_is_held_twice(@queue, fields, @now)
-  @kept.append(@queue.filter_map(queued => queued.repeat_after(fields)))
+  @repeat_options.append(@queue.filter_map(queued => queued.repeat_after(fields)))
 
   // Each option is moved, since `filter_map` would copy its entries.
   queue = replace(edit @queue, [])
@@ -296,19 +305,19 @@ fn Outbox.added_to(self, request: Request) -> Request {
   claim @is_added(request, result), has_few_entries(result)
 
   // Leaving out the entries that couldn't fit changes no answer.
-  claim every whole: Request {
-    if whole.format == request.format
-        and whole.options
-          == request.options + @queue.map(queued => queued.offered_whole()) + @kept {
-      are_alike(result, whole)
+  claim every untrimmed: Request {
+    if untrimmed.format == request.format
+        and untrimmed.options
+          == request.options + @queue.map(queued => queued.untrimmed_offer()) + @repeat_options {
+      are_alike(result, untrimmed)
     }
   } by {
-    trimming_changes_nothing(result, whole)
+    trimming_changes_nothing(result, untrimmed)
   }
 
   format = request.format
   own = request.options.map(option => trimmed(option, option.entry_values(), format))
-  options = own + @queue.map(queued => queued.offered(format)) + @kept
+  options = own + @queue.map(queued => queued.offered(format)) + @repeat_options
   Request { format, options, max_states: request.max_states }
 }
 
@@ -319,11 +328,13 @@ fn Outbox.due(self) -> List<Id> {
 }
 
 fn Outbox.drop_unneeded_repeats(edit self) {
-  claim @queue == old @queue, @now == old @now, every repeat in @kept { (old @kept).has(repeat) }
+  claim @queue == old @queue,
+    @now == old @now,
+    every repeat in @repeat_options { (old @repeat_options).has(repeat) }
 
-  if @kept.is_empty() { return }
+  if @repeat_options.is_empty() { return }
   needed = @with_dependencies(@queue.flat_map(queued => copy queued.option.depends_on))
-  @kept.retain(repeat => needed.has(repeat.id))
+  @repeat_options.retain(repeat => needed.has(repeat.id))
 }
 
 fn Outbox.position(self, id: Id) -> Int? { @queue.find_where(queued => queued.option.id == id) }
@@ -340,5 +351,9 @@ fn Outbox.with_dependencies(self, take ids: List<Id>) -> Set<Id> {
 
 fn Outbox.dependencies_of(self, id: Id) -> [Id] {
   if @position(id) is some(at) { return @queue[at].option.depends_on }
-  if @kept.first_where(repeat => repeat.id == id) is some(repeat) { repeat.depends_on } else { [] }
+  if @repeat_options.first_where(repeat => repeat.id == id) is some(repeat) {
+    repeat.depends_on
+  } else {
+    []
+  }
 }

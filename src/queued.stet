@@ -46,7 +46,7 @@ pub fn Queued.new(take option: Option, patience: Size, now: Time) -> Queued {
 
 // Whether it has all of this option, and nothing has happened to it since.
 pub spec fn Queued.is_new(self, option: Option, patience: Int, now: Int) -> Bool {
-  @whole() == option
+  @unsent_option() == option
     and @is_well_formed()
     and @patience == patience
     and @patience_left == patience
@@ -57,7 +57,7 @@ pub spec fn Queued.is_new(self, option: Option, patience: Int, now: Int) -> Bool
 }
 
 // The option with all its unsent entries.
-pub spec fn Queued.whole(self) -> Option {
+pub spec fn Queued.unsent_option(self) -> Option {
   entries = @option.entries else return @option
   Option { ..@option, entries: Entries { ..entries, values: @values.left() } }
 }
@@ -125,7 +125,7 @@ pub spec fn Queued.is_extended(self, was: Queued, values: [u32], now: Int) -> Bo
 // Returns the option as a packet is offered it. It can't go with none of the entries that it has
 // left, since that would be sending it again for nothing.
 pub fn Queued.offered(self, format: Format) -> Option {
-  claim is_trimmed(result, @offered_whole(), @offered_whole().entry_values(), format)
+  claim is_trimmed(result, @untrimmed_offer(), @untrimmed_offer().entry_values(), format)
 
   var offer = trimmed(@option, @values.left(), format)
   if edit offer.entries is some(entries) and not entries.values.is_empty() {
@@ -135,9 +135,9 @@ pub fn Queued.offered(self, format: Format) -> Option {
   offer
 }
 
-// The same, even with the entries that couldn't fit.
-pub spec fn Queued.offered_whole(self) -> Option {
-  entries = @whole().entries else return @option
+// The same, but with even the entries that couldn't fit.
+pub spec fn Queued.untrimmed_offer(self) -> Option {
+  entries = @unsent_option().entries else return @option
   minimum = max(entries.minimum, min(entries.values.size, 1))
   Option { ..@option, entries: Entries { ..entries, minimum } }
 }

@@ -18,21 +18,21 @@ spec fn Outbox.is_waiting(self, id: Id) -> Bool {
   any queued in @queue { queued.option.id == id }
 }
 
-// Whether `whole` is the request, followed by what's left of each waiting option and by the
+// Whether `offered` is the request, followed by what's left of each waiting option and by the
 // repeats. Entries that couldn't fit are left out.
-spec fn Outbox.is_added(self, request: Request, whole: Request) -> Bool {
+spec fn Outbox.is_added(self, request: Request, offered: Request) -> Bool {
   own = request.options.size
-  whole.format == request.format
-    and whole.max_states == request.max_states
-    and whole.options.size == own + @queue.size + @kept.size
+  offered.format == request.format
+    and offered.max_states == request.max_states
+    and offered.options.size == own + @queue.size + @repeat_options.size
     and (every i, option in request.options {
-      is_trimmed(whole.options[i], option, option.entry_values(), whole.format)
+      is_trimmed(offered.options[i], option, option.entry_values(), offered.format)
     })
     and (every i, queued in @queue {
-      option = queued.offered_whole()
-      is_trimmed(whole.options[own + i], option, option.entry_values(), whole.format)
+      option = queued.untrimmed_offer()
+      is_trimmed(offered.options[own + i], option, option.entry_values(), offered.format)
     })
-    and whole.options[own + @queue.size..] == @kept
+    and offered.options[own + @queue.size..] == @repeat_options
 }
 
 spec fn has_few_entries(request: Request) -> Bool {
@@ -79,20 +79,20 @@ proof fn marks_keep_answer(offer: Offer, best: Plan, marked: Plan) {
 proof fn fields_continue(
   outbox: Outbox,
   request: Request,
-  whole: Request,
+  offered: Request,
   fields: [Field],
   size: Int,
 ) {
-  require outbox.is_added(request, whole), has_unique_ids(whole.options)
-  require is_legal(whole, fields, size)
-  claim every queued in outbox.queue { not is_offered(outbox.kept, queued.option.id) }
+  require outbox.is_added(request, offered), has_unique_ids(offered.options)
+  require is_legal(offered, fields, size)
+  claim every queued in outbox.queue { not is_offered(outbox.repeat_options, queued.option.id) }
   claim every i, queued in outbox.queue {
     every field in fields {
       left = queued.entries_left()
       if field.id == queued.option.id { min(left, 1) <= field.entry_count <= left }
     }
   } by {
-    prove rules.may_carry(whole.options[request.options.size + i], field.entry_count)
+    prove rules.may_carry(offered.options[request.options.size + i], field.entry_count)
   }
 }
 
