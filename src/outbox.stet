@@ -36,7 +36,8 @@ pub type Outbox {
   pub readonly searches: Size = 0,
 }
   claim @queue.size + @repeat_options.size <= 64
-  claim are_different(@queue), are_in_order(@queue)
+  claim are_different(@queue), are_in_order(@queue), has_unique_ids(@repeat_options)
+  claim every queued in @queue { not is_offered(@repeat_options, queued.option.id) }
   claim every queued in @queue { queued.is_well_formed() and queued.is_dated_by(@now) }
   claim every queued in @queue { not queued.option.is_required }
   claim every repeat in @repeat_options {
@@ -341,19 +342,10 @@ fn Outbox.position(self, id: Id) -> Int? { @queue.find_where(queued => queued.op
 
 // Returns these ids, with all that they depend on through the options that are here.
 fn Outbox.with_dependencies(self, take ids: List<Id>) -> Set<Id> {
-  var found = Set<Id>()
-  while ids.pop() is some(id) {
-    if found.add(id) { ids.extend(@dependencies_of(id)) }
-  }
-
-  found
+  needs.with_dependencies(ids, proof_only(@held()), id => @dependencies_of(id))
 }
 
 fn Outbox.dependencies_of(self, id: Id) -> [Id] {
-  if @position(id) is some(at) { return @queue[at].option.depends_on }
-  if @repeat_options.first_where(repeat => repeat.id == id) is some(repeat) {
-    repeat.depends_on
-  } else {
-    []
-  }
+  at = @position(id) else return needs.dependencies_of(@repeat_options, id)
+  @queue[at].option.depends_on
 }

@@ -14,6 +14,8 @@ spec fn are_in_order(queue: [Queued]) -> Bool {
   }
 }
 
+spec fn Outbox.held(self) -> [Option] { @queue.map(queued => queued.option) + @repeat_options }
+
 spec fn Outbox.is_waiting(self, id: Id) -> Bool {
   any queued in @queue { queued.option.id == id }
 }
