@@ -13,6 +13,10 @@ pub data Candidate {
   value: Int,
   entry_count: Size,
 
+  // Whether even that is over the format's limit on one option. The search treats it as it does one
+  // that's larger than the room.
+  is_oversized: Bool,
+
   // These describe the entries that it may carry beyond those.
   entry_size: PositiveLength,
   extra_values: [u32],
@@ -80,6 +84,17 @@ pub fn Candidates.reserved(self, open: OptionSet) -> Size {
   size
 }
 
+pub fn Candidates.requires_oversized(self) -> Bool {
+  proved require @is_well_formed()
+  claim result == any i in 0..@list.size { @required.holds(i) and @list[i].is_oversized }
+
+  for index in @required.members() {
+    if @list[index].is_oversized { return true }
+  }
+
+  false
+}
+
 pub fn check_ids(options: [Option]) fails Problem {
   claim succeeds == has_unique_ids(options)
   claim if fails problem { has_problem(options, problem) }
@@ -105,10 +120,10 @@ fn candidate(option: Option, index: Int, size_limit: Size) -> Candidate {
   size = option.size_with(entry_count)
   most = max(min(option.entries_within(size_limit), option.entries_offered()), entry_count)
   Candidate {
-    // One that's over the limit counts as too large for any room.
-    size: if size <= size_limit { size } else { max_length + 1 },
+    size,
     value: option.value_with(entry_count),
     entry_count,
+    is_oversized: size > size_limit,
     entry_size: option.entries?.size else 1,
     extra_values: if option.entries is some(entries) {
       entries.values[entry_count..most]

@@ -53,10 +53,12 @@ pub spec fn has_option(header: [Choice], index: Int) -> Bool {
   any k in 0..header.size { header[k].index == index }
 }
 
-// Whether a choice names an available option, and a count of entries that it can carry.
+// Whether a choice names an available option within the size limit, and a count of entries that it
+// can carry.
 pub spec fn is_on_offer(candidates: Candidates, choice: Choice) -> Bool {
   candidates.available.holds(choice.index)
     and candidates.list.get(choice.index) is some(candidate)
+    and not candidate.is_oversized
     and 0 <= choice.entry_count - candidate.entry_count <= candidate.extra_values.size
 }
 

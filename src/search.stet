@@ -172,7 +172,7 @@ fn run_passes(
   options = if goal == :best_header { candidates.available } else { required }
   spec followed = if goal == :best_header { rival } else { least }
   limit = format.room - (format.start + format.room) % format.word_size
-  if candidates.reserved(required) > limit { fail :no_room }
+  if candidates.requires_oversized() or candidates.reserved(required) > limit { fail :no_room }
 
   bound = Bound.new(candidates, limit)
   var search = Search { format, candidates, bound, limit, max_states }
@@ -361,11 +361,13 @@ fn Search.link_subsets(self, edit links: Links) {
   }
 }
 
-// Rules out the options that are too large to follow even the subset's shortest arrangement.
+// Rules out the options that are oversized, or too large to follow even the subset's shortest
+// arrangement.
 fn Search.still_fitting(self, subset: Subset) -> OptionSet {
   proved require @is_set_up(), @is_sound(subset)
   claim can_continue(@candidates, subset.placed, result), result.is_within(subset.open)
   claim if @has_shadow(subset, @depth - 1) { @is_on_course(subset.placed, result, @depth - 1) }
+  claim has_none_oversized(@candidates, result)
 
   end = Int(@arrangements[subset.first].end)
   var open = subset.open
@@ -373,12 +375,18 @@ fn Search.still_fitting(self, subset: Subset) -> OptionSet {
   for index in optional.members() {
     invariant can_continue(@candidates, subset.placed, open), open.is_within(subset.open)
     invariant _rest.left.is_within(optional)
+    invariant every i in 0..@candidates.list.size {
+      if open.holds(i) and @candidates.list[i].is_oversized { _rest.left.holds(i) }
+    }
+
     invariant if @has_shadow(subset, @depth - 1) { @is_on_course(subset.placed, open, @depth - 1) }
 
     candidate = @candidates.list[index]
 
-    // The two are tested apart because a required option might go in this one's gap.
-    if end + candidate.size > subset.last_end or @end_with(candidate, end) > @limit {
+    // The two ends are tested apart because a required option might go in this one's gap.
+    if candidate.is_oversized
+        or end + candidate.size > subset.last_end
+        or @end_with(candidate, end) > @limit {
       prove if @has_shadow(subset, @depth - 1) {
         every k in @depth - 1..@rival.size { @rival[k].index != index }
       } by {

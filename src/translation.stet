@@ -18,13 +18,8 @@ spec fn correspond(request: Request, choices: [Choice], fields: [Field]) -> Bool
   }
 }
 
-// Whether a choice is on offer, and its option isn't one that's always over the format's limit.
-spec fn is_sendable(candidates: Candidates, choice: Choice) -> Bool {
-  is_on_offer(candidates, choice) and candidates.list[choice.index].size <= max_length
-}
-
 proof fn amounts_agree(candidates: Candidates, request: Request, choice: Choice, field: Field) {
-  require candidates.describe(request), is_sendable(candidates, choice)
+  require candidates.describe(request), is_on_offer(candidates, choice)
   require rules.is_place_for(field, request.options[choice.index], request.format)
   require field.entry_count == choice.entry_count
   claim amount(candidates.list, choice, :bytes) == field.size <= request.format.max_option_size
@@ -41,7 +36,7 @@ proof fn totals_agree(
   fields: [Field],
 ) {
   require candidates.describe(request), correspond(request, choices, fields)
-  require every choice in choices { is_sendable(candidates, choice) }
+  require every choice in choices { is_on_offer(candidates, choice) }
   claim total(candidates.list, choices, :bytes) == fields.sum(field => field.size)
   claim total(candidates.list, choices, :value) == rules.value_of(fields, request.options)
 
@@ -54,7 +49,7 @@ proof fn totals_agree(
 
 proof fn ends_agree(candidates: Candidates, request: Request, choices: [Choice], fields: [Field]) {
   require candidates.describe(request), is_laid_out(request, choices, fields)
-  require every choice in choices { is_sendable(candidates, choice) }
+  require every choice in choices { is_on_offer(candidates, choice) }
   claim end_of(candidates.list, request.format, choices) == plan.end_of(fields)
 
   last = fields.size - 1
@@ -76,7 +71,8 @@ pub proof fn layout_is_legal(
   claim rules.is_legal(request, fields, size)
   claim rules.standing(request, fields, size) == standing(candidates.list, request.format, choices)
 
-  prove every k, choice in choices { is_sendable(candidates, choice) } by {
+  // This shows that no choice is an option whose minimum of entries `candidate` cut short.
+  prove every k, choice in choices { candidates.list[choice.index].size <= max_length } by {
     header.ends_grow(candidates.list, request.format, choices, k + 1)
   }
 
@@ -134,7 +130,7 @@ proof fn packing_loses_nothing(
   require candidates.describe(request), correspond(request, choices, fields)
   require size >= 0,
     are_apart(fields, size),
-    every choice in choices { is_sendable(candidates, choice) }
+    every choice in choices { is_on_offer(candidates, choice) }
   claim end_of(candidates.list, request.format, choices) <= size
 
   last = fields.size - 1
@@ -183,8 +179,7 @@ proof fn choices_are_in_order(
 ) {
   require candidates.is_well_formed(), candidates.describe(request)
   require rules.is_legal(request, fields, size), correspond(request, choices, fields)
-  claim is_in_order(candidates, choices),
-    every choice in choices { is_sendable(candidates, choice) }
+  claim is_in_order(candidates, choices)
   claim every i in 0..max_options {
     if candidates.required.holds(i) { has_option(choices, i) }
   }
@@ -224,6 +219,13 @@ proof fn choices_are_in_order(
 
   prove every k in 0..choices.size {
     rules.may_carry(options[choices[k].index], choices[k].entry_count)
+  }
+
+  // Without this, the next step is a long search.
+  prove every k in 0..choices.size {
+    every id in options[choices[k].index].depends_on { rules.is_offered(options, id) }
+  } by {
+    prove rules.has_id(fields[..k], id)
   }
 
   prove every k in 0..choices.size { not is_flawed(options[choices[k].index], options) }

@@ -86,7 +86,8 @@ pub spec fn Candidate.has_shape_of(self, option: Option, size_limit: Int) -> Boo
   size = option.size + @entry_count * (option.entries?.size else 0)
   most = @entry_count + @extra_values.size
   @entry_count == min(min(option.entries?.minimum else 0, values.size), max_length)
-    and @size == (if size <= size_limit { size } else { max_length + 1 })
+    and @size == size
+    and @is_oversized == (size > size_limit)
     and @is_in_range()
     and @value == option.worth(@entry_count)
     and @entry_size == (option.entries?.size else 1)
@@ -204,6 +205,7 @@ pub spec fn have_same_shapes(list: [Candidate], before: [Candidate]) -> Bool {
     list[i].size == before[i].size
       and list[i].value == before[i].value
       and list[i].entry_count == before[i].entry_count
+      and list[i].is_oversized == before[i].is_oversized
       and list[i].entry_size == before[i].entry_size
       and list[i].extra_values == before[i].extra_values
       and list[i].alignment == before[i].alignment

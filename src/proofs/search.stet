@@ -8,6 +8,13 @@ spec fn Search.is_set_up(self) -> Bool {
     and (@format.start + @limit) % @format.word_size == 0
     and @limit <= @format.room < @limit + @format.word_size
     and @candidates.owed(@candidates.required, :bytes) <= @limit
+    and has_none_oversized(@candidates, @candidates.required)
+}
+
+spec fn has_none_oversized(candidates: Candidates, set: OptionSet) -> Bool {
+  every i in 0..candidates.list.size {
+    if set.holds(i) { not candidates.list[i].is_oversized }
+  }
 }
 
 // Whether any open option could follow the placed ones, once those that it needs have.
@@ -103,6 +110,7 @@ spec fn leads_to(candidates: Candidates, subset: Subset, index: Int, placed: Opt
 
   subset.open.holds(index)
     and index < candidates.list.size
+    and not candidates.list[index].is_oversized
     and candidates.list[index].needs.is_within(subset.placed)
     and every i in 0..max_options { placed.holds(i) == (subset.placed.holds(i) or i == index) }
 }

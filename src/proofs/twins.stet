@@ -6,6 +6,7 @@ spec fn is_free(candidates: Candidates, i: Int) -> Bool {
   candidates.available.holds(i)
     and candidates.list.get(i) is some(candidate)
     and candidate.extra_values.is_empty()
+    and not candidate.is_oversized
     and every j in 0..max_options {
       not candidate.needs.holds(j)
         and not candidate.rivals.holds(j)
