@@ -33,8 +33,8 @@ pub spec fn is_as_good(
       and standing(candidates.list, format, header) >= standing(candidates.list, format, other)
 }
 
-// Each choice has a number below this.
-spec fn choice_count() -> Int { ((1 << 56) + 1) * max_options }
+// Each choice has a number below this, since its count of entries is a Size.
+spec fn choice_count() -> Int { (Size.largest() + 1) * max_options }
 
 spec fn number_of(choice: Choice) -> Int { choice.entry_count * max_options + choice.index }
 

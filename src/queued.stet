@@ -11,7 +11,9 @@ import ./trim { is_trimmed, trimmed }
 pub type Time = Size
 
 pub data Queued {
-  // Its list of entries is empty. Those that are unsent are in `values`.
+  // The option's `entries` give only their size and minimum, and its list of them is empty. The
+  // unsent ones are in `values`, which can lose its first few without moving the rest, as a List
+  // can't. That keeps a long backlog from slowing each packet.
   option: Option,
   values: Backlog<u32>,
   patience: Size,

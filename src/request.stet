@@ -112,7 +112,7 @@ pub data Format {
   filler: Filler = :bytes(FillerBytes {}),
 
   // The most bytes that one option may take, with its entries. By default there's no limit.
-  max_option_size: Size = 1 << 56,
+  max_option_size: Size = Size.largest(),
 }
 
 pub fn Format.largest_field(self) -> Length { min(@room, @max_option_size) }

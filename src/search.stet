@@ -32,7 +32,7 @@ import ./twins { order_twins, ordering_loses_nothing, with_ordered_twins, was_le
 
 // The better the best header so far, the more is dropped. So the search starts with quick passes
 // that follow only this many subsets of each size. It stops after a pass that left none out.
-const unlimited = 1 << 56
+const unlimited = Size.largest()
 const pass_widths = [1, 16, 256, unlimited]
 
 // Enough for the lists of a usual request, so that they needn't grow.

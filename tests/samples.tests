@@ -104,7 +104,7 @@ pub fn edge_request(edit rng: Rng, count: Size) -> Request {
     option.is_required = rng.below(2 * count) == 0
     if edit option.entries is some(entries) {
       entries.size = edge_length(edit rng, 1)
-      entries.minimum = pick(edit rng, [0, 1, 2, 1 << 56])
+      entries.minimum = pick(edit rng, [0, 1, 2, Size.largest()])
       for edit value in entries.values { value = edge_value(edit rng) }
     }
   }

@@ -78,7 +78,7 @@ pub proof fn owes_one_less(candidates: Candidates, set: OptionSet, rest: OptionS
 }
 
 pub spec fn Candidate.is_in_range(self) -> Bool {
-  @size >= 1 and @value >= 0 and @entry_count + @extra_values.size <= 1 << 56
+  @size >= 1 and @value >= 0 and @entry_count + @extra_values.size <= Size.largest()
 }
 
 pub spec fn Candidate.has_shape_of(self, option: Option, size_limit: Int) -> Bool {

@@ -223,7 +223,7 @@ spec fn Search.is_running(self) -> Bool {
 
 // An option with this many entries more than its fewest.
 spec fn choice_of(candidate: Candidate, index: Index, count: Int) -> Choice {
-  Choice { index, entry_count: (candidate.entry_count + count).clamp(0, 1 << 56) }
+  Choice { index, entry_count: (candidate.entry_count + count).clamp(0, Size.largest()) }
 }
 
 spec fn Search.score_after(self, before: Arrangement, choice: Choice) -> Int {

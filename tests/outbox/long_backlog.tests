@@ -8,7 +8,7 @@ type Situation = put_in | added | fed | left_out | under_minimum | over_room | o
 
 test "70,000 entries go through the largest room, with the least or the most patience" {
   entries = Entries { size: 1, values: List.filled(70_000, u32.max_value()) }
-  var outbox = outbox_with([Option { id: 1, size: 1, entries }], patience: each(0, 1 << 56))
+  var outbox = outbox_with([Option { id: 1, size: 1, entries }], patience: each(0, Size.largest()))
   request = Request { format: Format { room: 65_535 }, options: [] }
   expect outbox.next_packet(request).waiting == [from_entry(1, 65_534)]
   expect outbox.next_packet(request).fields.map(field => (field.first_entry, field.entry_count))
