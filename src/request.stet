@@ -16,7 +16,7 @@ pub data Alignment { multiple: PositiveLength = 1, remainder: Length = 0 }
   where remainder < multiple
 
 // Returns the fewest bytes of filler that lead from a position to one that meets the rule.
-pub fn Alignment.gap_from(self, position: Size) -> Length {
+internal fn Alignment.gap_from(self, position: Size) -> Length {
   claim (position + result) % @multiple == @remainder and result < @multiple
 
   // Nearly every rule uses a power of two, which needs no division.
@@ -56,22 +56,22 @@ pub data Option {
   excludes: List<Id> = [],
 }
 
-pub fn Option.entries_offered(self) -> Size { @entries?.values.size else 0 }
+internal fn Option.entries_offered(self) -> Size { @entries?.values.size else 0 }
 
-pub fn Option.entry_values(self) -> [u32] {
+internal fn Option.entry_values(self) -> [u32] {
   if @entries is some(entries) { entries.values } else { [] }
 }
 
-pub fn Option.fewest_entries(self) -> Size { @entries?.minimum else 0 }
+internal fn Option.fewest_entries(self) -> Size { @entries?.minimum else 0 }
 
-pub fn Option.size_with(self, entry_count: Size) -> Size {
+internal fn Option.size_with(self, entry_count: Size) -> Size {
   entries = @entries else return @size
   @size + entry_count * entries.size
 }
 
 // Returns how many entries it could carry in this many bytes, if it had enough. That's 0 even if it
 // wouldn't fit with none.
-pub fn Option.entries_within(self, bytes: Size) -> Size {
+internal fn Option.entries_within(self, bytes: Size) -> Size {
   entries = @entries else return 0
   max(bytes - @size, 0) / entries.size
 }
@@ -88,7 +88,7 @@ pub spec fn has_unique_ids(options: [Option]) -> Bool {
   }
 }
 
-pub fn Option.value_with(self, entry_count: Size) -> Int {
+internal fn Option.value_with(self, entry_count: Size) -> Int {
   claim result == @worth(entry_count)
 
   var value = Int(@value)
@@ -115,7 +115,7 @@ pub data Format {
   max_option_size: Size = Size.largest(),
 }
 
-pub fn Format.largest_field(self) -> Length { min(@room, @max_option_size) }
+internal fn Format.largest_field(self) -> Length { min(@room, @max_option_size) }
 
 // The first offset from `end` on at which an option with this rule may start.
 pub spec fn Format.first_offset(self, rule: Alignment, end: Int) -> Int {
@@ -139,7 +139,7 @@ pub proof fn first_offset_grows(format: Format, rule: Alignment, end: Int, later
 }
 
 // Returns the first offset from `end` on at which an option with this rule may start.
-pub inline fn Format.next_offset(self, rule: Alignment, end: Size) -> Size {
+internal inline fn Format.next_offset(self, rule: Alignment, end: Size) -> Size {
   claim result == @first_offset(rule, end)
 
   offset = end + rule.gap_from(@start + end)
@@ -158,7 +158,7 @@ pub proof fn whole_sizes_are_apart(format: Format, size: Int, other: Int) {
 }
 
 // Returns the size of the options once they're padded, if the last of them ends at this offset.
-pub fn Format.padded_size(self, end: Size) -> Int {
+internal fn Format.padded_size(self, end: Size) -> Int {
   claim (@start + result) % @word_size == 0 and end <= result < end + @word_size
   claim result == @whole_size(end)
 

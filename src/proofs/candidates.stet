@@ -61,22 +61,6 @@ pub spec fn Candidates.owed(self, set: OptionSet, measure: Measure) -> Int {
   range_list(0, max_options).sum(i => if set.holds(i) { @share(i, measure) } else { 0 })
 }
 
-pub proof fn owes_one_less(candidates: Candidates, set: OptionSet, rest: OptionSet, index: Int) {
-  require set.holds(index),
-    every i in 0..max_options { rest.holds(i) == (set.holds(i) and i != index) }
-  claim every measure: Measure {
-    candidates.owed(set, measure)
-      == candidates.owed(rest, measure) + candidates.share(index, measure)
-  } by {
-    sum_differs_at(
-      range_list(0, max_options),
-      index,
-      i => if set.holds(i) { candidates.share(i, measure) } else { 0 },
-      i => if rest.holds(i) { candidates.share(i, measure) } else { 0 },
-    )
-  }
-}
-
 pub spec fn Candidate.is_in_range(self) -> Bool {
   @size >= 1 and @value >= 0 and @entry_count + @extra_values.size <= Size.largest()
 }
