@@ -32,7 +32,7 @@ pub fn Bound.new(candidates: Candidates, room: Size) -> Bound {
     invariant account_for(bound.pieces, candidates, room, _rest.left.lowest(), 0)
 
     candidate = candidates.list[index]
-    if candidate.is_oversized or candidate.size > room { continue }
+    if candidate.size > min(room, candidates.size_limit) { continue }
 
     owner = only(index)
     if not candidates.required.has(index) {

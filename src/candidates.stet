@@ -13,10 +13,6 @@ pub data Candidate {
   value: Int,
   entry_count: Size,
 
-  // Whether even that is over the format's limit on one option. The search treats it as it does one
-  // that's larger than the room.
-  is_oversized: Bool,
-
   // These describe the entries that it may carry beyond those.
   entry_size: PositiveLength,
   extra_values: [u32],
@@ -39,6 +35,10 @@ pub data Candidates {
   list: List<Candidate>,
   available: OptionSet = OptionSet {},
   required: OptionSet = OptionSet {},
+
+  // The format's limit on one option. The search treats a candidate that's over it, or oversized,
+  // as it does one that's larger than the room.
+  size_limit: Size,
 }
 
 pub fn prepare(request: Request) -> Candidates fails Problem {
@@ -56,9 +56,9 @@ pub fn prepare(request: Request) -> Candidates fails Problem {
   if options.size > max_options { fail :too_many_options(options.size) }
   check_ids(options)
 
-  limit = request.format.max_option_size
-  list = List.filled_by(options.size, i => candidate(options[i], i, limit))
-  var candidates = Candidates { list }
+  size_limit = request.format.max_option_size
+  list = List.filled_by(options.size, i => candidate(options[i], i, size_limit))
+  var candidates = Candidates { list, size_limit }
   needed = candidates.link_needs(options)
   candidates.inherit_needs(needed, proof_only(options))
   candidates.link_dependents(options)
@@ -86,10 +86,10 @@ pub fn Candidates.reserved(self, open: OptionSet) -> Size {
 
 pub fn Candidates.requires_oversized(self) -> Bool {
   proved require @is_well_formed()
-  claim result == any i in 0..@list.size { @required.holds(i) and @list[i].is_oversized }
+  claim result == any i in 0..@list.size { @required.holds(i) and @list[i].size > @size_limit }
 
   for index in @required.members() {
-    if @list[index].is_oversized { return true }
+    if @list[index].size > @size_limit { return true }
   }
 
   false
@@ -117,13 +117,11 @@ fn candidate(option: Option, index: Int, size_limit: Size) -> Candidate {
   // An option with too few entries is ruled out later, by find_available. One with max_length of
   // them is already too large for any room, and adding up more could overflow.
   entry_count = min(min(option.fewest_entries(), option.entries_offered()), max_length)
-  size = option.size_with(entry_count)
   most = max(min(option.entries_within(size_limit), option.entries_offered()), entry_count)
   Candidate {
-    size,
+    size: option.size_with(entry_count),
     value: option.value_with(entry_count),
     entry_count,
-    is_oversized: size > size_limit,
     entry_size: option.entries?.size else 1,
     extra_values: if option.entries is some(entries) {
       entries.values[entry_count..most]

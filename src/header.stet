@@ -58,7 +58,7 @@ pub spec fn has_option(header: [Choice], index: Int) -> Bool {
 pub spec fn is_on_offer(candidates: Candidates, choice: Choice) -> Bool {
   candidates.available.holds(choice.index)
     and candidates.list.get(choice.index) is some(candidate)
-    and not candidate.is_oversized
+    and candidate.size <= candidates.size_limit
     and 0 <= choice.entry_count - candidate.entry_count <= candidate.extra_values.size
 }
 

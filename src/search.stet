@@ -376,7 +376,7 @@ fn Search.still_fitting(self, subset: Subset) -> OptionSet {
     invariant can_continue(@candidates, subset.placed, open), open.is_within(subset.open)
     invariant _rest.left.is_within(optional)
     invariant every i in 0..@candidates.list.size {
-      if open.holds(i) and @candidates.list[i].is_oversized { _rest.left.holds(i) }
+      if open.holds(i) and @candidates.list[i].size > @candidates.size_limit { _rest.left.holds(i) }
     }
 
     invariant if @has_shadow(subset, @depth - 1) { @is_on_course(subset.placed, open, @depth - 1) }
@@ -384,7 +384,7 @@ fn Search.still_fitting(self, subset: Subset) -> OptionSet {
     candidate = @candidates.list[index]
 
     // The two ends are tested apart because a required option might go in this one's gap.
-    if candidate.is_oversized
+    if candidate.size > @candidates.size_limit
         or end + candidate.size > subset.last_end
         or @end_with(candidate, end) > @limit {
       prove if @has_shadow(subset, @depth - 1) {

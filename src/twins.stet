@@ -57,7 +57,6 @@ pub fn order_twins(edit candidates: Candidates) {
 
 fn is_plain(candidate: Candidate, index: Index) -> Bool {
   candidate.extra_values.is_empty()
-    and not candidate.is_oversized
     and candidate.needs.is_empty()
     and candidate.dependents.without(only(index)).is_empty()
     and candidate.rivals.is_empty()

@@ -105,7 +105,7 @@ proof fn adds_a_piece(pieces: [Piece], piece: Piece, index: Int, price: Price) {
 spec fn fits(candidates: Candidates, index: Int, count: Int, room: Int) -> Bool {
   candidates.available.holds(index)
     and candidates.list.get(index) is some(candidate)
-    and not candidate.is_oversized
+    and candidate.size <= candidates.size_limit
     and 0 <= count <= candidate.extra_values.size
     and candidate.size + extra(candidate, count, :bytes) <= room
 }

@@ -24,6 +24,7 @@ pub spec fn Candidates.is_well_formed(self) -> Bool {
 pub spec fn Candidates.describe(self, request: Request) -> Bool {
   options = request.options
   has_unique_ids(options)
+    and @size_limit == request.format.max_option_size
     and have_shapes_of(@list, options, request.format.max_option_size)
     and have_needs_of(@list, options)
     and are_required_in(@required, options)
@@ -71,7 +72,6 @@ pub spec fn Candidate.has_shape_of(self, option: Option, size_limit: Int) -> Boo
   most = @entry_count + @extra_values.size
   @entry_count == min(min(option.entries?.minimum else 0, values.size), max_length)
     and @size == size
-    and @is_oversized == (size > size_limit)
     and @is_in_range()
     and @value == option.worth(@entry_count)
     and @entry_size == (option.entries?.size else 1)
@@ -189,7 +189,6 @@ pub spec fn have_same_shapes(list: [Candidate], before: [Candidate]) -> Bool {
     list[i].size == before[i].size
       and list[i].value == before[i].value
       and list[i].entry_count == before[i].entry_count
-      and list[i].is_oversized == before[i].is_oversized
       and list[i].entry_size == before[i].entry_size
       and list[i].extra_values == before[i].extra_values
       and list[i].alignment == before[i].alignment

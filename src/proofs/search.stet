@@ -13,7 +13,7 @@ spec fn Search.is_set_up(self) -> Bool {
 
 spec fn has_none_oversized(candidates: Candidates, set: OptionSet) -> Bool {
   every i in 0..candidates.list.size {
-    if set.holds(i) { not candidates.list[i].is_oversized }
+    if set.holds(i) { candidates.list[i].size <= candidates.size_limit }
   }
 }
 
@@ -110,7 +110,7 @@ spec fn leads_to(candidates: Candidates, subset: Subset, index: Int, placed: Opt
 
   subset.open.holds(index)
     and index < candidates.list.size
-    and not candidates.list[index].is_oversized
+    and candidates.list[index].size <= candidates.size_limit
     and candidates.list[index].needs.is_within(subset.placed)
     and every i in 0..max_options { placed.holds(i) == (subset.placed.holds(i) or i == index) }
 }

@@ -6,7 +6,6 @@ spec fn is_free(candidates: Candidates, i: Int) -> Bool {
   candidates.available.holds(i)
     and candidates.list.get(i) is some(candidate)
     and candidate.extra_values.is_empty()
-    and not candidate.is_oversized
     and every j in 0..max_options {
       not candidate.needs.holds(j)
         and not candidate.rivals.holds(j)
@@ -51,6 +50,7 @@ spec fn has_ordered_some(ordered: Candidates, before: Candidates, next: Int, oth
 spec fn keeps_the_rest(ordered: Candidates, before: Candidates) -> Bool {
   ordered.available == before.available
     and ordered.required == before.required
+    and ordered.size_limit == before.size_limit
     and have_same_shapes(ordered.list, before.list)
     and every i in 0..before.list.size { ordered.list[i].rivals == before.list[i].rivals }
 }
