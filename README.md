@@ -1,7 +1,8 @@
 # headerfit
-Chooses and orders the optional fields of a small packet header, such as TCP's or IPv6's. You say how large each option is, where it may start and what it's worth. It finds the most valuable header that fits, writes it, and tells you what has to wait for another packet. Of headers that tie, it picks the shortest, and then the one with the least filler.
+This package chooses and orders the optional fields of a small packet header, such as TCP's or IPv6's. You say how large each option is, where it may start and what it's worth. It finds the most valuable header that fits, writes it, and tells you what has to wait for another packet. Of headers that tie, it picks the shortest, and then the one with the least filler.
 
-Add it to a Stet program with `stet add PATH_TO_THIS_FOLDER net/headerfit`.
+## Fit a header
+In a Stet project, run `stet add PATH_TO_THIS_FOLDER net/headerfit`. Then save this as src/main.stet, and run `stet run src/main.stet`.
 
 ```stet
 import codec
@@ -37,33 +38,29 @@ The user timeout is worth more than a third SACK block, so this prints:
 option 5 waits: entries_from(2)
 ```
 
-An [outbox](#an-outbox) carries what waits into later packets for you. demo/main.stet uses one, and writes real TCP options. Build it with `stet build demo/main.stet -o tmp/demo`.
+`fit(request)` returns a `Plan`, with its `fields`, `size`, `total_value` and `waiting`, or fails with a `Problem`, which src/problem.stet lists. A `Planner` does the same, and remembers the answers to its last 64 different requests, or as many as you give `Planner.new`. `plan.write` writes the filler, and gives your function each option's own bytes, zeroed. It panics if the buffer is shorter than `plan.size`.
 
-## Requests
-A `Request` has a `format` and a list of `options`. Use the format `tcp` (IPv4's is the same) or `ipv6`, or write your own `Format`, with its room, its word size and its filler. For less room, write `Format { ..tcp, room: 24 }`.
-
-A format's `max_option_size` limits the size of one option, entries included, and further entries wait. It's 257 bytes in `ipv6`, and other formats have no limit unless you give one. An option that's over it even with its fewest entries is treated like one that's larger than the room. Filler isn't limited.
+A `Request` has three fields:
+- `format` describes the header. Use `tcp` (IPv4's is the same) or `ipv6`, or write your own `Format`, with its room, word size and filler. For less room, write `Format { ..tcp, room: 24 }`.
+- `options` lists what could go in it, as in the table below.
+- `max_states` is how many partial headers the search may keep. If it needs more, it gives up with `too_many_states`, and never settles for a worse header. The default suits small requests.
 
 | An option's field | What it says |
 |-|-|
-| `id` | Your own number for it, which has to be unique in the request. |
-| `size`, `value` | Its bytes and its worth, apart from any entries. |
+| `id` | This is your own number for it, which has to be unique in the request. |
+| `size`, `value` | These are its bytes and its worth, apart from any entries. |
 | `alignment` | It starts at `multiple` × n + `remainder`, counted from the start of the whole header. |
 | `is_required` | The call fails if it can't be sent. |
 | `depends_on` | These options have to be in the same header, before it. |
 | `excludes` | These options can't be in the same header. |
-| `entries` | Repeated parts, each with a value. The last ones may be left out, down to a `minimum`. |
+| `entries` | These are parts of one size, such as SACK blocks, each with a value. The last ones may be left out, down to a `minimum`. |
 
-| Call | What it does |
-|-|-|
-| `fit(request)` | Returns the best `Plan`, with its `fields`, `size`, `total_value` and `waiting`. Otherwise it fails with a `Problem`, which src/problem.stet lists. |
-| `planner.fit(request)` | Does the same, but remembers the answers to its last 64 different requests, or as many as you give `Planner.new`. |
-| `plan.write(edit out, fill)` | Writes the filler, and gives `fill` each option's own bytes, zeroed. It panics if `out` is shorter than `plan.size`. |
-
-An option that can never be sent, such as one that's larger than the room, waits every time. So if you send packets until nothing waits, stop when one takes nothing from your queue. With an outbox, stop when all that waits is blocked.
-
-## An outbox
-Keep an `Outbox` from one packet to the next, and put in the options that needn't go in any one packet. Each has a *patience*, which is how many packets may leave it out before it's *due*.
+## Carry what waits into later packets
+Keep an `Outbox` from one packet to the next, and put in the options that needn't go in any one packet. Four words describe what's in it:
+- An option's *patience* is how many packets may leave it out. It starts again when the option sends some of its entries.
+- An option is *due* once its patience has run out. Due options take turns, normally in the order in which they were put in. Each counts as required if it can go with the required options and the due ones already taken, and otherwise stays due.
+- A waiting option is *blocked* if no legal header has it beside the packet's required options. It stays in the outbox.
+- A *repeat* is an option with no entries that has been sent, but is kept because a waiting option depends on it. It may go again with no value, in a field that has `is_repeat`, so keep its data.
 
 ```stet
 import net/headerfit { Entries, Option, Outbox, Request, tcp }
@@ -94,134 +91,73 @@ packet 2 has option 28, with 0 entries from 0
 packet 3 has option 5, with 2 entries from 5
 ```
 
+Entries keep their numbers from packet to packet, and a field carries `entry_count` of them from `first_entry` on. demo/main.stet uses an outbox to write real TCP options. Run it from this folder with `stet run demo/main.stet`.
+
 | Call | What it does |
 |-|-|
-| `outbox.put(option, patience)` | Adds an option. It fails with a `Refusal` if the option is required, its id is still waiting, it makes a cycle, or the outbox would hold more than 64, waiting options and repeats together. |
-| `outbox.put_entries(id, values)` | Gives a waiting option [more entries](#more-entries), and returns the number of the first. It fails with a `Refusal` if the id isn't waiting (a repeat isn't), or the option was put in with no `entries`, and so has no entry size. |
-| `outbox.next_packet(request)` | Returns the best `Plan` for the request's options and the outbox's together, or one from a [short list](#short-lists) if those are too many or too hard. For any other problem it fails as `fit` does, and changes nothing. What's in the plan counts as sent. The request's own options never enter the outbox. It remembers its last 64 different packets, or as many as you give `Outbox.new`. |
-| `outbox.waiting()` | Lists what's unsent, in the order in which it was put in. Each has an `id`, and `first_entry()` is its first unsent entry. |
-| `outbox.withdraw(id)` | Takes an option out and tells the same of it, or returns none if it isn't waiting. |
-| `outbox.blocked(request)` | Lists the waiting options that no legal header has beside the request's required ones, each with its `problem`. They stay in the outbox. It fails if no header is legal, for a repeated id or a cycle, or at the [limits](#short-lists) below. It needn't find the best header, and the two sets together may be more than 64. |
-| `outbox.repeats()` | Lists the ids of the options that were sent and may go again. Keep their data. |
+| `put(option, patience)` | It adds an option, or replaces the repeat with that id. It fails with a `Refusal` if the option is required, its id is still waiting, it makes a cycle, or the outbox is full. |
+| `put_entries(id, values)` | It adds entries after a waiting option's last one, and returns the number of the first. An option leaves with its last entry, so if this fails with `not_waiting`, `put` it in again. |
+| `next_packet(request)` | It plans the request's own options and the outbox's together, so their ids have to differ. What's in the plan counts as sent. It fails as `fit` does, apart from the [limits](#limits), and then changes nothing. It remembers its last 64 different packets, or as many as you give `Outbox.new`. |
+| `waiting()`, `repeats()` | These list what's unsent, and the repeats' ids. A waiting option has an `id`, and `first_entry()` is its first unsent entry. |
+| `withdraw(id)` | It takes an option out and returns what was unsent, or none if it isn't waiting. |
+| `blocked(request)` | It lists the blocked options, each with its `problem`. If you send packets until nothing waits, stop when all that waits is blocked. |
 
-- **Entries** keep the numbers that they were put in with. A field carries `entry_count` of them from `first_entry` on, and always at least one if any are left. Sending some starts the option's patience again.
-- **Due options** are taken in the order in which they were put in, with [one exception](#more-entries). Each counts as required if it can go with the required options and those already taken, and otherwise stays due.
-- **Repeats.** A sent option that has no entries is kept while a waiting one depends on it, directly or through others in the outbox. It's offered again with no value, and its field has `is_repeat`. Putting in its id replaces it.
-- **Ids are shared.** A packet fails if one of its own options has the id of a waiting option or a repeat.
+If a packet's options are too many or too hard to search, it's planned from a *short list*. That has the first eight waiting options that aren't blocked, with the due ones first, and all in the outbox that those or the packet's own options depend on. The others count as left out. The plan has `is_from_short_list`, since a better header may exist.
 
 **Warning: an option that depends on one with entries can be stranded, even while it's due.** An option with entries isn't kept as a repeat. So if its last entry goes in a packet that leaves out an option that depends on it, that one is blocked from then on, with `missing_dependency`.
 - To recover, put the dependency in again with new entries, or offer it as a packet's own option, or withdraw the stranded one.
 - To avoid it, have the option depend on one with no entries, which is kept. Or put it in before its dependency, with a patience of 0, so that its turn comes first and it takes the dependency along. It can still be stranded then, if it can't go beside the required options and earlier due ones.
 
-### Short lists
-If a packet's search gives up, or its own options and the outbox's together are more than 64, it's planned from a *short list*:
-1. Go through the waiting options that aren't blocked: the due ones in their turns, and then the others as they were put in. Take the first eight.
-2. Add everything in the outbox that those, or the packet's own options, depend on.
+## Limits
+**Size.** A request can have 64 options and 65,535 bytes of room. An outbox holds 64 options, counting its repeats. A format's `max_option_size` limits one option with its entries, and is 257 bytes in `ipv6` and otherwise unlimited unless you give it. Further entries wait. An option that can never fit the room or that limit waits every time, or fails the call if it's required.
 
-The packet keeps the usual rules, as if the outbox offered only those. The others count as left out, and are listed as waiting. The plan has `is_from_short_list`, since a better header may exist. Each packet tries all the options first, and giving up can take seconds, so lower `max_states` to get to the short list sooner.
+**States.** At worst, the search's work doubles with each option. The default `max_states` is enough for any 16 options in 60 bytes, or 10 in IPv6's format, but some requests of 22 options reach it. Those that reached it took up to 160 MB.
 
-These limits remain. A failed packet changes nothing, so it fails again until you change the request or what's waiting.
+**An outbox can still fail at a limit,** and then fails again until you change the request or what's waiting.
 - A packet fails with `too_many_options` if the short list and its own options are more than 64.
-- It fails with `too_many_states` if a search gives up in making or using the short list. With the default `max_states`, that takes more than 16 options in TCP's format or 10 in IPv6's, counting the packet's own, the eight, and all in the outbox that something depends on.
+- It fails with `too_many_states` if a search gives up in making or using the short list. By default, that takes more than 16 options in TCP's format or 10 in IPv6's, counting the packet's own, the eight, and all in the outbox that something depends on.
 - `blocked` fails if the request's own options are more than 64, or its required ones are with all that they depend on. It also fails if a search gives up on just those and one waiting option, with all that it depends on.
 - A waiting option that needs more than 64 options in its header can't be searched for. It's blocked if those have a conflict, a missing dependency or too few entries, or if one is over the size limit or their bytes are more than the room. Otherwise it counts as not blocked, and packets fail once it's among the eight. Withdraw it.
 
-### More entries
-While an option waits, you can give it more entries as often as you like. They go after its last one, and take the next numbers.
+**Time.** `max_states` limits memory, and nothing limits time. The work for each partial header grows with the room, so a few options in a large room can take minutes. These times are from one core of an AMD EPYC, and the last four are from a machine about half as fast. bench/main.stet measures most of them.
 
-```stet
-import net/headerfit { Entries, Option, Outbox, Request, tcp }
-
-fn main() {
-  var outbox = Outbox.new()
-  blocks = Entries { size: 8, values: [70, 60, 50, 40] }
-  outbox.put(Option { id: 5, size: 4, entries: blocks }, patience: 9)
-
-  request = Request { format: tcp, options: [Option { id: 8, size: 12, is_required: true }] }
-  _ = outbox.next_packet(request)  // This takes entries 0 to 2.
-
-  first = outbox.put_entries(5, [30, 20, 10])
-  Console.print("the new blocks start at entry {first}")
-
-  for field in outbox.next_packet(request).fields.filter(field => field.id == 5) {
-    Console.print("the next packet has {field.entry_count} entries from {field.first_entry}")
-  }
-}
-```
-
-```text
-the new blocks start at entry 4
-the next packet has 3 entries from 3
-```
-
-- The option is listed where it was, and its patience doesn't start again. With no values, the call changes nothing and returns the number that would be next.
-- An option leaves the outbox with its last entry. If the call then fails with `not_waiting`, `put` the option in again, and its numbers start from 0.
-- **New entries can't starve other options.** Say that a packet leaves out a due option, and you then give entries to an earlier one. When the earlier one has sent all its older entries, it's tried after the one that was left out, though it's still due. New entries can still go sooner, in a packet with older ones, or if their option has sent nothing yet.
-
-## Speed and limits
-These are for a 40-byte header, on one core of an AMD EPYC. bench/main.stet measures them.
-
-| Request | Time |
-|-|-|
-| 5 or 6 TCP options, remembered, and writing the header | 0.1 µs |
-| The same, searched for | 0.7 to 2 µs |
-| 8, 16 or 64 random options (median) | 16 µs, 85 µs, 1.3 ms |
-| 8, 12 or 16 options that were made to be hard | 0.5 ms, 11 ms, 130 ms |
-
-An outbox's packet takes one such search, and a smaller one for each due option, unless it's remembered. A short list adds a smaller search for each option that it goes through, and then the same searches for that list. A packet copies and remembers each option, but only its entries up to the first that couldn't fit, so a long backlog costs it nothing on average: 300,000 entries drain through 100,000 TCP packets in 0.2 s or less. Putting in entries copies only the new ones, on average. Asking what's blocked takes a smaller search for the request, and one for each waiting option. A planner compares and remembers a whole request, so keep a long backlog in an outbox.
-
-A request can have 64 options, and 65,535 bytes of room. At worst, the search's work doubles with each option, so it fails when it reaches the request's `max_states`, and never settles for a worse header. The default is enough for any 16 options in 60 bytes. The requests that reached it took up to 160 MB.
-
-`max_states` limits memory, and isn't a limit on time. The work for each partial header grows with the room, so a few options in a large room can take far longer, and never reach it. These were measured on a machine about half as fast as the one above.
-
-| Room | Request | Time |
+| Request | Room | Time |
 |-|-|-|
-| 60 bytes | 18 options with 60 entries each | 3 s |
-| 2,046, with no limit on one option | 10 or 12 options with 1,000 entries each | 7 s, 48 s |
-| 65,535 | 20 options with no entries, and multiples of 16,384 | 6 s |
-| 65,535 | 6 options with 10,000 entries each | 5 minutes |
+| 5 or 6 TCP options, remembered and written | 40 | 0.1 µs |
+| The same, searched for | 40 | 0.7 to 2 µs |
+| 8, 16 or 64 random options (median) | 40 | 16 µs, 85 µs, 1.3 ms |
+| 8, 12 or 16 options that were made to be hard | 40 | 0.5 ms, 11 ms, 130 ms |
+| 18 options with 60 entries each | 60 | 3 s |
+| 10 or 12 options with 1,000 entries each | 2,046 | 7 s, 48 s |
+| 20 options with no entries, at multiples of 16,384 | 65,535 | 6 s |
+| 6 options with 10,000 entries each | 65,535 | 5 minutes |
 
 If requests come from outside, limiting their entries isn't enough. Keep the room to a few dozen bytes and lower `max_states`, or limit the time itself with `tasks.isolated(limits: tasks.Limits { cpu: :total(100ms) }, () => fit(request))`, which fails with a `tasks.StopReport`.
 
-## What's proved, and what's tested
-These are proved for every request, of calls that return. The proofs are of the search itself, and nothing checks its answer as it runs. The main claims are on `fit` in headerfit.stet and `write` in src/plan.stet, and src/rules.stet defines a legal header and a better one.
-- **The header is legal.** It fits in the room, ends on a word boundary, has every required option and has none twice. Each option is within the format's `max_option_size`, starts where its alignment allows, overlaps no other, follows those that it depends on, and is with none that it excludes. It carries at least its minimum of entries, and no more than were offered.
-- **It's the best.** No legal header is worth more, or is worth as much and shorter, or ties on both with less filler. That includes headers with more filler than they need. `total_value` is what its options and entries are worth.
-- **Nothing is lost or sent twice.** An option or an entry is listed as waiting just if it isn't in the header, and is listed once. The list keeps the request's order.
-- **A call only fails for a true reason.** `no_room` means that no header is legal. A request is always refused if it has too many options, a repeated id, a cycle, or a needed option that can't be sent, and the failure names one such problem that it has.
-- **It doesn't give up early.** It only fails with `too_many_states` if `max_states` is under 2^n × (room + 1 + n), for n options. So with the default, it never does for 16 TCP options or 10 of IPv6's. With more it may, and some requests of 22 options do.
-- **It keeps to `max_states`.** The search makes a few passes. Each ends with at most `max_states` + room + 1 partial headers, even if it gives up, and makes space for at most `max_states` links between them.
-- **A planner** gives the same plan or failure as a fresh search.
-- **`write`** hands each field over to be filled once, in order, with that many zeros, and what's left there ends up at the field's offset. Every other byte of the header is the format's filler, which for IPv6 means whole Pad1 and PadN options. Nothing past the header changes. That's proved for the `fill` functions in bench/ and demo/, and any other is given only its own bytes too.
+An outbox's packet takes one such search, and a smaller one for each due option, unless it's remembered. Giving up can take seconds, so lower `max_states` to get to the short list sooner. Keep a long backlog of entries in an outbox, where it doesn't slow a packet, since a planner compares and remembers a whole request.
 
-These are proved of an outbox, in src/outbox.stet and src/offer.stet. A packet is offered its own options, what's left of the waiting ones, and the repeats, which have no value and no entries. They hold for a remembered packet too, and for one from a short list unless they say otherwise.
-- **Its header is legal.** Unless it's from a short list, it has the due options that can go, taken in turn, and no legal header that has those is better.
-- **A short list is the one described above,** and the header has the due options on it that can go, and is the best such header from it. It's never used if the search of all the options succeeds.
-- **Being due never causes a lack of room or a conflict.** A packet fails only for a problem that it has with nothing due, or at a limit.
-- **How many options wait can't jam it.** Count the packet's own options, eight more, and all in the outbox that something depends on. It only fails with `too_many_options` if those are more than 64, and with `too_many_states` if `fit`'s bound above isn't met for that many. The same holds for `blocked`, with one in place of eight.
-- **A packet is offered, and remembers, at most one entry of each option that couldn't fit** in the room and the size limit. Leaving out the rest doesn't change which headers are legal, what they're worth, or what problems the request has.
-- **A call that fails or is refused** leaves the waiting options, their patience and the repeats as they were.
-- **Nothing that's put in is lost or sent twice.** A new option goes last in the order, and withdrawing removes just the one that's named. When a packet has an option with entries, it carries at least one, starting at the first that's unsent. The rest still wait, in the same order and with the same numbers.
-- **Only an option that has been sent is kept as a repeat,** and its field is always marked as one. No other field is.
-- **`put_entries`** puts the values after the option's last entry, and returns the number of the first new one. It changes no other option, and nobody's patience or place in the list. It's refused just if the id isn't waiting or has no entry size, and says which.
-- **It never holds more than 64 options,** with its repeats. `put` only says that it's full if it has 64, and the option replaces none of them.
-- **Patience runs out.** Each packet that leaves an option out takes one from its patience, down to 0.
-- **A due option only gives way to earlier ones.** Unless it's blocked, the packet has it or a waiting option that was put in before it. The exception is an option that has sent some entries, and has only those from `put_entries` left.
-- **What comes later can't keep a due option out.** Say that a packet leaves it out while it's due. Until it goes, each packet that it isn't blocked for sends some option or entry that was already waiting then.
-- **`blocked`** lists just the waiting options that no legal header has, in order. Each one's problem is `no_room`, or one that the request would have if it were required. That it misses none is only proved where the count above, or else all the options together, are at most 64.
+## What's proved, and what's only tested
+The compiler proves these for every request, of calls that return. The claims are on `fit`, `Plan.write` and the outbox's methods, and src/rules.stet defines their terms.
+- **The header is legal.** It fits, has every required option, and keeps every rule on size, alignment, entries, dependencies and exclusions.
+- **It's the best.** No legal header is worth more, or as much and shorter, or ties on both with less filler. A planner gives the same answer as `fit`.
+- **Nothing is lost or sent twice.** `fit` lists an option or an entry as waiting just if it isn't in the header.
+- **`fit` only fails for a true reason.** It always refuses a request that has a problem, such as a cycle, and `no_room` means that no header is legal.
+- **It doesn't give up early.** For n options, it only does if `max_states` is under 2^n × (room + 1 + n). It never keeps more partial headers than `max_states` + room + 1.
+- **`write`** puts each option at its offset, fills the rest of the header with the format's filler, and changes nothing past it. That's proved for the functions that bench/ and demo/ give it, and any other also gets only its own bytes.
 
-The proofs stop here:
-- That nothing starves isn't proved in full. It follows from the points on patience and due options, since only so many options and entries are waiting at any time, but that last step is argued by hand, and tested. It also needs packets to keep succeeding, and one that fails at a limit fails again until you change something.
-- These parts of an outbox are only tested:
-  - The lists that `plan.waiting`, `outbox.waiting()` and `outbox.repeats()` give. So it's only tested that you're told which of a packet's own options and entries were left out.
-  - When `put` refuses for a reason other than being full.
-  - How long a repeat is kept, and that it keeps its size and rules.
-  - That a blocked option gets `no_room` only if it has no other problem.
-  - That a packet fails for a cycle through its own options.
-  - Which packets are remembered.
-- The proofs don't show that a call returns. Checking a request is proved never to panic. After that, indexes and sums that aren't proved safe are checked at run time, and panic. That none does, and that the search ends, is only tested, with up to 64 options, 65,535 bytes and 70,000 entries. slow/huge_minimum.stet tries 2^31 entries, and needs 8 GiB.
-- They say nothing of time, or of memory in bytes. That a long backlog doesn't slow a packet is only tested, with two million entries. That a planner remembers requests, and which it forgets, is only tested. That the default `max_states` is enough for 16 options in 60 bytes is more than the bound above gives. It's counted by hand in src/request.stet, and tested on one hard request.
-- `write` hands a field to a one-line helper, and that the helper calls `fill` is only tested.
-- The messages are only tested. So are the numbers in `tcp` and `ipv6`, with examples from RFC 7323 and RFC 8200.
+These are proved of an outbox:
+- **Its header is legal,** has the due options that can go, and is the best that does. If it's from a short list, that holds of the options on the list, which is never used if the search of all the options succeeds.
+- **Nothing that's put in is lost or sent twice.** Entries go in order and keep their numbers, a repeat is always marked, and a call that fails leaves what's waiting as it was. It never holds more than 64 options.
+- **Later options can't keep a due one out.** Each packet that leaves an option out takes one from its patience. Once it has been left out while due, each packet that it isn't blocked for sends something that was already waiting then.
+- **Neither being due nor a crowd can jam it.** A packet only fails for a problem that it has with nothing due, or if its own options, eight more and all that something depends on could reach a limit.
+- **`blocked` lists only blocked options.** It lists them all if the request's own options, one more and all that something depends on are at most 64.
 
-In case a claim misreads the spec, tests also compare `fit` with three plain models that share no code with it or with the claims. They use up to 14 options in TCP's 40 bytes, 6 in IPv6's 2,046, and 5 in rooms of up to 65,535. One model tries every offset, and a failure has to name a problem that the request has. An outbox is compared with a model of its own, over random runs of 120 to 170 calls, some with short lists.
+These are only tested:
+- Calls end, and don't panic. The tests go up to 64 options, 65,535 bytes and two million entries, and slow/huge_minimum.stet tries 2^31 entries.
+- Nothing starves while packets keep succeeding. That follows from the proof on due options, but the last step is argued by hand.
+- An outbox gives the right lists in `plan.waiting`, `waiting()` and `repeats()`, and keeps each repeat as it was, for as long as it should.
+- `put` refuses the right options, a packet fails for a cycle through its own options, and a blocked option gets `no_room` only if it has no other problem.
+- The right requests are remembered, a long backlog doesn't slow a packet, and the default `max_states` is enough for 16 options in 60 bytes.
+- `write`'s one-line helper calls your function, and the messages and the numbers in `tcp` and `ipv6` are right.
+
+In case a claim misreads the spec, tests also compare `fit` and an outbox with plain models that share no code with them or with the claims. To check it all, run `stet prove` and `stet test`.
