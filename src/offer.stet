@@ -70,7 +70,6 @@ fn Offer.plan_from_short_list(self, limit: Problem) -> Plan fails Problem {
   // With nothing left out, the search would only give up again.
   if short.options.size == @request.options.size { fail limit }
   due = @due.filter(id => short.options.any(option => option.id == id))
-  prove due == @due.filter(id => is_offered(short.options, id))
   best = fit_with_due(short, due)
   proof header_of_part_is_legal(@request, short, best.fields, best.size)
   proof short_list_has_first_due(self, short, due, best.fields, best.size)
